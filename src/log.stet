@@ -1,0 +1,152 @@
+// Reads instrument logs, which are CSV with a header. A bad row costs only itself.
+import csv
+import time
+import ./tally { Reason, Tally }
+import ./units { knot, nearest }
+import ./wind { LoggedSpeed, Reading, VaneAngle }
+
+// The names are in the form that `plain_name` gives.
+pub table Column | title: Str            | names: Str {
+  time           | "time"                | "time timestamp datetime utc"
+  boat_speed     | "boat speed"          | "bsp stw boatspeed"
+  apparent_speed | "apparent wind speed" | "aws apparentwindspeed"
+  apparent_angle | "apparent wind angle" | "awa apparentwindangle"
+}
+
+pub type HeaderError = empty | malformed | missing(Column)
+
+pub fn HeaderError.message(self) -> Text {
+  match self {
+    :empty => "the log is empty"
+    :malformed => "the header isn't valid CSV"
+    :missing(column) => {
+      names = column.names.replace(" ", ", ")
+      "no column has the {column.title}: name it one of {names}"
+    }
+  }
+}
+
+// Where a log keeps each value.
+type Layout {
+  separator: csv.Separator,
+  width: Size,
+  time: Size,
+  boat_speed: Size,
+  apparent_speed: Size,
+  apparent_angle: Size,
+}
+
+// The readings of all the logs so far, in the order that they were read.
+pub type Logbook {
+  pub readonly rows: Size,
+  pub readonly readings: List<Reading>,
+  pub readonly rejected: Tally,
+  seen: Set<Reading>,
+}
+  claim @readings.size + @rejected.total() == @rows
+
+pub fn Logbook.new() -> Logbook {
+  Logbook { rows: 0, readings: [], rejected: Tally.new(), seen: Set() }
+}
+
+// Every line that isn't blank is a row, apart from the first, which is the header.
+pub fn Logbook.add_log(edit self, text: Str) {
+  claim if succeeds {
+    @rows == old @rows + text.lines().count(line => not line.is_blank()) - 1
+  }
+
+  lines = text.lines().filter(line => not line.is_blank())
+  header = lines.first() else fail HeaderError.empty
+  layout = layout_of(header)
+  for line in lines[1..] { @add_row(layout, line) }
+}
+
+fn Logbook.add_row(edit self, layout: Layout, line: Str) {
+  claim @rows == old @rows + 1
+
+  @rows += 1
+  reading = reading_of(layout, line) catch reason {
+    @rejected.reject(reason)
+    return
+  }
+
+  // Exports that overlap, or a log that's named twice, mustn't make thin data look plentiful.
+  if @seen.has(reading) or @readings.last()?.time == reading.time {
+    @rejected.reject(:repeated)
+  } else {
+    @readings.push(reading)
+  }
+
+  _ = @seen.add(reading)
+}
+
+fn layout_of(header: Str) -> Layout {
+  separator = csv.guess_separator(header)
+  names =
+    (cells_of(header, separator) else fail HeaderError.malformed).map(cell => plain_name(cell))
+  Layout {
+    separator,
+    width: names.size,
+    time: position_of(:time, names),
+    boat_speed: position_of(:boat_speed, names),
+    apparent_speed: position_of(:apparent_speed, names),
+    apparent_angle: position_of(:apparent_angle, names),
+  }
+}
+
+// "Boat Speed" and "boat_speed" are both "boatspeed".
+fn plain_name(cell: Str) -> Text {
+  cell.trim().lower_ascii().replace(" ", "").replace("_", "").replace("-", "")
+}
+
+fn position_of(column: Column, names: [Text]) -> Size {
+  names.find_where(name => column.names.words().has(name)) else fail HeaderError.missing(column)
+}
+
+// Each line is parsed alone, so that a quote that's never closed can't swallow the rows after it.
+fn cells_of(line: Str, separator: csv.Separator) -> List<Text>? {
+  var rows = csv.rows(line, separator) catch _ { return none }
+  rows.pop()
+}
+
+fn reading_of(layout: Layout, line: Str) -> Reading {
+  cells = cells_of(line, layout.separator) else fail Reason.malformed
+  if cells.size != layout.width { fail Reason.malformed }
+
+  moment = moment_of(cells[layout.time], layout) else fail Reason.bad_time
+  boat_speed = number_of(cells[layout.boat_speed], layout) else fail Reason.missing_value
+  apparent_speed = number_of(cells[layout.apparent_speed], layout) else fail Reason.missing_value
+  apparent_angle = number_of(cells[layout.apparent_angle], layout) else fail Reason.missing_value
+  Reading {
+    time: moment,
+    boat_speed: speed_of(boat_speed) else fail Reason.out_of_range,
+    apparent_speed: speed_of(apparent_speed) else fail Reason.out_of_range,
+    apparent_angle: angle_of(apparent_angle) else fail Reason.out_of_range,
+  }
+}
+
+// A log that isn't separated by commas may use them as decimal marks.
+fn number_of(cell: Str, layout: Layout) -> F64? {
+  if layout.separator == ',' {
+    cell.trim().to_float()
+  } else {
+    cell.trim().replace(",", ".").to_float()
+  }
+}
+
+// Only the time between rows matters, so a time without a date or a zone can be given any.
+fn moment_of(cell: Str, layout: Layout) -> Moment? {
+  if number_of(cell, layout) is some(seconds) {
+    return Moment.checked_from_ms(try (seconds * 1000.0).round().to_int())
+  }
+
+  text = cell.trim()
+  time.parse(text) else time.parse("{text}Z") else time.parse("1970-01-01T{text}Z")
+}
+
+fn speed_of(knots: F64) -> LoggedSpeed? { LoggedSpeed.of(try (knots * F64(knot)).round().to_int()) }
+
+// Some instruments count from -180 to 180, and others from 0 to 360.
+fn angle_of(degrees: F64) -> VaneAngle? {
+  if -180.0 <= degrees <= 360.0 { nearest(degrees * 100.0).floor_mod(36_000) } else { none }
+}

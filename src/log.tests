@@ -1,0 +1,83 @@
+const header = "time,bsp,aws,awa\n"
+
+fn logbook_of(text: Str) -> Logbook {
+  var logbook = Logbook.new()
+  logbook.add_log(text)
+  logbook
+}
+
+fn reading_at(ms: Int) -> Reading {
+  Reading {
+    time: Moment.from_ms(ms),
+    boat_speed: 5500,
+    apparent_speed: 12_000,
+    apparent_angle: 33_000,
+  }
+}
+
+test "columns are found by name, whatever the spreadsheet's habits" {
+  text = each(
+    "time,bsp,aws,awa\n7,5.5,12,-30",
+    "\u{feff}UTC,STW,AWS,AWA\r\n\r\n7,5.5,12,330\r\n",
+    "AWA, crew ,Apparent Wind Speed, boat_speed ,Time\n -30 ,\"Ann, Bo\",12, 5.5 ,7\n",
+    "time;bsp;aws;awa\n7,0;5,5;12;-30\n",
+    "time\tbsp\taws\tawa\n7\t5.5\t12\t-30\n",
+  )
+  logbook = logbook_of(text)
+  expect logbook.readings == [reading_at(7000)]
+  expect logbook.rows == 1
+}
+
+test "a time is a timestamp, a time of day or a number of seconds" {
+  cell = each("1970-01-01T02:01:01.5+01:00", "1970-01-01 01:01:01.5", "01:01:01.500", "3661.5")
+  expect logbook_of("{header}{cell},5.5,12,-30").readings == [reading_at(3_661_500)]
+}
+
+test "a bad row is rejected for its reason, and the next row is still read" {
+  (row, reason) = each(
+    ("1,5.5,12", Reason.malformed),
+    ("1,5,5,12,30", Reason.malformed),
+    ("1,\"5.5,12,30", Reason.malformed),
+    ("noon,5.5,12,30", Reason.bad_time),
+    ("1e30,5.5,12,30", Reason.bad_time),
+    ("time,bsp,aws,awa", Reason.bad_time),
+    ("1,,12,30", Reason.missing_value),
+    ("1,5.5,NaN,30", Reason.missing_value),
+    ("1,5.5,12,inf", Reason.missing_value),
+    ("1,-0.1,12,30", Reason.out_of_range),
+    ("1,5.5,99.9,30", Reason.out_of_range),
+    ("1,1e300,12,30", Reason.out_of_range),
+    ("1,5.5,12,360.1", Reason.out_of_range),
+    ("1,5.5,12,-180.1", Reason.out_of_range),
+  )
+  logbook = logbook_of("{header}{row}\n7,5.5,12,-30\n")
+  expect logbook.rejected.by_reason() == [(reason, 1)]
+  expect logbook.readings == [reading_at(7000)]
+}
+
+test "a log that's given twice adds nothing, and nor does a second row at the same time" {
+  text = "{header}1,5.5,12,-30\n1,5.6,12,-30\n2,5.5,12,-30\n"
+  var logbook = logbook_of(text)
+  logbook.add_log(text)
+  expect logbook.readings == [reading_at(1000), reading_at(2000)]
+  expect logbook.rejected.by_reason() == [(:repeated, 4)]
+}
+
+test "another day's log may use the same times" {
+  var logbook = logbook_of("{header}1,5.5,12,-30\n2,5.5,12,-30\n")
+  logbook.add_log("{header}1,4,9,50\n2,4,9,50\n")
+  expect logbook.readings.size == 4
+}
+
+test "a log needs a header with all four columns" {
+  expect logbook_of(" \n") fails :empty
+  expect logbook_of("time,\"bsp") fails :malformed
+  expect logbook_of("time,sog,aws,awa") fails :missing(:boat_speed)
+}
+
+test "any text after the header is counted, line by line" (lines: List<Text>) {
+  body = lines.join("\n")
+  logbook = logbook_of(header + body)
+  counted = logbook.readings.size + logbook.rejected.by_reason().sum(((_, rows)) => rows)
+  expect counted == body.split('\n').filter(line => not line.trim().is_empty()).size
+}
