@@ -3,6 +3,7 @@ import cli
 import io
 import system
 import ./log { Logbook }
+import ./steady
 
 // Draws a boat's polar diagram from its instrument logs.
 type Command =
@@ -31,7 +32,9 @@ fn read_logs(logs: Logs) -> Logbook {
 
 fn draw(logs: Logs) {
   logbook = read_logs(logs)
-  io.print_error("{logbook.rows} rows, {logbook.readings.size} readable")
+  var rejected = logbook.rejected
+  samples = steady.steady_samples(logbook.readings, 100, edit rejected)
+  io.print_error("{logbook.rows} rows, {samples.size} steady")
 }
 
 fn report_error(exit_code: u8, message: Str) -> u8 {

@@ -8,6 +8,15 @@ pub table Reason | label: Str {
   missing_value  | "missing or unreadable value"
   out_of_range   | "impossible value"
   repeated       | "repeat of an earlier row"
+  near_gap       | "near a gap or an end of a log"
+  stopped        | "boat stopped"
+  calm           | "almost no wind"
+  turning        | "turning"
+  near_turn      | "just before or after a turn"
+  spike          | "spike in an instrument"
+  changing_speed | "speeding up or slowing down"
+  changing_wind  | "gust or lull"
+  head_to_wind   | "head to wind, or under tow"
 }
 
 pub type Tally { counts: Map<Reason, Size> }

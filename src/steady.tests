@@ -1,0 +1,125 @@
+// What's really happening at one moment, in knots and in degrees off the bow.
+data Truth { boat: F64 = 6.0, wind: F64 = 10.0, angle: F64 = 45.0 }
+
+fn reading_of(ms: Int, truth: Truth) -> Reading {
+  ahead = truth.wind * truth.angle.to_radians().cos() + truth.boat
+  abeam = truth.wind * truth.angle.to_radians().sin()
+  Reading {
+    time: Moment.from_ms(ms),
+    boat_speed: nearest(truth.boat * 1000.0),
+    apparent_speed: nearest(ahead.hypot(abeam) * 1000.0),
+    apparent_angle: nearest(abeam.atan2(ahead).to_degrees() * 100.0).floor_mod(36_000),
+  }
+}
+
+// Two minutes, at a reading a second.
+fn sail(truth_at: fn(Int) -> Truth) -> List<Reading> {
+  List.filled_by(120, second => reading_of(second * 1000, truth_at(second)))
+}
+
+fn judge(readings: [Reading], tolerance: Tolerance = 100) -> (List<Sample>, Tally) {
+  var rejected = Tally.new()
+  samples = steady_samples(readings, tolerance, edit rejected)
+  (samples, rejected)
+}
+
+test "steady sailing loses only its first 15 seconds and its last 5, at any rate of logging" {
+  step = each(100, 1000, 5000)
+  readings = List.filled_by(120_000 / step, at => reading_of(at * step, Truth { angle: -45.0 }))
+  (samples, rejected) = judge(readings)
+  expect rejected.by_reason() == [(:near_gap, 20_000 / step)]
+  expect samples.all(
+    sample => sample.side == :port and sample.angle == 45 and sample.boat_speed == 6000
+  )
+  expect samples.all(sample => (sample.wind_speed - 10_000).abs() <= 2)
+}
+
+test "a silence or a clock that jumps back is a gap" {
+  jump = each(4001, -1000, -86_400_000)
+  readings =
+    List.filled_by(120, at => reading_of(at * 1000 + if at < 60 { 0 } else { jump }, Truth {}))
+  expect judge(readings).1.by_reason() == [(:near_gap, 40)]
+}
+
+test "a tack is rejected, with 5 seconds before it and 15 after" {
+  (samples, rejected) =
+    judge(sail(second => Truth { angle: if second < 60 { 45.0 } else { -45.0 } }))
+  expect rejected.by_reason() == [(:near_gap, 20), (:turning, 10), (:near_turn, 20)]
+  expect samples.count(sample => sample.side == :starboard) == 35
+  expect samples.count(sample => sample.side == :port) == 35
+}
+
+test "wandering across dead astern isn't a turn" {
+  (samples, _) =
+    judge(sail(second => Truth { angle: if second % 2 == 0 { 177.0 } else { -177.0 } }))
+  expect samples.size == 100 and samples.all(sample => sample.angle == 180)
+}
+
+test "drifting, a calm and a tow to windward aren't sailing" {
+  (truth, reason) = each(
+    (Truth { boat: 0.4 }, Reason.stopped),
+    (Truth { wind: 1.9 }, Reason.calm),
+    (Truth { angle: -24.0 }, Reason.head_to_wind),
+  )
+  expect judge(sail(_ => truth)).1.by_reason() == [(:near_gap, 20), (reason, 100)]
+}
+
+test "a change of speed is rejected, unless the tolerance allows it" {
+  readings = sail(second => Truth { boat: 2.0 + F64(second) * 0.08 })
+  expect judge(readings[..60]).1.by_reason() == [(:near_gap, 20), (:changing_speed, 40)]
+  expect judge(readings[..60], 200).1.by_reason() == [(:near_gap, 20)]
+}
+
+test "the edge of a gust is rejected" {
+  (_, rejected) = judge(sail(second => Truth { wind: if second < 60 { 10.0 } else { 13.0 } }))
+  expect rejected.by_reason() == [(:near_gap, 20), (:changing_wind, 6)]
+}
+
+test "a spike in the paddle wheel reaches no sample" {
+  (samples, rejected) = judge(sail(second => Truth { boat: if second == 60 { 9.0 } else { 6.0 } }))
+  expect rejected.by_reason() == [(:near_gap, 20), (:spike, 1), (:changing_speed, 10)]
+  expect samples.all(sample => sample.boat_speed == 6000)
+}
+
+type Course = Int where -6 <= it <= 6
+type Seconds = Int where 1 <= it <= 8
+
+// The boat sails legs at multiples of 30°, with a turn of a few seconds between them, in which
+// its speed is off too. So anything else in a sample has leaked in from a turn.
+test "no sample has any part of a turn in it" (legs: List<(Course, Seconds)>) {
+  var readings = List<Reading>(), angle = 60.0
+  for (course, seconds) in legs.first_items(6) {
+    turn = (F64(course * 30) - angle + 180.0).floor_mod(360.0) - 180.0
+    for second in 1..=seconds + 40 {
+      is_turning = turn != 0.0 and second <= seconds
+      truth = Truth {
+        boat: if is_turning { 5.8 } else { 6.0 },
+        angle: angle + turn * F64(min(second, seconds)) / F64(seconds),
+      }
+
+      readings.push(reading_of(readings.size * 1000, truth))
+    }
+
+    angle += turn
+  }
+
+  expect judge(readings).0.all(sample => sample.angle % 30 == 0 and sample.boat_speed == 6000)
+}
+
+type Step = Int where -2000 <= it <= 6000
+
+test "any readings at all are each counted once" (
+  steps: List<(Step, Reading)>,
+  tolerance: Tolerance,
+) {
+  var readings = List<Reading>(), now = Moment.epoch()
+  for (step, reading) in steps {
+    for _ in 0..8 {
+      now += Duration.from_ms(step)
+      readings.push(Reading { ..reading, time: now })
+    }
+  }
+
+  (samples, rejected) = judge(readings, tolerance)
+  expect samples.size + rejected.by_reason().sum(((_, rows)) => rows) == readings.size
+}
