@@ -25,3 +25,11 @@ test "a log that can't be read stops the run, and is named" with scenarios {
     }
   })
 }
+
+test "the sample is a log that can be drawn" with scenarios {
+  with_tool(() => {
+    sample = run_command("sample --hours 1")
+    expect sample.exit_code == 0
+    expect run_command("draw -", input: sample.stdout).stderr.starts_with("3600 rows")
+  })
+}
