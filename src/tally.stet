@@ -17,6 +17,7 @@ pub table Reason | label: Str {
   changing_speed | "speeding up or slowing down"
   changing_wind  | "gust or lull"
   head_to_wind   | "head to wind, or under tow"
+  too_few        | "too few samples at that angle"
 }
 
 pub type Tally { counts: Map<Reason, Size> }

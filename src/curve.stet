@@ -1,0 +1,130 @@
+// The curve for one wind band and one side of the boat. The samples are sorted into sectors of 5°.
+// A sector with enough of them gets a mark, and the curve is fitted to each unbroken run of marks.
+import ./steady { Sample }
+import ./units { Angle, Speed }
+
+// Sector n is centered on n * 5°.
+const sector_count = 37
+type Sector = Int where 0 <= it < sector_count
+
+pub type SampleCount = Int where it >= 1
+pub type Percentile = Int where 1 <= it <= 100
+
+pub data Recipe { min_samples: SampleCount = 20, percentile: Percentile = 90 }
+
+// A sector's median angle and its good speed. Each is a value that one of its samples really has.
+pub data Mark { angle: Angle, speed: Speed, samples: Size }
+
+// There's a speed for each whole degree, which is none where the curve isn't drawn.
+pub type Curve { marks: List<Mark?>, speeds: List<Speed?> }
+  where marks.size == sector_count, speeds.size == 181
+
+// How many samples share this angle's sector.
+pub spec fn support(samples: [Sample], angle: Int) -> Int {
+  samples.count(sample => (sample.angle + 2) / 5 == (angle + 2) / 5)
+}
+
+// Whether the boat has gone this fast in this angle's sector, or in one beside it.
+pub spec fn has_shown(samples: [Sample], angle: Int, speed: Int) -> Bool {
+  any sample in samples {
+    sample.boat_speed >= speed and -1 <= (sample.angle + 2) / 5 - (angle + 2) / 5 <= 1
+  }
+}
+
+// Whether the curve stays where these samples vouch for it.
+pub spec fn Curve.rests_on(self, samples: [Sample], min_samples: Int) -> Bool {
+  every angle in 0..=180 {
+    if @speeds[angle] is some(speed) {
+      support(samples, angle) >= min_samples and has_shown(samples, angle, speed)
+    }
+  }
+}
+
+pub fn Curve.fit(samples: [Sample], recipe: Recipe) -> Curve {
+  claim result.rests_on(samples, recipe.min_samples)
+
+  marks = List.filled_by(sector_count, sector => mark_of(samples, sector, recipe))
+  Curve { speeds: List.filled_by(181, angle => fitted_speed(marks, angle)), marks }
+}
+
+// This takes any Int, so that a caller can look past the end of a curve.
+pub fn Curve.speed_at(self, angle: Int) -> Speed? { try @speeds.get(angle) }
+
+pub fn Curve.marks(self) -> List<Mark> { @marks.filter_map(mark => mark) }
+
+// The samples that shaped the curve. The others were in sectors with too few.
+pub fn Curve.used(self) -> Int { @marks.sum(mark => mark?.samples else 0) }
+
+fn sector_of(angle: Angle) -> Sector { (angle + 2) / 5 }
+
+fn mark_of(samples: [Sample], sector: Sector, recipe: Recipe) -> Mark? {
+  claim (result is not none) == (support(samples, sector * 5) >= recipe.min_samples)
+  claim if result is some(mark) {
+    mark.samples == support(samples, sector * 5) and any sample in samples {
+      sample.boat_speed == mark.speed and (sample.angle + 2) / 5 == sector
+    }
+  }
+
+  inside = samples.filter(sample => sector_of(sample.angle) == sector)
+  if inside.size < recipe.min_samples { return none }
+
+  Mark {
+    angle: inside.sorted_by(sample => sample.angle)[rank(inside.size, 50)].angle,
+    speed: inside.sorted_by(sample => sample.boat_speed)[rank(
+      inside.size, recipe.percentile,
+    )].boat_speed,
+    samples: inside.size,
+  }
+}
+
+// The position of a percentile in a sorted list, by the nearest-rank method.
+fn rank(size: Size, percentile: Percentile) -> Int { (size * percentile).ceil_div(100) - 1 }
+
+// A curve runs from the first mark of a run to the last, and no further.
+fn fitted_speed(marks: [Mark?], angle: Angle) -> Speed? {
+  require marks.size == sector_count
+
+  sector = sector_of(angle)
+  own = try marks[sector]
+  below = mark_at(marks, sector - 1)
+  above = mark_at(marks, sector + 1)
+  if angle < own.angle and below is none { return none }
+  if angle > own.angle and above is none { return none }
+
+  // A fitted line can overshoot, and the curve mustn't promise what the marks here don't.
+  ceiling = max(own.speed, max((below else own).speed, (above else own).speed))
+  smooth(run_around(marks, sector), angle).round().to_int_clamped(0, ceiling)
+}
+
+fn mark_at(marks: [Mark?], sector: Int) -> Mark? { try marks.get(sector) }
+
+fn run_around(marks: [Mark?], sector: Sector) -> List<Mark> {
+  var first = Int(sector), last = Int(sector)
+  while mark_at(marks, first - 1) is not none { first -= 1 }
+  while mark_at(marks, last + 1) is not none { last += 1 }
+  marks[first..last + 1].filter_map(mark => mark)
+}
+
+// Fits a straight line to the marks, in which the nearest count the most, and returns its speed at
+// this angle. A weighted average would be simpler, but would lift the slow end of a curve, and so
+// tell the helm to pinch.
+fn smooth(run: [Mark], angle: Angle) -> F64 {
+  total = run.sum(mark => weight(mark, angle))
+  mean_angle = run.sum(mark => weight(mark, angle) * F64(mark.angle)) / total
+  mean_speed = run.sum(mark => weight(mark, angle) * F64(mark.speed)) / total
+  if run.size == 1 { return mean_speed }
+
+  spread = run.sum(mark => weight(mark, angle) * (F64(mark.angle) - mean_angle).powi(2))
+  trend = run.sum(mark => {
+    weight(mark, angle) * (F64(mark.angle) - mean_angle) * (F64(mark.speed) - mean_speed)
+  })
+
+  mean_speed + trend / spread * (F64(angle) - mean_angle)
+}
+
+// Speed changes quickly with angle when close-hauled and slowly off the wind, so the smoothing
+// widens from 5° at a wind angle of 40° to 12° on a run.
+fn weight(mark: Mark, angle: Angle) -> F64 {
+  distance = F64(mark.angle - angle) / (3.0 + F64(angle) / 20.0)
+  F64(mark.samples).sqrt() * (-0.5 * distance * distance).exp()
+}

@@ -1,0 +1,72 @@
+import ./samples { Offset, Start, bunched, curve_over, sample_at }
+
+fn drawn_angles(curve: Curve) -> List<Int> {
+  List.filled_by(181, angle => Int(angle)).filter(angle => curve.speed_at(angle) is not none)
+}
+
+test "one sample too few breaks the curve" {
+  ends = List.filled(20, sample_at(40, 5000)) + List.filled(20, sample_at(50, 6000))
+  broken = Curve.fit(ends + List.filled(19, sample_at(45, 5500)), Recipe {})
+  expect drawn_angles(broken) == [40, 50] and broken.used() == 40
+
+  whole = Curve.fit(ends + List.filled(20, sample_at(45, 5500)), Recipe {})
+  expect drawn_angles(whole).size == 11 and whole.used() == 60
+}
+
+test "a curve ends where its samples do, and not at the edge of their sector" {
+  curve = Curve.fit([sample_at(42, 5000), sample_at(43, 5100)], Recipe { min_samples: 1 })
+  expect drawn_angles(curve) == [42, 43]
+  expect curve.speed_at(42) == 5000 and curve.speed_at(43) == 5100
+}
+
+test "the good speed is a percentile, which one lucky surf doesn't move" {
+  samples = List.filled_by(19, at => sample_at(150, 5000 + 10 * at)) + [sample_at(150, 15_000)]
+  expect Curve.fit(samples, Recipe {}).speed_at(150) == 5170
+  expect Curve.fit(samples, Recipe { percentile: 50 }).speed_at(150) == 5090
+  expect Curve.fit(samples, Recipe { percentile: 100 }).speed_at(150) == 15_000
+}
+
+test "smoothing leaves an even slope alone, right up to its ends" {
+  curve = curve_over([(35, 180)], angle => 3000 + 20 * angle)
+  for angle in 35..=180 { expect curve.speed_at(angle) == 3000 + 20 * angle }
+}
+
+test "smoothing irons out a zigzag" {
+  curve = curve_over([(60, 120)], angle => if angle % 10 == 0 { 5800 } else { 6200 })
+  for angle in 70..=110 {
+    expect curve.speed_at(angle) is some(speed) and 5980 < speed < 6020
+  }
+}
+
+test "smoothing doesn't reach across a gap" {
+  curve = curve_over([(100, 110), (120, 130)], angle => if angle < 115 { 4000 } else { 9000 })
+  expect curve.speed_at(110) == 4000 and curve.speed_at(120) == 9000
+}
+
+type Few = Int where 1 <= it <= 3
+
+// This is none if the five degrees around `center` have too few samples.
+fn model_median(samples: [Sample], center: Int, least: Int) -> Int? {
+  angles = samples.map(sample => Int(sample.angle)).filter(angle => (angle - center).abs() <= 2)
+  if angles.size < least { none } else { angles.sorted()[(angles.size - 1) / 2] }
+}
+
+test "the curve joins the medians of neighboring full sectors, and does nothing else" (
+  start: Start,
+  points: List<(Offset, Speed)>,
+  least: Few,
+) {
+  samples = bunched(start, points)
+  var expected = List<Int>(), used = 0
+  for center in 0..=180 by 5 {
+    median = model_median(samples, center, least) else continue
+    used += samples.count(sample => (sample.angle - center).abs() <= 2)
+    for angle in median..(model_median(samples, center + 5, least) else median + 1) {
+      expected.push(angle)
+    }
+  }
+
+  curve = Curve.fit(samples, Recipe { min_samples: least })
+  expect drawn_angles(curve) == expected
+  expect curve.used() == used
+}
