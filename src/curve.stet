@@ -12,12 +12,15 @@ pub type Percentile = Int where 1 <= it <= 100
 
 pub data Recipe { min_samples: SampleCount = 20, percentile: Percentile = 90 }
 
-// A sector's median angle and its good speed. Each is a value that one of its samples really has.
+// A sector's good speed, at the median angle of the samples that reached it.
 pub data Mark { angle: Angle, speed: Speed, samples: Size }
 
 // There's a speed for each whole degree, which is none where the curve isn't drawn.
-pub type Curve { marks: List<Mark?>, speeds: List<Speed?> }
-  where marks.size == sector_count, speeds.size == 181
+pub type Curve {
+  pub readonly marks: List<Mark>,
+  pub readonly used: Size,  // the samples behind the marks
+  speeds: List<Speed?>,
+} where speeds.size == 181
 
 // How many samples share this angle's sector.
 pub spec fn support(samples: [Sample], angle: Int) -> Int {
@@ -42,18 +45,28 @@ pub spec fn Curve.rests_on(self, samples: [Sample], min_samples: Int) -> Bool {
 
 pub fn Curve.fit(samples: [Sample], recipe: Recipe) -> Curve {
   claim result.rests_on(samples, recipe.min_samples)
+  claim result.used == samples.count(sample => support(samples, sample.angle) >= recipe.min_samples)
 
   marks = List.filled_by(sector_count, sector => mark_of(samples, sector, recipe))
-  Curve { speeds: List.filled_by(181, angle => fitted_speed(marks, angle)), marks }
+  var used = 0
+  for sector, mark in marks {
+    invariant used == samples.count(
+      sample => (sample.angle + 2) / 5 < sector
+        and support(samples, sample.angle) >= recipe.min_samples
+    )
+
+    if mark is some(found) { used += found.samples }
+  }
+
+  Curve {
+    marks: marks.filter_map(mark => mark),
+    used,
+    speeds: List.filled_by(181, angle => fitted_speed(marks, angle)),
+  }
 }
 
 // This takes any Int, so that a caller can look past the end of a curve.
 pub fn Curve.speed_at(self, angle: Int) -> Speed? { try @speeds.get(angle) }
-
-pub fn Curve.marks(self) -> List<Mark> { @marks.filter_map(mark => mark) }
-
-// The samples that shaped the curve. The others were in sectors with too few.
-pub fn Curve.used(self) -> Int { @marks.sum(mark => mark?.samples else 0) }
 
 fn sector_of(angle: Angle) -> Sector { (angle + 2) / 5 }
 
@@ -68,13 +81,13 @@ fn mark_of(samples: [Sample], sector: Sector, recipe: Recipe) -> Mark? {
   inside = samples.filter(sample => sector_of(sample.angle) == sector)
   if inside.size < recipe.min_samples { return none }
 
-  Mark {
-    angle: inside.sorted_by(sample => sample.angle)[rank(inside.size, 50)].angle,
-    speed: inside.sorted_by(sample => sample.boat_speed)[rank(
-      inside.size, recipe.percentile,
-    )].boat_speed,
-    samples: inside.size,
-  }
+  by_speed = inside.sorted_by(sample => sample.boat_speed)
+  speed = by_speed[rank(inside.size, recipe.percentile)].boat_speed
+
+  // Close-hauled, a sector's fast samples lie at its wide edge. Putting their speed in its middle
+  // would flatter the boat's pointing.
+  angles = inside.filter(sample => sample.boat_speed >= speed).map(sample => sample.angle).sorted()
+  Mark { angle: angles[rank(angles.size, 50)], speed, samples: inside.size }
 }
 
 // The position of a percentile in a sorted list, by the nearest-rank method.

@@ -7,10 +7,10 @@ fn drawn_angles(curve: Curve) -> List<Int> {
 test "one sample too few breaks the curve" {
   ends = List.filled(20, sample_at(40, 5000)) + List.filled(20, sample_at(50, 6000))
   broken = Curve.fit(ends + List.filled(19, sample_at(45, 5500)), Recipe {})
-  expect drawn_angles(broken) == [40, 50] and broken.used() == 40
+  expect drawn_angles(broken) == [40, 50] and broken.used == 40
 
   whole = Curve.fit(ends + List.filled(20, sample_at(45, 5500)), Recipe {})
-  expect drawn_angles(whole).size == 11 and whole.used() == 60
+  expect drawn_angles(whole).size == 11 and whole.used == 60
 }
 
 test "a curve ends where its samples do, and not at the edge of their sector" {
@@ -24,6 +24,11 @@ test "the good speed is a percentile, which one lucky surf doesn't move" {
   expect Curve.fit(samples, Recipe {}).speed_at(150) == 5170
   expect Curve.fit(samples, Recipe { percentile: 50 }).speed_at(150) == 5090
   expect Curve.fit(samples, Recipe { percentile: 100 }).speed_at(150) == 15_000
+}
+
+test "a good speed is put at the angle where it was reached" {
+  samples = List.filled_by(25, at => sample_at(38 + at % 5, 4800 + 100 * (at % 5)))
+  expect Curve.fit(samples, Recipe {}).marks == [Mark { angle: 42, speed: 5200, samples: 25 }]
 }
 
 test "smoothing leaves an even slope alone, right up to its ends" {
@@ -45,10 +50,17 @@ test "smoothing doesn't reach across a gap" {
 
 type Few = Int where 1 <= it <= 3
 
-// This is none if the five degrees around `center` have too few samples.
+// The median angle of the fastest tenth in the five degrees around `center`, or none if they have
+// too few samples.
 fn model_median(samples: [Sample], center: Int, least: Int) -> Int? {
-  angles = samples.map(sample => Int(sample.angle)).filter(angle => (angle - center).abs() <= 2)
-  if angles.size < least { none } else { angles.sorted()[(angles.size - 1) / 2] }
+  inside = samples.filter(sample => (sample.angle - center).abs() <= 2)
+  if inside.size < least { return none }
+
+  fast = inside.filter(sample => {
+    inside.count(other => other.boat_speed <= sample.boat_speed) * 10 >= inside.size * 9
+  })
+
+  fast.map(sample => Int(sample.angle)).sorted()[(fast.size - 1) / 2]
 }
 
 test "the curve joins the medians of neighboring full sectors, and does nothing else" (
@@ -68,5 +80,5 @@ test "the curve joins the medians of neighboring full sectors, and does nothing 
 
   curve = Curve.fit(samples, Recipe { min_samples: least })
   expect drawn_angles(curve) == expected
-  expect curve.used() == used
+  expect curve.used == used
 }

@@ -3,8 +3,8 @@ import cli
 import io
 import system
 import ./log { Logbook }
+import ./polar { Polar, Settings }
 import ./simulator
-import ./steady
 
 // Draws a boat's polar diagram from its instrument logs.
 type Command =
@@ -41,10 +41,8 @@ fn read_logs(logs: Logs) -> Logbook {
 }
 
 fn draw(logs: Logs) {
-  logbook = read_logs(logs)
-  var rejected = logbook.rejected
-  samples = steady.steady_samples(logbook.readings, 100, edit rejected)
-  io.print_error("{logbook.rows} rows, {samples.size} steady")
+  polar = Polar.of(read_logs(logs), Settings {})
+  io.print_error("{polar.rows} rows, {polar.used} used")
 }
 
 fn print_sample(options: SampleOptions) {

@@ -11,7 +11,7 @@ fn with_tool(scene: fn()) {
 test "rows are counted across files and standard input" with scenarios {
   with_tool(() => {
     expect run_command("draw short.csv -", input: short_log)
-      == CommandResult { stderr: "4 rows, 0 steady\n" }
+      == CommandResult { stderr: "4 rows, 0 used\n" }
   })
 }
 
