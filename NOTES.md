@@ -11,7 +11,7 @@ SPEC.md is a short brief, so these were decided without the owner.
 
 ## Rules that must always hold
 1. A curve is never drawn through angles with too few steady samples.
-2. A best angle is marked only within the measured part of a curve, and no point on that side's curves makes faster progress.
+2. A best angle is marked only within the measured part of a curve, and no other upwind (or downwind) angle on that curve makes faster progress.
 3. Every log row is counted once, as used or as rejected for a named reason.
 4. A curve never promises more speed than the boat has shown.
 5. Turns, and the time it takes to settle after them, never shape a curve.
