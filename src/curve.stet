@@ -18,7 +18,8 @@ pub data Mark { angle: Angle, speed: Speed, samples: Size }
 // There's a speed for each whole degree, which is none where the curve isn't drawn.
 pub type Curve {
   pub readonly marks: List<Mark>,
-  pub readonly used: Size,  // the samples behind the marks
+  pub readonly used: Size,       // the samples behind the marks
+  pub readonly mean_wind: Int?,  // of those samples, since more wind would pass for more skill
   speeds: List<Speed?>,
 } where speeds.size == 181
 
@@ -61,12 +62,21 @@ pub fn Curve.fit(samples: [Sample], recipe: Recipe) -> Curve {
   Curve {
     marks: marks.filter_map(mark => mark),
     used,
+    mean_wind: mean_wind(samples.filter(sample => marks[sector_of(sample.angle)] is not none)),
     speeds: List.filled_by(181, angle => fitted_speed(marks, angle)),
   }
 }
 
 // This takes any Int, so that a caller can look past the end of a curve.
 pub fn Curve.speed_at(self, angle: Int) -> Speed? { try @speeds.get(angle) }
+
+fn mean_wind(samples: [Sample]) -> Int? {
+  if samples.is_empty() {
+    none
+  } else {
+    samples.sum(sample => Int(sample.wind_speed)) / samples.size
+  }
+}
 
 fn sector_of(angle: Angle) -> Sector { (angle + 2) / 5 }
 

@@ -48,6 +48,15 @@ test "smoothing doesn't reach across a gap" {
   expect curve.speed_at(110) == 4000 and curve.speed_at(120) == 9000
 }
 
+test "the mean wind is that of the used samples" {
+  samples = [(40, 9000), (41, 10_000), (90, 11_900)].map(((angle, wind_speed)) => {
+    Sample { ..sample_at(angle, 5000), wind_speed }
+  })
+
+  expect Curve.fit(samples, Recipe { min_samples: 2 }).mean_wind == 9500
+  expect Curve.fit(samples, Recipe { min_samples: 3 }).mean_wind is none
+}
+
 type Few = Int where 1 <= it <= 3
 
 // The median angle of the fastest tenth in the five degrees around `center`, or none if they have

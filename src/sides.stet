@@ -1,0 +1,35 @@
+// Compares the boat's two sides, in one band of wind.
+import ./polar { Band }
+import ./units { Angle }
+
+// How much faster the boat is on starboard than on port.
+pub fn lead_at(band: Band, angle: Int) -> Int? {
+  claim (result is none)
+    == (band.port.speed_at(angle) is none or band.starboard.speed_at(angle) is none)
+  claim if result is some(lead) and band.port.speed_at(angle) is some(port) {
+    band.starboard.speed_at(angle) is some(starboard) and starboard == port + lead
+  }
+
+  port = try band.port.speed_at(angle)
+  starboard = try band.starboard.speed_at(angle)
+  starboard - port
+}
+
+pub table PointOfSail | title: Str | first: Angle | last: Angle {
+  beating             | "Beating"  | 0            | 60
+  reaching            | "Reaching" | 61           | 129
+  running             | "Running"  | 130          | 180
+}
+
+// The average lead over the angles that were measured on both sides, or none if there aren't any.
+pub fn mean_lead(band: Band, point: PointOfSail) -> Int? {
+  claim (result is none) == every angle in point.first..=point.last { lead_at(band, angle) is none }
+
+  var total = 0, count = 0
+  for angle in point.first..point.last + 1 {
+    total += lead_at(band, angle) else continue
+    count += 1
+  }
+
+  if count == 0 { none } else { total / count }
+}
