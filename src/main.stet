@@ -2,16 +2,26 @@
 import cli
 import io
 import system
+import ./curve { Percentile, Recipe, SampleCount }
 import ./log { Logbook }
-import ./polar { Polar, Settings }
+import ./polar { BandWidth, Polar, Settings }
+import ./report { report }
 import ./simulator
+import ./steady { Tolerance }
 
 // Draws a boat's polar diagram from its instrument logs.
 type Command =
-  | draw(logs: Logs)       // draw the diagram from CSV logs, where - is standard input
-  | sample(SampleOptions)  // print the log of a made-up practice, to try the program on
+  | draw(logs: Logs, DrawOptions)  // draw the diagram from CSV logs, where - is standard input
+  | sample(SampleOptions)          // print the log of a made-up practice, to try the program on
 
 type Logs = List<cli.FileOrDash> where it.size > 0
+
+data DrawOptions {
+  band: BandWidth = 4,            // the width of a wind band, in knots
+  min_samples: SampleCount = 20,  // the fewest steady samples that a 5° sector needs
+  percentile: Percentile = 90,    // which of a sector's speeds counts as good
+  tolerance: Tolerance = 100,     // how much change counts as steady, in percent of the usual
+}
 
 data SampleOptions {
   hours: Hours = 12,  // how long the boat sails
@@ -21,9 +31,10 @@ data SampleOptions {
 type Hours = Int where 1 <= it <= 1000
 
 Command is cli.Cli
+DrawOptions is cli.Cli
 SampleOptions is cli.Cli
 
-type Failure = bad_input(Text) | write_failed(Text)
+type Failure = no_curves | bad_input(Text) | write_failed(Text)
 
 fn read_logs(logs: Logs) -> Logbook {
   var logbook = Logbook.new()
@@ -40,9 +51,12 @@ fn read_logs(logs: Logs) -> Logbook {
   logbook
 }
 
-fn draw(logs: Logs) {
-  polar = Polar.of(read_logs(logs), Settings {})
-  io.print_error("{polar.rows} rows, {polar.used} used")
+fn draw(logs: Logs, options: DrawOptions) {
+  recipe = Recipe { min_samples: options.min_samples, percentile: options.percentile }
+  settings = Settings { band_width: options.band, tolerance: options.tolerance, recipe }
+  polar = Polar.of(read_logs(logs), settings)
+  io.print_error(report(polar).trim_end())
+  if polar.bands.is_empty() { fail Failure.no_curves }
 }
 
 fn print_sample(options: SampleOptions) {
@@ -57,10 +71,11 @@ fn report_error(exit_code: u8, message: Str) -> u8 {
 fn main() -> u8 {
   command = cli.read<Command>("polar") catch e { return cli.report(e) }
   match command {
-    :draw(logs) => draw(logs)
+    :draw(logs, options) => draw(logs, options)
     :sample(options) => print_sample(options)
   } catch failure {
     return match failure {
+      :no_curves => report_error(1, "no angle has enough steady samples, so nothing was drawn")
       :bad_input(message) => report_error(2, message)
       :write_failed(message) => report_error(3, message)
     }

@@ -3,15 +3,80 @@ import server/scenarios { CommandResult, run_command }
 
 const short_log = "time,bsp,aws,awa\n1,5.5,12,30\n2,5.5,,30\n"
 
+// A minute on each tack, in 10 knots of true wind at 45°. The boat makes 5 knots on starboard, and
+// 4.5 on port.
+fn two_tacks() -> Text {
+  rows =
+    List.filled_by(120, at => if at < 60 { "{at},5,13.99,30.36" } else { "{at},4.5,13.56,-31.43" })
+  "time,bsp,aws,awa\n{rows.join("\n")}\n"
+}
+
 fn with_tool(scene: fn()) {
-  files = [("short.csv", short_log.bytes), ("gps.csv", "time,sog,aws,awa\n".bytes)]
+  log = two_tacks()
+  files = [
+    ("short.csv", short_log.bytes),
+    ("gps.csv", "time,sog,aws,awa\n".bytes),
+    ("tacks.csv", log.bytes),
+  ]
+
   scenarios.run(main, autostart: false, files: files, scene)
 }
 
-test "rows are counted across files and standard input" with scenarios {
+test "the report on two tacks" with scenarios {
   with_tool(() => {
-    expect run_command("draw short.csv -", input: short_log)
-      == CommandResult { stderr: "4 rows, 0 used\n" }
+    result = run_command("draw tacks.csv")
+    expect result.exit_code == 0
+    expect result.stderr == """
+      Best angles to the true wind, with speeds in knots
+      Wind     Tack       Upwind  Speed   VMG  Downwind  Speed  VMG
+      8–12 kn  Port         *45°   4.50  3.18         –      –    –
+      8–12 kn  Starboard    *45°   5.00  3.54         –      –    –
+      * at the edge of the data, so a better angle may lie beyond it
+
+      Starboard minus port, in knots
+      Wind     Beating  Reaching  Running  Mean wind, P / S
+      8–12 kn    +0.50         –        –       10.0 / 10.0
+
+      Log rows
+      used                            70
+      near a gap or an end of a log   20
+      turning                         10
+      just before or after a turn     20
+      total                          120
+
+      """
+  })
+}
+
+test "with too little data, the rows of every log are still accounted for" with scenarios {
+  with_tool(() => {
+    expect run_command("draw short.csv -", input: short_log) == CommandResult {
+      exit_code: 1,
+      stderr: """
+        Log rows
+        used                           0
+        missing or unreadable value    2
+        repeat of an earlier row       1
+        near a gap or an end of a log  1
+        total                          4
+        polar: no angle has enough steady samples, so nothing was drawn
+
+        """,
+    }
+  })
+}
+
+test "each option reaches the analysis" with scenarios {
+  with_tool(() => {
+    expect run_command("draw tacks.csv --band 3").stderr.contains("9–12 kn")
+    expect run_command("draw tacks.csv --min-samples 35").exit_code == 0
+    expect run_command("draw tacks.csv --min-samples 36").exit_code == 1
+    expect not run_command("draw tacks.csv --tolerance 1000").stderr.contains("turning")
+    expect run_command("draw tacks.csv --min-samples 0").exit_code == 2
+
+    log = run_command("sample --hours 1").stdout
+    expect run_command("draw - --percentile 50", input: log).stderr
+      != run_command("draw -", input: log).stderr
   })
 }
 
@@ -29,7 +94,8 @@ test "a log that can't be read stops the run, and is named" with scenarios {
 test "the sample is a log that can be drawn" with scenarios {
   with_tool(() => {
     sample = run_command("sample --hours 1")
-    expect sample.exit_code == 0
-    expect run_command("draw -", input: sample.stdout).stderr.starts_with("3600 rows")
+    drawn = run_command("draw -", input: sample.stdout)
+    expect sample.exit_code == 0 and drawn.exit_code == 0
+    expect drawn.stderr.ends_with(" 3,600\n")
   })
 }

@@ -1,0 +1,93 @@
+// The results as tables of words and numbers.
+import unicode
+import ./best { Goal, best_angle }
+import ./polar { Band, Polar }
+import ./sides { PointOfSail, mean_lead }
+import ./units { Side, knots }
+
+const not_measured = "–"
+pub const edge_note = "at the edge of the data, so a better angle may lie beyond it"
+
+// The angle, the speed and the VMG.
+pub fn best_cells(band: Band, side: Side, goal: Goal) -> List<Text> {
+  best = best_angle(band.curve(side), goal) else return [not_measured, not_measured, not_measured]
+  edge = if best.is_at_edge { "*" } else { "" }
+  ["{edge}{best.angle}°", knots(best.speed).to_fixed(2), knots(best.vmg()).to_fixed(2)]
+}
+
+// Starboard's lead on each point of sail, and then the mean wind on each side.
+pub fn side_cells(band: Band) -> List<Text> {
+  leads =
+    PointOfSail.all.map(point => mean_lead(band, point).map(lead => signed(lead)) else not_measured)
+  winds = Side.all.map(
+    side => band.curve(side).mean_wind.map(wind => knots(wind).to_fixed(1)) else not_measured
+  )
+  leads + [winds.join(" / ")]
+}
+
+fn signed(speed: Int) -> Text {
+  digits = knots(speed.abs()).to_fixed(2)
+  if digits == "0.00" { digits } else if speed < 0 { "−{digits}" } else { "+{digits}" }
+}
+
+pub data Share { label: Text, rows: Size }
+
+// What became of the logs' rows. The first share is those that were used.
+pub fn account(polar: Polar) -> List<Share> {
+  claim result.sum(share => share.rows) == polar.rows
+
+  var shares: List<Share> = [Share { label: "used", rows: polar.used }]
+  for (reason, rows) in polar.rejected.by_reason() {
+    shares.push(Share { label: reason.label, rows })
+  }
+
+  shares
+}
+
+pub fn report(polar: Polar) -> Text {
+  if polar.bands.is_empty() { return account_table(polar) }
+
+  [best_table(polar), side_table(polar), account_table(polar)].join("\n")
+}
+
+fn best_table(polar: Polar) -> Text {
+  var rows: List<List<Text>> = [
+    ["Wind", "Tack", "Upwind", "Speed", "VMG", "Downwind", "Speed", "VMG"],
+  ]
+  for band in polar.bands {
+    for side in Side.all {
+      names: List<Text> = [band.title(), side.title]
+      rows.push(names + Goal.all.flat_map(goal => best_cells(band, side, goal)))
+    }
+  }
+
+  table = tabulate(rows, 2)
+  note = if table.contains("*") { "* {edge_note}\n" } else { "" }
+  "Best angles to the true wind, with speeds in knots\n{table}{note}"
+}
+
+fn side_table(polar: Polar) -> Text {
+  var rows: List<List<Text>> = [["Wind", "Beating", "Reaching", "Running", "Mean wind, P / S"]]
+  for band in polar.bands { rows.push([band.title()] + side_cells(band)) }
+  "Starboard minus port, in knots\n{tabulate(rows, 1)}"
+}
+
+fn account_table(polar: Polar) -> Text {
+  var rows = List<List<Text>>()
+  for share in account(polar) { rows.push([share.label, share.rows.with_commas()]) }
+  rows.push(["total", polar.rows.with_commas()])
+  "Log rows\n{tabulate(rows, 1)}"
+}
+
+// The first columns hold words, and the others hold numbers.
+fn tabulate(rows: [List<Text>], word_columns: Int) -> Text {
+  alignments = List.filled_by(rows[0].size, column => {
+    if column < word_columns { unicode.Align.left } else { unicode.Align.right }
+  })
+
+  unicode.format_table(rows, alignments)
+}
+
+test "a lead that rounds to nothing has no sign" {
+  expect [-4, 4, -126, 126].map(lead => signed(lead)) == ["0.00", "0.00", "−0.13", "+0.13"]
+}
