@@ -3,6 +3,7 @@ import cli
 import io
 import system
 import ./curve { Percentile, Recipe, SampleCount }
+import ./diagram { diagram }
 import ./log { Logbook }
 import ./polar { BandWidth, Polar, Settings }
 import ./report { report }
@@ -17,10 +18,12 @@ type Command =
 type Logs = List<cli.FileOrDash> where it.size > 0
 
 data DrawOptions {
-  band: BandWidth = 4,            // the width of a wind band, in knots
-  min_samples: SampleCount = 20,  // the fewest steady samples that a 5° sector needs
-  percentile: Percentile = 90,    // which of a sector's speeds counts as good
-  tolerance: Tolerance = 100,     // how much change counts as steady, in percent of the usual
+  out: cli.File?,                    // where to save the SVG, in place of printing it
+  title: Text = "Boat speed polar",  // the diagram's heading
+  band: BandWidth = 4,               // the width of a wind band, in knots
+  min_samples: SampleCount = 20,     // the fewest steady samples that a 5° sector needs
+  percentile: Percentile = 90,       // which of a sector's speeds counts as good
+  tolerance: Tolerance = 100,        // how much change counts as steady, in percent of the usual
 }
 
 data SampleOptions {
@@ -31,7 +34,7 @@ data SampleOptions {
 type Hours = Int where 1 <= it <= 1000
 
 Command is cli.Cli
-DrawOptions is cli.Cli
+DrawOptions is cli.Cli { out as "-o --out" }
 SampleOptions is cli.Cli
 
 type Failure = no_curves | bad_input(Text) | write_failed(Text)
@@ -52,16 +55,37 @@ fn read_logs(logs: Logs) -> Logbook {
 }
 
 fn draw(logs: Logs, options: DrawOptions) {
+  if options.out is some(out) { refuse_to_overwrite(logs, out) }
+
   recipe = Recipe { min_samples: options.min_samples, percentile: options.percentile }
   settings = Settings { band_width: options.band, tolerance: options.tolerance, recipe }
   polar = Polar.of(read_logs(logs), settings)
   io.print_error(report(polar).trim_end())
   if polar.bands.is_empty() { fail Failure.no_curves }
+
+  write(options.out?.path(), diagram(polar, settings, options.title))
+}
+
+// A file that ends in .csv is spared too, since `-o *.csv` would name a log that isn't an input.
+fn refuse_to_overwrite(logs: Logs, out: cli.File) {
+  is_input = logs.any(
+    log => log.path() is some(path) and io.is_same_file(path, out.path())
+  ) catch e {
+    fail Failure.bad_input(e.unquoted())
+  }
+
+  if is_input or out.text().lower_ascii().ends_with(".csv") {
+    fail Failure.bad_input("{out.text()}: the diagram can't be saved over a log")
+  }
 }
 
 fn print_sample(options: SampleOptions) {
-  log = simulator.practice_log(options.hours * 3600, options.seed)
-  io.with_stdout(add => add(log)) catch e { fail Failure.write_failed(e.unquoted()) }
+  write(none, simulator.practice_log(options.hours * 3600, options.seed))
+}
+
+// Prints the text if there's no path.
+fn write(path: Path?, text: Str) {
+  io.save_or_print(path, add => add(text)) catch e { fail Failure.write_failed(e.unquoted()) }
 }
 
 fn report_error(exit_code: u8, message: Str) -> u8 {

@@ -1,5 +1,5 @@
 // These tests run the real main on a simulated machine.
-import server/scenarios { CommandResult, run_command }
+import server/scenarios { CommandResult, check_all_or_nothing, read_file, run_command, write_file }
 
 const short_log = "time,bsp,aws,awa\n1,5.5,12,30\n2,5.5,,30\n"
 
@@ -97,5 +97,37 @@ test "the sample is a log that can be drawn" with scenarios {
     drawn = run_command("draw -", input: sample.stdout)
     expect sample.exit_code == 0 and drawn.exit_code == 0
     expect drawn.stderr.ends_with(" 3,600\n")
+  })
+}
+
+test "the diagram is printed, or else saved" with scenarios {
+  with_tool(() => {
+    printed = run_command("draw tacks.csv --title 'Wind & Water'").stdout
+    expect printed.starts_with("<svg") and printed.contains(">Wind &amp; Water</text>")
+    expect run_command("draw tacks.csv --title 'Wind & Water' -o polar.svg").stdout == ""
+    expect read_file("polar.svg") == printed
+    expect run_command("draw tacks.csv -o nowhere/polar.svg").exit_code == 3
+  })
+}
+
+test "an earlier diagram is replaced by a whole new one, or not at all" with scenarios {
+  with_tool(() => {
+    write_file("polar.svg", "earlier")
+    expect run_command("draw short.csv -o polar.svg").exit_code == 1
+    expect read_file("polar.svg") == "earlier"
+    check_all_or_nothing("draw tacks.csv -o polar.svg")
+  })
+}
+
+test "a log is never overwritten" with scenarios {
+  with_tool(() => {
+    write_file("day.log", two_tacks())
+    expect run_command("draw day.log -o ./day.log") == CommandResult {
+      exit_code: 2,
+      stderr: "polar: ./day.log: the diagram can't be saved over a log\n",
+    }
+
+    expect run_command("draw -o short.csv tacks.csv").exit_code == 2
+    expect read_file("day.log") == two_tacks() and read_file("short.csv") == short_log
   })
 }

@@ -9,7 +9,7 @@ const reach = 5s
 const settling_time = 15s
 const least_boat_speed = knot / 2
 const least_wind_speed = 2 * knot
-const closest_sailing_angle = 25
+pub const closest_sailing_angle = 25
 
 // A single reading may stray this many times as far as an average may.
 const spike_factor = 3

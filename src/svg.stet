@@ -26,11 +26,18 @@ pub fn text(at: Point, words: Str, pen: Pen) -> Html {
     """
 }
 
+fn path(points: [Point]) -> Text {
+  points.map(point => "{pixels(point.x)},{pixels(point.y)}").join(" ")
+}
+
+pub fn polygon(points: [Point], fill: Str) -> Html {
+  "<polygon points=\"{path(points)}\" fill=\"{fill}\"/>\n"
+}
+
 pub fn line(points: [Point], color: Str, width: F64) -> Html {
   // A lone point is written twice, so that the line's round ends make a dot of it.
   drawn = if points.size == 1 { points + points } else { copy points }
-  path = drawn.map(point => "{pixels(point.x)},{pixels(point.y)}").join(" ")
-  "<polyline points=\"{path}\" fill=\"none\" stroke=\"{color}\" stroke-width=\"{width}\"/>\n"
+  "<polyline points=\"{path(drawn)}\" fill=\"none\" stroke=\"{color}\" stroke-width=\"{width}\"/>\n"
 }
 
 pub fn circle(

@@ -1,0 +1,129 @@
+// The circular grid and the curves on it. The boat is in the middle with its bow up, so a point's
+// direction is where the true wind comes from, and its distance is the boat's speed.
+import markup
+import ./polar { Band }
+import ./steady { closest_sailing_angle }
+import ./svg { Pen, Point }
+import ./units { Side, knot }
+
+const center = Point { x: 490.0, y: 570.0 }
+const radius = 400.0
+
+// The speed between one ring and the next, and how many rings there are.
+pub data Scale { step: Int, rings: Int }
+
+// The fewest rings, at a round step, that leave some room outside every curve.
+pub fn Scale.fitting(bands: [Band]) -> Scale {
+  var fastest = 0
+  for band in bands {
+    for side in Side.all {
+      for angle in 0..=180 {
+        fastest = max(fastest, band.curve(side).speed_at(angle) else 0)
+      }
+    }
+  }
+
+  step = knot * ([1, 2, 5].first_where(size => fastest < 10 * size * knot) else 10)
+  Scale { step, rings: (fastest + step / 4) / step + 1 }
+}
+
+pub fn Scale.place(self, side: Side, angle: Int, speed: Int) -> Point {
+  from_center(side, angle, radius * F64(speed) / F64(@step * @rings))
+}
+
+fn from_center(side: Side, angle: Int, distance: F64) -> Point {
+  radians = F64(if side == :port { -angle } else { angle }).to_radians()
+  Point { x: center.x + distance * radians.sin(), y: center.y - distance * radians.cos() }
+}
+
+pub fn dial(bands: [Band]) -> List<Html> {
+  scale = Scale.fitting(bands)
+  var shapes = grid(scale) + ring_labels(scale) + boat()
+  for index, band in bands {
+    color = svg.band_color(index, bands.size)
+    for side in Side.all { shapes.push(curve(band, side, scale, color)) }
+  }
+
+  shapes
+}
+
+fn curve(band: Band, side: Side, scale: Scale, color: Str) -> Html {
+  speeds: List<Int?> =
+    List.filled_by(181, angle => band.curve(side).speed_at(angle).map(speed => Int(speed)))
+  lines = svg.broken_line(speeds, color, 3.0, (angle, speed) => scale.place(side, angle, speed))
+  dots = band.curve(side).marks.map(mark => {
+    svg.circle(scale.place(side, mark.angle, mark.speed), 2.2, "{color}70")
+  })
+
+  svg.group("{band.title()}, {side.name} tack", dots + lines)
+}
+
+fn grid(scale: Scale) -> List<Html> {
+  var shapes: List<Html> = [svg.circle(center, radius, "#f7fafc"), no_go_zone()]
+  for ring in 1..=scale.rings {
+    shapes.push(svg.circle(center, radius * F64(ring) / F64(scale.rings), "none", svg.rule))
+  }
+
+  for side in Side.all {
+    for angle in 0..=180 by 10 {
+      if side == :port and angle % 180 == 0 { continue }
+      shapes.extend(spoke(side, angle))
+    }
+
+    color = if side == :port { "#b3261e" } else { "#1b7a3d" }
+    corner = from_center(side, 45, radius + 130.0)
+    shapes.push(svg.text(corner, "{side.title} tack", Pen {
+      size: 18,
+      color,
+      anchor: :middle,
+      is_bold: true,
+    }))
+  }
+
+  shapes.push(svg.circle(center, radius, "none", svg.muted, 1.5))
+  shapes
+}
+
+fn spoke(side: Side, angle: Int) -> List<Html> {
+  is_major = angle % 30 == 0
+  ends = [from_center(side, angle, 36.0), from_center(side, angle, radius + 6.0)]
+  pen = Pen {
+    size: if is_major { 15 } else { 12 },
+    color: svg.muted,
+    anchor: :middle,
+    is_bold: is_major,
+  }
+
+  [
+    svg.line(ends, svg.rule, if is_major { 1.2 } else { 0.6 }),
+    svg.text(from_center(side, angle, radius + 26.0), "{angle}°", pen),
+  ]
+}
+
+fn no_go_zone() -> Html {
+  var outline: List<Point> = [center]
+  for angle in -closest_sailing_angle..=closest_sailing_angle {
+    outline.push(from_center(:starboard, angle, radius))
+  }
+
+  svg.polygon(outline, "#e9eff4")
+}
+
+// These go up the middle of the no-go zone, where no curve can cover them.
+fn ring_labels(scale: Scale) -> List<Html> {
+  List.filled_by(scale.rings, index => {
+    speed = (index + 1) * scale.step
+    ring = scale.place(:starboard, 0, speed)
+    svg.text(Point { x: ring.x + 4.0, y: ring.y + 10.0 }, "{speed / knot} kn", Pen {
+      size: 12,
+      color: svg.muted,
+    })
+  })
+}
+
+fn boat() -> List<Html> {
+  half = [(0.0, -21.0), (4.0, -14.0), (6.5, -6.0), (7.5, 2.0), (7.0, 10.0), (5.5, 17.0)]
+  starboard = half.map(((x, y)) => Point { x: center.x + x, y: center.y + y })
+  port = half.reversed().map(((x, y)) => Point { x: center.x - x, y: center.y + y })
+  [svg.polygon(starboard + port, svg.ink)]
+}

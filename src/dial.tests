@@ -1,0 +1,30 @@
+import ./samples { curve_over }
+
+fn band_at(speed: Int) -> Band {
+  Band {
+    low: 8,
+    high: 12,
+    port: curve_over([(40, 50), (60, 90)], _ => speed),
+    starboard: curve_over([], _ => speed),
+  }
+}
+
+test "the rings are round numbers, and reach past the fastest curve" {
+  expect Scale.fitting([band_at(500)]) == Scale { step: 1000, rings: 1 }
+  expect Scale.fitting([band_at(7500), band_at(3000)]) == Scale { step: 1000, rings: 8 }
+  expect Scale.fitting([band_at(8000)]) == Scale { step: 1000, rings: 9 }
+  expect Scale.fitting([band_at(23_000)]) == Scale { step: 5000, rings: 5 }
+  expect Scale.fitting([band_at(90_000)]) == Scale { step: 10_000, rings: 10 }
+}
+
+test "upwind is up, and port is on the left" {
+  scale = Scale { step: 1000, rings: 8 }
+  expect scale.place(:starboard, 0, 8000) == Point { x: 490.0, y: 170.0 }
+  expect scale.place(:port, 90, 4000) == Point { x: 290.0, y: 570.0 }
+}
+
+test "a curve with a gap is two lines, and a side with no samples is none" {
+  scale = Scale { step: 1000, rings: 8 }
+  expect curve(band_at(5000), :port, scale, "red").text().count("<polyline") == 2
+  expect curve(band_at(5000), :starboard, scale, "red").text().count("<polyline") == 0
+}
