@@ -59,11 +59,12 @@ pub fn Curve.fit(samples: [Sample], recipe: Recipe) -> Curve {
     if mark is some(found) { used += found.samples }
   }
 
+  fits = List.filled_by(181, angle => fit_at(marks, angle))
   Curve {
     marks: marks.filter_map(mark => mark),
     used,
     mean_wind: mean_wind(samples.filter(sample => marks[sector_of(sample.angle)] is not none)),
-    speeds: List.filled_by(181, angle => fitted_speed(marks, angle)),
+    speeds: List.filled_by(181, angle => capped_speed(fits, angle)),
   }
 }
 
@@ -103,8 +104,12 @@ fn mark_of(samples: [Sample], sector: Sector, recipe: Recipe) -> Mark? {
 // The position of a percentile in a sorted list, by the nearest-rank method.
 fn rank(size: Size, percentile: Percentile) -> Int { (size * percentile).ceil_div(100) - 1 }
 
+// A smooth line can overshoot the marks, so it comes with a ceiling: the fastest mark in this
+// sector and the two beside it.
+data Fit { speed: F64, ceiling: Speed }
+
 // A curve runs from the first mark of a run to the last, and no further.
-fn fitted_speed(marks: [Mark?], angle: Angle) -> Speed? {
+fn fit_at(marks: [Mark?], angle: Angle) -> Fit? {
   require marks.size == sector_count
 
   sector = sector_of(angle)
@@ -114,9 +119,26 @@ fn fitted_speed(marks: [Mark?], angle: Angle) -> Speed? {
   if angle < own.angle and below is none { return none }
   if angle > own.angle and above is none { return none }
 
-  // A fitted line can overshoot, and the curve mustn't promise what the marks here don't.
-  ceiling = max(own.speed, max((below else own).speed, (above else own).speed))
-  smooth(run_around(marks, sector), angle).round().to_int_clamped(0, ceiling)
+  Fit {
+    speed: smooth(run_around(marks, sector), angle),
+    ceiling: max(own.speed, max((below else own).speed, (above else own).speed)),
+  }
+}
+
+// Cutting off an overshoot would leave a corner, which could pass for a best angle. So the curve
+// around it is eased down too.
+fn capped_speed(fits: [Fit?], angle: Angle) -> Speed? {
+  own = try fits[angle]
+  var easing = 0.0
+  for direction in [-1, 1] {
+    var at = Int(angle)
+    while fits.get(at) is some(some(fit)) {
+      easing = max(easing, (fit.speed - F64(fit.ceiling)) * nearness(at, angle))
+      at += direction
+    }
+  }
+
+  (own.speed - easing).round().to_int_clamped(0, own.ceiling)
 }
 
 fn mark_at(marks: [Mark?], sector: Int) -> Mark? { try marks.get(sector) }
@@ -145,9 +167,13 @@ fn smooth(run: [Mark], angle: Angle) -> F64 {
   mean_speed + trend / spread * (F64(angle) - mean_angle)
 }
 
-// Speed changes quickly with angle when close-hauled and slowly off the wind, so the smoothing
-// widens from 5° at a wind angle of 40° to 12° on a run.
 fn weight(mark: Mark, angle: Angle) -> F64 {
-  distance = F64(mark.angle - angle) / (3.0 + F64(angle) / 20.0)
-  F64(mark.samples).sqrt() * (-0.5 * distance * distance).exp()
+  F64(mark.samples).sqrt() * nearness(mark.angle, angle)
+}
+
+// A bell curve around `angle`. Speed changes quickly with angle when close-hauled and slowly off
+// the wind, so it widens from 5° at a wind angle of 40° to 12° on a run.
+fn nearness(other: Int, angle: Angle) -> F64 {
+  distance = F64(other - angle) / (3.0 + F64(angle) / 20.0)
+  (-0.5 * distance * distance).exp()
 }

@@ -43,6 +43,17 @@ test "smoothing irons out a zigzag" {
   }
 }
 
+test "a slow patch pulls the curve down to it, without a corner" {
+  curve = curve_over([(110, 180)], angle => if 140 <= angle <= 150 { 5000 } else { 6000 })
+  speeds = List.filled_by(71, at => curve.speed_at(110 + at) else panic("the curve has no gap"))
+  expect speeds[35] <= 5000
+
+  // A plain cut would change the slope by over 300 in one degree.
+  for at in 2..speeds.size {
+    expect (speeds[at] - 2 * speeds[at - 1] + speeds[at - 2]).abs() < 20
+  }
+}
+
 test "smoothing doesn't reach across a gap" {
   curve = curve_over([(100, 110), (120, 130)], angle => if angle < 115 { 4000 } else { 9000 })
   expect curve.speed_at(110) == 4000 and curve.speed_at(120) == 9000
