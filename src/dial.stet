@@ -1,6 +1,8 @@
 // The circular grid and the curves on it. The boat is in the middle with its bow up, so a point's
 // direction is where the true wind comes from, and its distance is the boat's speed.
 import markup
+import ./best { Best, Goal, best_angle }
+import ./labels { place_labels }
 import ./polar { Band }
 import ./steady { closest_sailing_angle }
 import ./svg { Pen, Point }
@@ -8,6 +10,7 @@ import ./units { Side, knot }
 
 const center = Point { x: 490.0, y: 570.0 }
 const radius = 400.0
+const face = "#f7fafc"
 
 // The speed between one ring and the next, and how many rings there are.
 pub data Scale { step: Int, rings: Int }
@@ -44,7 +47,68 @@ pub fn dial(bands: [Band]) -> List<Html> {
     for side in Side.all { shapes.push(curve(band, side, scale, color)) }
   }
 
+  shapes + best_markers(bands, scale)
+}
+
+data Marker { at: Point, best: Best, color: Text, title: Text }
+
+fn markers(bands: [Band], scale: Scale) -> List<Marker> {
+  var found = List<Marker>()
+  for index, band in bands {
+    for side in Side.all {
+      for goal in Goal.all {
+        best = best_angle(band.curve(side), goal) else continue
+        found.push(Marker {
+          at: scale.place(side, best.angle, best.speed),
+          best,
+          color: svg.band_color(index, bands.size),
+          title: "{band.title()}, {side.name} tack, best {goal.name}: {best.angle}°",
+        })
+      }
+    }
+  }
+
+  found
+}
+
+fn best_markers(bands: [Band], scale: Scale) -> List<Html> {
+  found = markers(bands, scale)
+  spots = place_labels(found.map(marker => marker.at), curve_points(bands, scale))
+  var shapes = List<Html>()
+  for index, marker in found {
+    pen = Pen { size: 13, color: marker.color, anchor: :middle, is_bold: true }
+    shapes.push(svg.group(marker.title, [
+      svg.line([marker.at, spots[index]], marker.color, 0.8),
+      svg.box(Point { x: spots[index].x - 14.0, y: spots[index].y - 7.0 }, 28.0, 14.0, face),
+      svg.text(spots[index], "{marker.best.angle}°", pen),
+      best_symbol(marker.at, marker.color, marker.best.is_at_edge),
+    ]))
+  }
+
   shapes
+}
+
+pub fn best_symbol(at: Point, color: Str, is_at_edge: Bool) -> Html {
+  if is_at_edge {
+    svg.circle(at, 5.0, svg.paper, color, 2.2)
+  } else {
+    svg.circle(at, 6.5, color, svg.paper, 1.5)
+  }
+}
+
+fn curve_points(bands: [Band], scale: Scale) -> List<Point> {
+  var points = List<Point>()
+  for band in bands {
+    for side in Side.all {
+      for angle in 0..=180 {
+        if band.curve(side).speed_at(angle) is some(speed) {
+          points.push(scale.place(side, angle, speed))
+        }
+      }
+    }
+  }
+
+  points
 }
 
 fn curve(band: Band, side: Side, scale: Scale, color: Str) -> Html {
@@ -59,7 +123,7 @@ fn curve(band: Band, side: Side, scale: Scale, color: Str) -> Html {
 }
 
 fn grid(scale: Scale) -> List<Html> {
-  var shapes: List<Html> = [svg.circle(center, radius, "#f7fafc"), no_go_zone()]
+  var shapes: List<Html> = [svg.circle(center, radius, face), no_go_zone()]
   for ring in 1..=scale.rings {
     shapes.push(svg.circle(center, radius * F64(ring) / F64(scale.rings), "none", svg.rule))
   }

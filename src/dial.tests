@@ -28,3 +28,10 @@ test "a curve with a gap is two lines, and a side with no samples is none" {
   expect curve(band_at(5000), :port, scale, "red").text().count("<polyline") == 2
   expect curve(band_at(5000), :starboard, scale, "red").text().count("<polyline") == 0
 }
+
+test "a best angle is marked on its curve, and nowhere if it wasn't measured" {
+  scale = Scale { step: 1000, rings: 8 }
+  found = markers([band_at(5000)], scale)
+  expect found.map(marker => marker.title) == ["8–12 kn, port tack, best upwind: 40°"]
+  expect found[0].at == scale.place(:port, 40, 5000) and found[0].best.is_at_edge
+}
