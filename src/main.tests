@@ -131,3 +131,12 @@ test "a log is never overwritten" with scenarios {
     expect read_file("day.log") == two_tacks() and read_file("short.csv") == short_log
   })
 }
+
+test "the diagram lists the best angles and the account of rows" with scenarios {
+  with_tool(() => {
+    picture = run_command("draw tacks.csv").stdout
+    for words in ["8–12 kn", "*45°", "3.18", "3.54", "Log rows: 120", "used", "70", "turning"] {
+      expect picture.contains(">{words}</text>")
+    }
+  })
+}
