@@ -1,14 +1,15 @@
 // The column beside the grid: the best angles, the comparison of the sides and the account of rows.
 import markup
 import ./best { Goal }
+import ./lead_chart { lead_chart, plot_height }
 import ./polar { Band, Polar }
-import ./report { account, best_cells }
+import ./report { account, best_cells, side_cells, side_headings }
 import ./svg { Pen, Point }
 import ./units { Side }
 
 const left = 1000.0
 const width = 500.0
-const row_height = 19.0
+const row_height = 21.0
 
 const cell = Pen { size: 13 }
 const caption = Pen { size: 12, color: svg.muted }
@@ -19,6 +20,7 @@ pub type Column { pub readonly shapes: List<Html>, pub readonly y: F64 }
 pub fn Column.of(polar: Polar) -> Column {
   var column = Column { shapes: [], y: 104.0 }
   column.add_best_angles(polar.bands)
+  column.add_sides(polar.bands)
   column.add_account(polar)
   column
 }
@@ -71,6 +73,23 @@ fn Column.add_best_angles(edit self, bands: [Band]) {
   }
 
   @write(0.0, "Speeds are in knots. VMG is the progress straight upwind or downwind.", caption)
+}
+
+fn Column.add_sides(edit self, bands: [Band]) {
+  edges = [200.0, 280.0, 360.0, width]
+  @y += 8.0
+  @add_heading("Starboard minus port, in knots")
+  @shapes.extend(lead_chart(bands, Point { x: left, y: @y }, width))
+  @y += plot_height + 38.0
+  @write(0.0, "True wind", caption)
+  @add_row(edges, side_headings(), caption)
+  @add_rule(@y - row_height / 2.0, svg.rule)
+  for index, band in bands {
+    @write_band(band, svg.band_color(index, bands.size))
+    @add_row(edges, side_cells(band), cell)
+  }
+
+  @y -= 10.0
 }
 
 fn Column.add_account(edit self, polar: Polar) {

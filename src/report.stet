@@ -15,6 +15,10 @@ pub fn best_cells(band: Band, side: Side, goal: Goal) -> List<Text> {
   ["{edge}{best.angle}°", knots(best.speed).to_fixed(2), knots(best.vmg()).to_fixed(2)]
 }
 
+pub fn side_headings() -> List<Text> {
+  PointOfSail.all.map(point => copy point.title) + ["Mean wind, P / S"]
+}
+
 // Starboard's lead on each point of sail, and then the mean wind on each side.
 pub fn side_cells(band: Band) -> List<Text> {
   leads =
@@ -67,7 +71,7 @@ fn best_table(polar: Polar) -> Text {
 }
 
 fn side_table(polar: Polar) -> Text {
-  var rows: List<List<Text>> = [["Wind", "Beating", "Reaching", "Running", "Mean wind, P / S"]]
+  var rows: List<List<Text>> = [["Wind"] + side_headings()]
   for band in polar.bands { rows.push([band.title()] + side_cells(band)) }
   "Starboard minus port, in knots\n{tabulate(rows, 1)}"
 }
