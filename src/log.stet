@@ -80,6 +80,13 @@ fn Logbook.add_row(edit self, layout: Layout, line: Str) {
   _ = @seen.add(reading)
 }
 
+// Whether the text begins with a log's header.
+pub fn is_log(text: Str) -> Bool {
+  header = text.lines().first_where(line => not line.is_blank()) else return false
+  _ = layout_of(header) catch _ { return false }
+  true
+}
+
 fn layout_of(header: Str) -> Layout {
   separator = csv.guess_separator(header)
   names =

@@ -4,7 +4,7 @@ import io
 import system
 import ./curve { Percentile, Recipe, SampleCount }
 import ./diagram { diagram }
-import ./log { Logbook }
+import ./log { Logbook, is_log }
 import ./polar { BandWidth, Polar, Settings }
 import ./report { report }
 import ./simulator
@@ -55,8 +55,6 @@ fn read_logs(logs: Logs) -> Logbook {
 }
 
 fn draw(logs: Logs, options: DrawOptions) {
-  if options.out is some(out) { refuse_to_overwrite(logs, out) }
-
   recipe = Recipe { min_samples: options.min_samples, percentile: options.percentile }
   settings = Settings { band_width: options.band, tolerance: options.tolerance, recipe }
   polar = Polar.of(read_logs(logs), settings)
@@ -66,16 +64,20 @@ fn draw(logs: Logs, options: DrawOptions) {
   write(options.out?.path(), diagram(polar, settings, options.title))
 }
 
-// A file that ends in .csv is spared too, since `-o *.csv` would name a log that isn't an input.
-fn refuse_to_overwrite(logs: Logs, out: cli.File) {
-  is_input = logs.any(
-    log => log.path() is some(path) and io.is_same_file(path, out.path())
-  ) catch e {
-    fail Failure.bad_input(e.unquoted())
+// This goes by what the file holds, since a log may come by standard input, and `-o *.csv` names
+// one that isn't an input at all.
+fn refuse_to_overwrite_log(path: Path) {
+  holds_log = {
+    io.stat(path) is some(stat)
+      and stat.kind is :file
+      and stat.size > 0
+      and is_log(io.read(path).utf8_lossy())
+  } catch e {
+    fail Failure.write_failed(e.unquoted())
   }
 
-  if is_input or out.text().lower_ascii().ends_with(".csv") {
-    fail Failure.bad_input("{out.text()}: the diagram can't be saved over a log")
+  if holds_log {
+    fail Failure.bad_input("--out names a log, which would be overwritten")
   }
 }
 
@@ -85,6 +87,7 @@ fn print_sample(options: SampleOptions) {
 
 // Prints the text if there's no path.
 fn write(path: Path?, text: Str) {
+  if path is some(file) { refuse_to_overwrite_log(file) }
   io.save_or_print(path, add => add(text)) catch e { fail Failure.write_failed(e.unquoted()) }
 }
 

@@ -122,12 +122,10 @@ test "an earlier diagram is replaced by a whole new one, or not at all" with sce
 test "a log is never overwritten" with scenarios {
   with_tool(() => {
     write_file("day.log", two_tacks())
-    expect run_command("draw day.log -o ./day.log") == CommandResult {
-      exit_code: 2,
-      stderr: "polar: ./day.log: the diagram can't be saved over a log\n",
-    }
-
-    expect run_command("draw -o short.csv tacks.csv").exit_code == 2
+    arguments = each("day.log -o ./day.log", "- -o day.log", "-o short.csv tacks.csv")
+    result = run_command("draw {arguments}", input: two_tacks())
+    expect result.exit_code == 2
+    expect result.stderr.ends_with("polar: --out names a log, which would be overwritten\n")
     expect read_file("day.log") == two_tacks() and read_file("short.csv") == short_log
   })
 }
