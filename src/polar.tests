@@ -1,3 +1,5 @@
+import ./best { best_angle }
+import ./sides { mean_lead }
 import ./simulator { ideal_speed, practice_log }
 import ./units { Speed, knots }
 
@@ -42,4 +44,21 @@ test "the simulated boat's real speeds are found again" {
 
     expect band.curve(side).marks.size >= 25
   }
+}
+
+test "the simulated boat's best angle and its slow side are found again" {
+  var logbook = Logbook.new()
+  logbook.add_log(practice_log(48 * 3600, 2))
+  polar = Polar.of(logbook, Settings {})
+  band = polar.bands.first_where(band => band.low == 12) else panic("the breeze passes 12 knots")
+
+  real_best = List
+      .filled_by(90, angle => F64(angle))
+      .find_max_by(angle => ideal_speed(14.0, angle) * angle.to_radians().cos())
+    else panic("the list isn't empty")
+  expect best_angle(band.starboard, :upwind) is some(best) and (best.angle - real_best).abs() <= 2
+
+  // Port is 4% slower to windward, at about 6 knots, and no slower on a run.
+  expect mean_lead(band, :beating) is some(beating) and 140 < beating < 340
+  expect mean_lead(band, :running) is some(running) and running.abs() < 100
 }

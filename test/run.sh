@@ -23,3 +23,13 @@ expect_text err 'no such file or folder'
 
 expect_exit 0 "$PROGRAM" --help
 expect_text out usage
+
+# The longest sample, which is more than most teams sail in a year.
+"$PROGRAM" sample --hours 1000 > season.csv
+expect_exit 0 "$PROGRAM" draw season.csv -o season.svg
+expect_text season.svg 'Log rows: 3,600,000'
+
+# A thousand rows a second, so that each reading has ten thousand neighbors.
+awk 'BEGIN { print "time,bsp,aws,awa"; for (i = 0; i < 500000; i++) printf "%.3f,6,10,53\n", i / 1000 }' > fast.csv
+expect_exit 0 "$PROGRAM" draw fast.csv
+expect_text out '>480,000<'
