@@ -79,7 +79,7 @@ fn best_markers(bands: [Band], scale: Scale) -> List<Html> {
     pen = Pen { size: 13, color: marker.color, anchor: :middle, is_bold: true }
     shapes.push(svg.group(marker.title, [
       svg.line([marker.at, spots[index]], marker.color, 0.8),
-      svg.box(Point { x: spots[index].x - 14.0, y: spots[index].y - 7.0 }, 28.0, 14.0, face),
+      svg.box(Point { x: spots[index].x - 14.0, y: spots[index].y - 7.0 }, 28.0, 14.0, "{face}b0"),
       svg.text(spots[index], "{marker.best.angle}°", pen),
       best_symbol(marker.at, marker.color, marker.best.is_at_edge),
     ]))
