@@ -5,6 +5,7 @@ SPEC.md is a short brief, so these were decided without the owner.
 
 - **What do the team's logs look like?** Taken to be CSV with a header, in knots and degrees, with a row at least every 5 seconds. NMEA sentences aren't read.
 - **Are the instruments calibrated?** Taken to be. Nothing corrects for leeway, heel, mast height or a crooked vane, so a difference between the sides may be the instruments' and not the boat's.
+- **Do the logs hold only sailing?** Taken to. A tow or an engine is noticed only in a calm or head to wind, and an instrument that's stuck on one value looks steady.
 - **How few samples are too few?** Fewer than 20 in a 5° sector, for one wind band and one side. A sample is a row, so a team that logs ten rows a second should ask for more.
 - **What is a good achievable speed?** The 90th percentile of a sector's steady speeds.
 - **May a best angle be at the very end of a curve?** Yes, since the end was measured. But it's marked differently, because a better angle may lie just beyond it.
@@ -17,3 +18,24 @@ SPEC.md is a short brief, so these were decided without the owner.
 5. Turns, and the time it takes to settle after them, never shape a curve.
 6. The two sides are compared only at angles that were measured on both.
 7. A log is never overwritten.
+
+## Other rules
+- Each line is one row, so a quoted cell can't hold a line break. A row with more or fewer cells than the header is malformed.
+- A column's name may be in any case, with spaces, hyphens or underscores. Where commas don't separate the cells, they may be decimal marks.
+- A speed below 0 or above 90 knots is impossible, and is taken for an instrument's error code.
+- A row is a repeat if it has the time of the last row kept, or the time and all three values of any earlier row in any log.
+- Rows aren't sorted. A silence of over 5 seconds, or a clock that goes back, is a gap. The 15 seconds after a gap and the 5 before it are rejected, and so are those at the ends of a log, unless the next log carries straight on.
+- A row is judged by comparing the average of the 5 seconds before it with that of the 5 seconds after. `--tolerance` scales these limits:
+  - It's turning if the true wind angle differs by over 10°. So a sharp wind shift counts as a turn, and a turn slower than about 1.7° a second doesn't. The 5 seconds before a turn and the 15 after are rejected too.
+  - It's speeding up or slowing down if the boat's speed differs by over 0.3 knots and over 5%.
+  - It's a gust or a lull if the true wind's speed differs by over 1.5 knots and over 15%.
+  - It's a spike if the row itself is further from the average of the whole 10 seconds than three times any of those limits.
+- A row is also rejected if the boat makes under 0.5 knots, the true wind is under 2 knots, or the wind is less than 25° off the bow.
+- A steady row stands for the averages of its 10 seconds, and not for its own values.
+- A rejected row is counted under the first reason that applies, in the order that the report lists them. Steady rows in a sector with too few are rejected too.
+- A wind band includes its lower limit and not its upper one. Speeds aren't adjusted for the wind within a band, so a good speed tends to belong to the top of it. Each side's mean wind is shown, since more wind would pass for a faster side.
+- Sectors are centered on multiples of 5°. A sector's speed is placed at the median angle of the samples that reached it, and a curve ends there. A full sector with no full neighbor is a dot.
+- The best upwind angle is sought up to 70°, and the best downwind angle from 110°. One at either of those limits is hollow, and one at 180° isn't, unless it stands alone. A tie goes to the angle nearer the bow.
+- In the comparison of the sides, beating is up to 60°, running is from 130°, and reaching is between them.
+- If there's nothing to draw, the rows are still accounted for, and no file is written.
+- `--out` refuses any file that begins with a log's header.
