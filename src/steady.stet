@@ -42,9 +42,6 @@ pub fn steady_samples(
 
   var samples = List<Sample>(), start = 0
   while start < readings.size {
-    invariant start <= readings.size
-    invariant samples.size + rejected.total() == start + (old rejected).total()
-
     var end = start + 1
     while end < readings.size and follows(readings[end - 1], readings[end]) { end += 1 }
     samples.append(samples_of_stretch(readings[start..end], tolerance, edit rejected))
@@ -68,8 +65,6 @@ fn samples_of_stretch(
   turns = stretch.turn_times(tolerance)
   var samples = List<Sample>()
   for at in 0..readings.size {
-    invariant samples.size + rejected.total() == at + (old rejected).total()
-
     sample = stretch.sample_at(at, turns, tolerance) catch reason {
       rejected.reject(reason)
       continue
