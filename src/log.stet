@@ -49,13 +49,17 @@ pub fn Logbook.new() -> Logbook {
   Logbook { rows: 0, readings: [], rejected: Tally.new(), seen: Set() }
 }
 
-// Every line that isn't blank is a row, apart from the first, which is the header.
-pub fn Logbook.add_log(edit self, text: Str) {
-  claim if succeeds {
-    @rows == old @rows + text.lines().count(line => not line.is_blank()) - 1
-  }
+// Only spaces and tabs make a line empty. One of other invisible characters is a damaged row, which
+// has to be counted.
+fn filled_lines(text: Str) -> List<Str> {
+  text.trim_prefix("\u{feff}").lines().filter(line => not line.trim().is_empty())
+}
 
-  lines = text.lines().filter(line => not line.is_blank())
+// Every line that isn't empty is a row, apart from the first, which is the header.
+pub fn Logbook.add_log(edit self, text: Str) {
+  claim if succeeds { @rows == old @rows + filled_lines(text).size - 1 }
+
+  lines = filled_lines(text)
   header = lines.first() else fail HeaderError.empty
   layout = layout_of(header)
   for line in lines[1..] { @add_row(layout, line) }
@@ -82,7 +86,7 @@ fn Logbook.add_row(edit self, layout: Layout, line: Str) {
 
 // Whether the text begins with a log's header.
 pub fn is_log(text: Str) -> Bool {
-  header = text.lines().first_where(line => not line.is_blank()) else return false
+  header = filled_lines(text).first() else return false
   _ = layout_of(header) catch _ { return false }
   true
 }

@@ -20,6 +20,7 @@ test "columns are found by name, whatever the spreadsheet's habits" {
     "time,bsp,aws,awa\n7,5.5,12,-30",
     "\u{feff}UTC,STW,AWS,AWA\r\n\r\n7,5.5,12,330\r\n",
     "AWA, crew ,Apparent Wind Speed, boat_speed ,Time\n -30 ,\"Ann, Bo\",12, 5.5 ,7\n",
+    "\u{feff}\ntime,bsp,aws,awa\n7,5.5,12,-30",
     "time;bsp;aws;awa\n7,0;5,5;12;-30\n",
     "time\tbsp\taws\tawa\n7\t5.5\t12\t-30\n",
   )
@@ -36,6 +37,9 @@ test "a time is a timestamp, a time of day or a number of seconds" {
 test "a bad row is rejected for its reason, and the next row is still read" {
   (row, reason) = each(
     ("1,5.5,12", Reason.malformed),
+    ("\u{200d}", Reason.malformed),
+    ("\u{feff}", Reason.malformed),
+    ("\u{0}\u{0}", Reason.malformed),
     ("1,5,5,12,30", Reason.malformed),
     ("1,\"5.5,12,30", Reason.malformed),
     ("noon,5.5,12,30", Reason.bad_time),
