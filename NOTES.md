@@ -38,4 +38,4 @@ SPEC.md is a short brief, so these were decided without the owner.
 - The best upwind angle is sought up to 70°, and the best downwind angle from 110°. One at either of those limits is hollow, and one at 180° isn't, unless it stands alone. A tie goes to the angle nearer the bow.
 - In the comparison of the sides, beating is up to 60°, running is from 130°, and reaching is between them.
 - If there's nothing to draw, the rows are still accounted for, and no file is written.
-- `--out` refuses any file that begins with a log's header.
+- `--out` replaces a file only if it's empty or an earlier diagram, which begins with `<svg` and ends with `</svg>`. Any other file may be a log, even if this program can't read it, so it's refused with exit code 2.

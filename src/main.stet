@@ -9,6 +9,14 @@ import ./polar { BandWidth, Polar, Settings }
 import ./report { report }
 import ./simulator
 import ./steady { Tolerance }
+import ./svg
+
+// There's one way to write a file, and it's only taken once that file is known not to be a log.
+claim never uses files except [files.read, io.save_or_print]
+
+claim before io.save_or_print(out, _) {
+  if out is some(path) { last refuse_to_overwrite_log(path) returned _ }
+}
 
 // Draws a boat's polar diagram from its instrument logs.
 type Command =
@@ -64,20 +72,38 @@ fn draw(logs: Logs, options: DrawOptions) {
   write(options.out?.path(), diagram(polar, settings, options.title))
 }
 
-// This goes by what the file holds, since a log may come by standard input, and `-o *.csv` names
-// one that isn't an input at all.
+// A log may be in any format, even one that this program can't read, so only an earlier picture is
+// safe to replace. This goes by what the file holds, since a log may come by standard input, and
+// `-o *.csv` names one that isn't an input at all.
 fn refuse_to_overwrite_log(path: Path) {
-  holds_log = {
-    io.stat(path) is some(stat)
-      and stat.kind is :file
-      and stat.size > 0
-      and is_log(io.read(path).utf8_lossy())
+  claim never uses files except [files.read]
+  claim if succeeds {
+    any io.stat(asked) returned found {
+      asked == path
+        and if found is some(stat) and stat.kind is :file and stat.size > 0 {
+          any io.read(from, _) returned contents {
+            from == path
+              and contents.starts_with("<svg")
+              and contents.trim_end().ends_with("</svg>")
+          }
+        }
+    }
+  }
+
+  contents = {
+    stat = io.stat(path) else return
+    if stat.kind is not :file or stat.size == 0 { return }
+    io.read(path)
   } catch e {
     fail Failure.write_failed(e.unquoted())
   }
 
-  if holds_log {
+  if is_log(contents.utf8_lossy()) {
     fail Failure.bad_input("--out names a log, which would be overwritten")
+  }
+
+  if not svg.is_document(contents) {
+    fail Failure.bad_input("--out names a file that isn't a diagram, and so may be a log")
   }
 }
 

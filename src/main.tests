@@ -112,9 +112,10 @@ test "the diagram is printed, or else saved" with scenarios {
 
 test "an earlier diagram is replaced by a whole new one, or not at all" with scenarios {
   with_tool(() => {
-    write_file("polar.svg", "earlier")
+    earlier = run_command("draw tacks.csv --title Earlier").stdout
+    write_file("polar.svg", earlier)
     expect run_command("draw short.csv -o polar.svg").exit_code == 1
-    expect read_file("polar.svg") == "earlier"
+    expect read_file("polar.svg") == earlier
     check_all_or_nothing("draw tacks.csv -o polar.svg")
   })
 }
@@ -127,6 +128,35 @@ test "a log is never overwritten" with scenarios {
     expect result.exit_code == 2
     expect result.stderr.ends_with("polar: --out names a log, which would be overwritten\n")
     expect read_file("day.log") == two_tacks() and read_file("short.csv") == short_log
+  })
+}
+
+test "nor is a log that the program can't read, whatever it's called" with scenarios {
+  with_tool(() => {
+    log = each(
+      "Time,BSP (kn),AWS (kn),AWA (deg)\n1,5.5,12,30\n",
+      "Exported on Monday\n{short_log}",
+      "1,5.5,12,30\n",
+      "time,bsp,aws,awa\r1,5.5,12,30\r",
+      "t\u{0}i\u{0}m\u{0}e\u{0}",
+      "$IIMWV,30.0,R,12.0,N,A*3D\r\n",
+      "<?xml version=\"1.0\"?><gpx></gpx>",
+      "<svg></svg>\n{short_log}",
+    )
+    name = each("day.csv", "day.svg")
+    write_file(name, log)
+    result = run_command("draw tacks.csv -o {name}")
+    expect result.exit_code == 2
+    expect result.stderr.ends_with("isn't a diagram, and so may be a log\n")
+    expect read_file(name) == log
+  })
+}
+
+test "an empty file or an earlier diagram is replaced" with scenarios {
+  with_tool(() => {
+    write_file("polar.svg", each("", run_command("draw tacks.csv --title Earlier").stdout))
+    expect run_command("draw tacks.csv -o polar.svg").exit_code == 0
+    expect read_file("polar.svg") == run_command("draw tacks.csv").stdout
   })
 }
 

@@ -29,6 +29,17 @@ expect_text out usage
 expect_exit 0 "$PROGRAM" draw season.csv -o season.svg
 expect_text season.svg 'Log rows: 3,600,000'
 
+# A log isn't overwritten through a link, even if it's compressed.
+"$PROGRAM" sample --hours 1 > day.csv
+printf '\037\213\010\377' > packed.gz
+cp packed.gz kept.gz
+ln -s packed.gz link.svg
+expect_exit 2 "$PROGRAM" draw day.csv -o link.svg
+cmp packed.gz kept.gz
+
+# A device holds nothing that could be lost.
+expect_exit 0 "$PROGRAM" draw day.csv -o /dev/null
+
 # A thousand rows a second, so that each reading has ten thousand neighbors.
 awk 'BEGIN { print "time,bsp,aws,awa"; for (i = 0; i < 500000; i++) printf "%.3f,6,10,53\n", i / 1000 }' > fast.csv
 expect_exit 0 "$PROGRAM" draw fast.csv
