@@ -49,15 +49,37 @@ pub fn Logbook.new() -> Logbook {
   Logbook { rows: 0, readings: [], rejected: Tally.new(), seen: Set() }
 }
 
-// Only spaces and tabs make a line empty. One of other invisible characters is a damaged row, which
-// has to be counted.
-fn filled_lines(text: Str) -> List<Str> {
-  text.trim_prefix("\u{feff}").lines().filter(line => not line.trim().is_empty())
+// Only spaces, tabs and line endings make a line empty. One of other invisible characters is a
+// damaged row, which has to be counted.
+spec fn has_content(line: [u8]) -> Bool {
+  any byte in line { byte != ' ' and byte != '\t' and byte != '\r' }
 }
 
-// Every line that isn't empty is a row, apart from the first, which is the header.
+// The number of rows in a log: the lines with content, less the header. This goes by the bytes
+// alone, and shares nothing with the reader, so that it can't miss a line that the reader misses.
+pub spec fn rows_in(text: [u8]) -> Int {
+  body = if text.starts_with("\u{feff}") { text[3..] } else { text }
+  body.parts('\n').count(line => has_content(line)) - 1
+}
+
+fn filled_lines(text: Str) -> List<Str> {
+  claim result.size == rows_in(text) + 1
+
+  var lines = List<Str>()
+  for line in text.trim_prefix("\u{feff}").split('\n') {
+    invariant lines.size + _rest.remaining().count(line => has_content(line)) == rows_in(text) + 1
+
+    if line.bytes.any(byte => byte is not (' ' | '\t' | '\r')) {
+      lines.push(line.trim_suffix("\r"))
+    }
+  }
+
+  lines
+}
+
 pub fn Logbook.add_log(edit self, text: Str) {
-  claim if succeeds { @rows == old @rows + filled_lines(text).size - 1 }
+  claim if succeeds { @rows == old @rows + rows_in(text) }
+  claim if fails { identical(self, old self) }
 
   lines = filled_lines(text)
   header = lines.first() else fail HeaderError.empty

@@ -40,6 +40,8 @@ test "a bad row is rejected for its reason, and the next row is still read" {
     ("\u{200d}", Reason.malformed),
     ("\u{feff}", Reason.malformed),
     ("\u{0}\u{0}", Reason.malformed),
+    ("\u{c}", Reason.malformed),
+    ("1,5.5,12,30\r2,5.5,12,30", Reason.malformed),
     ("1,5,5,12,30", Reason.malformed),
     ("1,\"5.5,12,30", Reason.malformed),
     ("noon,5.5,12,30", Reason.bad_time),
@@ -79,9 +81,11 @@ test "a log needs a header with all four columns" {
   expect logbook_of("time,sog,aws,awa") fails :missing(:boat_speed)
 }
 
+const padding = ascii_set(" \t\r")
+
 test "any text after the header is counted, line by line" (lines: List<Text>) {
   body = lines.join("\n")
   logbook = logbook_of(header + body)
   counted = logbook.readings.size + logbook.rejected.by_reason().sum(((_, rows)) => rows)
-  expect counted == body.split('\n').filter(line => not line.trim().is_empty()).size
+  expect counted == body.split('\n').filter(line => not line.trim_chars(padding).is_empty()).size
 }
