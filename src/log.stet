@@ -44,6 +44,9 @@ pub type Logbook {
   seen: Set<Reading>,
 }
   claim @readings.size + @rejected.total() == @rows
+  // No reading is kept twice, however the logs overlap.
+  claim every at, reading in @readings { not @readings[..at].has(reading) }
+  claim every reading in @readings { @seen.has(reading) }
 
 pub fn Logbook.new() -> Logbook {
   Logbook { rows: 0, readings: [], rejected: Tally.new(), seen: Set() }
