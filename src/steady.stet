@@ -17,8 +17,8 @@ const spike_factor = 3
 // How much change still counts as steady, as a percentage of the usual limits.
 pub type Tolerance = Int where 1 <= it <= 1000
 
-// A steady reading. Its values are averages over the seconds around it, and its wind is the true
-// one.
+// A steady reading. Its values are averages over the seconds around it, less any that are near a
+// turn or a gap. Its wind is the true one.
 pub data Sample { side: Side, angle: Angle, boat_speed: Speed, wind_speed: Speed }
 
 // The sums of some readings.
@@ -27,8 +27,13 @@ data Totals { boat_speed: Int = 0, wind_speed: Int = 0, ahead: Int = 0, abeam: I
 // The averages of some readings. Only the direction of `wind` has a meaning.
 data Average { boat_speed: Int, wind_speed: Int, wind: Wind }
 
-// A reading, the readings within reach before and after it, and all of those together.
-data Window { own: Average, before: Average, after: Average, whole: Average }
+// A reading, the readings within reach before and after it, and all of those together, which lie
+// from `start` up to, but not including, `end`.
+data Window { start: Int, end: Int, own: Average, before: Average, after: Average, whole: Average }
+
+// What lies on either side of a reading: the ends of its stretch, and the nearest turns. A turning
+// reading is its own `next_turn`.
+data Surroundings { first: Moment, last: Moment, last_turn: Moment?, next_turn: Moment? }
 
 // Readings with no gap between them. `running[n]` is the sum of the first n.
 type Stretch { readings: [Reading], running: List<Totals> }
@@ -104,11 +109,13 @@ fn Stretch.average(self, start: Int, end: Int) -> Average {
 // This is none for the first and the last reading, which have nothing on one side.
 fn Stretch.window(self, at: Int) -> Window? {
   now = @readings[at].time
-  start = @readings.partition_point(reading => reading.time < now - reach)
-  end = @readings.partition_point(reading => reading.time <= now + reach)
+  start = @readings.partition_point(reading => now - reading.time > reach)
+  end = @readings.partition_point(reading => reading.time - now <= reach)
   if start == at or end == at + 1 { return none }
 
   Window {
+    start,
+    end,
     own: @average(at, at + 1),
     before: @average(start, at),
     after: @average(at + 1, end),
@@ -127,33 +134,64 @@ fn Stretch.turn_times(self, tolerance: Tolerance) -> List<Moment> {
   times
 }
 
+fn Stretch.surroundings(self, at: Int, turns: [Moment]) -> Surroundings {
+  next = turns.partition_point(turn => turn < @readings[at].time)
+  Surroundings {
+    first: @readings[0].time,
+    last: @readings[@readings.size - 1].time,
+    last_turn: turns.get(next - 1),
+    next_turn: turns.get(next),
+  }
+}
+
+// A gap may hide a turn, so it needs as wide a berth as a turn does.
+fn Surroundings.is_near_gap(self, time: Moment) -> Bool {
+  time - @first < settling_time or @last - time < reach
+}
+
+fn Surroundings.is_near_turn(self, time: Moment) -> Bool {
+  (@last_turn is some(turn) and time - turn <= settling_time)
+    or (@next_turn is some(turn) and turn - time <= reach)
+}
+
+fn Surroundings.is_clear(self, time: Moment) -> Bool {
+  not @is_near_gap(time) and not @is_near_turn(time)
+}
+
 // Fails with the first reason that the reading isn't steady.
 fn Stretch.sample_at(self, at: Int, turns: [Moment], tolerance: Tolerance) -> Sample {
   now = @readings[at].time
-  (first, last) = (@readings[0].time, @readings[@readings.size - 1].time)
+  around = @surroundings(at, turns)
+  if around.is_near_gap(now) { fail Reason.near_gap }
 
-  // A gap may hide a turn, so it needs as wide a berth as a turn does.
-  if now - settling_time < first or now + reach > last { fail Reason.near_gap }
+  window = @window(at) else panic("the reading is far from both ends")
+  if window.whole.boat_speed < least_boat_speed { fail Reason.stopped }
+  if window.whole.wind_speed < least_wind_speed { fail Reason.calm }
+  if around.next_turn == now { fail Reason.turning }
+  if around.is_near_turn(now) { fail Reason.near_turn }
+  if is_spike(window.own, window.whole, tolerance) { fail Reason.spike }
+  if differ_in_boat_speed(window.before, window.after, tolerance) { fail Reason.changing_speed }
+  if differ_in_wind_speed(window.before, window.after, tolerance) { fail Reason.changing_wind }
 
-  Window { own, before, after, whole } = @window(at) else panic("the reading is far from both ends")
-  if whole.boat_speed < least_boat_speed { fail Reason.stopped }
-  if whole.wind_speed < least_wind_speed { fail Reason.calm }
-  if has_time_within(turns, now, now) { fail Reason.turning }
-  if has_time_within(turns, now - settling_time, now + reach) { fail Reason.near_turn }
-  if is_spike(own, whole, tolerance) { fail Reason.spike }
-  if differ_in_boat_speed(before, after, tolerance) { fail Reason.changing_speed }
-  if differ_in_wind_speed(before, after, tolerance) { fail Reason.changing_wind }
+  // The window may reach readings that are rejected for a turn or a gap. They mustn't shape a curve
+  // by way of this average.
+  start = window.start
+    + @readings[window.start..at].partition_point(reading => not around.is_clear(reading.time))
+  end = at + @readings[at..window.end].partition_point(reading => around.is_clear(reading.time))
+  sample = @average(start, end).sample()
+  if sample.angle < closest_sailing_angle { fail Reason.head_to_wind }
 
-  degrees = whole.wind.degrees()
-  angle = nearest(degrees.abs())
-  if angle < closest_sailing_angle { fail Reason.head_to_wind }
-
-  side: Side = if degrees < 0.0 { :port } else { :starboard }
-  Sample { side, angle, boat_speed: whole.boat_speed, wind_speed: whole.wind_speed }
+  sample
 }
 
-fn has_time_within(sorted_times: [Moment], from: Moment, to: Moment) -> Bool {
-  sorted_times.get(sorted_times.partition_point(time => time < from)) is some(time) and time <= to
+fn Average.sample(self) -> Sample {
+  degrees = @wind.degrees()
+  Sample {
+    side: if degrees < 0.0 { :port } else { :starboard },
+    angle: nearest(degrees.abs()),
+    boat_speed: @boat_speed,
+    wind_speed: @wind_speed,
+  }
 }
 
 fn is_spike(own: Average, whole: Average, tolerance: Tolerance) -> Bool {

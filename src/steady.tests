@@ -41,12 +41,41 @@ test "a silence or a clock that jumps back is a gap" {
   expect judge(readings).1.by_reason() == [(:near_gap, 40)]
 }
 
+test "the ends of time are gaps like any other" {
+  first_ms = each(-576_460_752_303_424, 576_460_752_303_423 - 119_000)
+  readings = List.filled_by(120, at => reading_of(first_ms + at * 1000, Truth {}))
+  expect judge(readings).0.size >= 99
+}
+
 test "a tack is rejected, with 5 seconds before it and 15 after" {
   (samples, rejected) =
     judge(sail(second => Truth { angle: if second < 60 { 45.0 } else { -45.0 } }))
   expect rejected.by_reason() == [(:near_gap, 20), (:turning, 10), (:near_turn, 20)]
   expect samples.count(sample => sample.side == :starboard) == 35
   expect samples.count(sample => sample.side == :port) == 35
+}
+
+test "the 15 seconds after a small turn are in no average" {
+  (samples, _) = judge(sail(second => Truth {
+    boat: if 60 <= second <= 75 { 6.2 } else { 6.0 },
+    angle: if second < 60 { 45.0 } else { 56.0 },
+  }))
+
+  expect samples.size == 78 and samples.all(sample => sample.boat_speed == 6000)
+}
+
+test "nor are the first seconds of a slow turn, before it's noticed" {
+  (samples, _) = judge(sail(second => Truth {
+    boat: if 60 < second <= 80 { 6.2 } else { 6.0 },
+    angle: 45.0 + 2.0 * F64((second - 60).clamp(0, 20)),
+  }))
+
+  expect samples.size == 65 and samples.all(sample => sample.boat_speed == 6000)
+}
+
+test "nor are the seconds near a gap, which may hide a turn" {
+  (samples, _) = judge(sail(second => Truth { boat: if 15 <= second < 115 { 6.0 } else { 6.2 } }))
+  expect samples.size == 100 and samples.all(sample => sample.boat_speed == 6000)
 }
 
 test "wandering across dead astern isn't a turn" {
@@ -104,6 +133,50 @@ test "no sample has any part of a turn in it" (legs: List<(Course, Seconds)>) {
   }
 
   expect judge(readings).0.all(sample => sample.angle % 30 == 0 and sample.boat_speed == 6000)
+}
+
+table Rate | ms: Int {
+  quick    | 250
+  usual    | 1000
+  slow     | 2000
+  slowest  | 5000
+}
+
+type Percent = Int where 0 <= it <= 100
+
+// `length` runs from an instant to a minute, and `size` from the least that counts up to 170°.
+data Turn { length: Percent, size: Percent, is_to_port: Bool }
+
+// Comparing averages over 5 seconds notices a sudden turn of 10°, one of 20° in 10 seconds, and a
+// longer one at 2° a second. These are at least a quarter larger, or twice that if rows are
+// missing, since the rows that are compared may then be half as far apart. The boat's speed is off
+// while it turns and for 10 seconds after, at most tolerances by too little to be rejected for it.
+test "nor of a small or slow turn, at any rate and tolerance, with rows missing" (
+  turn: Turn,
+  rate: Rate,
+  tolerance: Tolerance,
+  dropped: List<u8>,
+) {
+  margin = if dropped.is_empty() { 1.25 } else { 2.5 }
+  least_sudden = min(margin * F64(tolerance) / 10.0 + 0.1, 170.0)
+  longest = min(60.0, min(10.0 * (170.0 / least_sudden - 1.0), 5.0 * 170.0 / least_sudden))
+  seconds = max(longest * (F64(turn.length) / 100.0).powi(2), 0.001)
+  least = least_sudden * max(1.0 + seconds / 10.0, seconds / 5.0)
+  degrees = least + (170.0 - least) * (F64(turn.size) / 100.0).powi(2)
+  sign = if turn.is_to_port { -1.0 } else { 1.0 }
+  var readings = List<Reading>()
+  for ms in 0..150_000 by rate.ms {
+    if dropped.any(second => Int(second) == ms / 1000) { continue }
+    elapsed = F64(ms) / 1000.0 - 40.0
+    readings.push(reading_of(ms, Truth {
+      boat: if 0.0 < elapsed <= seconds + 10.0 { 6.1 } else { 6.0 },
+      angle: sign * (60.0 + degrees * (elapsed / seconds).clamp(0.0, 1.0)),
+    }))
+  }
+
+  samples = judge(readings, tolerance).0
+  expect samples.all(sample => sample.boat_speed == 6000)
+  if dropped.is_empty() { expect not samples.is_empty() }
 }
 
 type Step = Int where -2000 <= it <= 6000
