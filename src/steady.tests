@@ -1,3 +1,5 @@
+import random
+
 // What's really happening at one moment, in knots and in degrees off the bow.
 data Truth { boat: F64 = 6.0, wind: F64 = 10.0, angle: F64 = 45.0 }
 
@@ -195,4 +197,137 @@ test "any readings at all are each counted once" (
 
   (samples, rejected) = judge(readings, tolerance)
   expect samples.size + rejected.by_reason().sum(((_, rows)) => rows) == readings.size
+}
+
+// The model of NOTES.md's rules. It looks at every pair of rows, and keeps no running sums.
+data Row { ms: Int, boat: Int, wind: Int, ahead: Int, abeam: Int }
+data Mean { boat: Int, wind: Int, degrees: F64 }
+type Verdict = steady(Sample) | rejected(Reason)
+
+fn mean_of(rows: [Row]) -> Mean {
+  Mean {
+    boat: rows.sum(row => row.boat) / rows.size,
+    wind: rows.sum(row => row.wind) / rows.size,
+    degrees: F64(rows.sum(row => row.abeam)).atan2(F64(rows.sum(row => row.ahead))).to_degrees(),
+  }
+}
+
+fn rows_between(rows: [Row], from_ms: Int, to_ms: Int) -> List<Row> {
+  rows.filter(row => from_ms <= row.ms <= to_ms)
+}
+
+// Whether the angle, the boat's speed and the wind's speed each differ by more than their limits.
+fn changes(a: Mean, b: Mean, percent: Int) -> (Bool, Bool, Bool) {
+  degrees = (a.degrees - b.degrees).abs()
+  (boat, wind) = ((a.boat - b.boat).abs() * 100, (a.wind - b.wind).abs() * 100)
+  (
+    [degrees, 360.0 - degrees].all(turn => turn * 100.0 > F64(10 * percent)),
+    boat > 300 * percent and boat > min(a.boat, b.boat) / 20 * percent,
+    wind > 1500 * percent and wind > min(a.wind, b.wind) * 3 / 20 * percent,
+  )
+}
+
+fn changes_at(rows: [Row], row: Row, percent: Int) -> (Bool, Bool, Bool) {
+  before = rows_between(rows, row.ms - 5000, row.ms - 1)
+  after = rows_between(rows, row.ms + 1, row.ms + 5000)
+  if before.is_empty() or after.is_empty() { return (false, false, false) }
+
+  changes(mean_of(before), mean_of(after), percent)
+}
+
+// The rows have no gap between them.
+fn model_verdicts(rows: [Row], percent: Int) -> List<Verdict> {
+  turns = rows.filter(row => changes_at(rows, row, percent).0)
+  inner = rows_between(rows, rows[0].ms + 15_000, rows[rows.size - 1].ms - 5000)
+  clear = inner.filter(row => not turns.any(turn => turn.ms - 5000 <= row.ms <= turn.ms + 15_000))
+  rows.map(row => {
+    if not inner.has(row) { return Verdict.rejected(:near_gap) }
+    whole = mean_of(rows_between(rows, row.ms - 5000, row.ms + 5000))
+    if whole.boat < 500 { return :rejected(:stopped) }
+    if whole.wind < 2000 { return :rejected(:calm) }
+    if turns.has(row) { return :rejected(:turning) }
+    if not clear.has(row) { return :rejected(:near_turn) }
+    if changes(mean_of([row]), whole, 3 * percent) != (false, false, false) {
+      return :rejected(:spike)
+    }
+
+    if changes_at(rows, row, percent).1 { return :rejected(:changing_speed) }
+    if changes_at(rows, row, percent).2 { return :rejected(:changing_wind) }
+    mean = mean_of(rows_between(clear, row.ms - 5000, row.ms + 5000))
+    if mean.degrees.abs() < 24.5 { return :rejected(:head_to_wind) }
+    :steady(Sample {
+      side: if mean.degrees < 0.0 { :port } else { :starboard },
+      angle: nearest(mean.degrees.abs()),
+      boat_speed: mean.boat,
+      wind_speed: mean.wind,
+    })
+  })
+}
+
+fn expect_model(readings: [Reading], tolerance: Tolerance) -> List<Verdict> {
+  var stretches = List<List<Row>>()
+  for at, reading in readings {
+    if at == 0 or reading.time.ms() - readings[at - 1].time.ms() is not 1..=5000 {
+      stretches.push([])
+    }
+
+    wind = reading.true_wind()
+    stretches[stretches.size - 1].push(Row {
+      ms: reading.time.ms(),
+      boat: reading.boat_speed,
+      wind: wind.speed(),
+      ahead: wind.ahead,
+      abeam: wind.abeam,
+    })
+  }
+
+  verdicts = stretches.flat_map(rows => model_verdicts(rows, tolerance))
+  (samples, rejected) = judge(readings, tolerance)
+  expect samples.map(sample => Verdict.steady(sample)) == verdicts.filter(it => it is :steady(_))
+  for reason in Reason.all {
+    expect (reason, rejected.count(reason))
+      == (reason, verdicts.count(it => it == :rejected(reason)))
+  }
+
+  verdicts
+}
+
+// Legs of all kinds, which drift, jump and spike by about as much as the limits allow. The logger
+// changes its rate, drops rows, falls silent and has its clock set back.
+fn rough_outing(seed: Int) -> List<Reading> {
+  var rng = random.new(seed), readings = List<Reading>(), ms = 0
+  for _ in 0..6 {
+    var truth = Truth {
+      boat: 0.2 + 12.0 * rng.float().powi(2),
+      wind: 1.0 + 25.0 * rng.float().powi(2),
+      angle: 360.0 * rng.float(),
+    }
+
+    step = [250, 1000, 1000, 2500][rng.below(4)]
+    for _ in 0..60 {
+      ms += if rng.chance(0.01) { [-1000, 0, 5000, 5001][rng.below(4)] } else { step }
+      scale = if rng.chance(0.03) { 20.0 } else { 1.0 }
+      truth.boat = (truth.boat + scale * 0.04 * rng.normal()).abs()
+      truth.wind = (truth.wind + scale * 0.2 * rng.normal()).abs()
+      truth.angle += scale * 0.7 * rng.normal()
+      spike = if rng.chance(0.02) { 3.0 * rng.float() } else { 0.0 }
+      if not rng.chance(0.1) {
+        readings.push(reading_of(ms, Truth { ..truth, boat: truth.boat + spike }))
+      }
+    }
+  }
+
+  readings
+}
+
+test "every row gets the model's verdict, at any tolerance" (seed: Int, tolerance: Tolerance) {
+  _ = expect_model(rough_outing(seed), tolerance)
+}
+
+test "and at the usual tolerance, on outings that meet every reason" {
+  verdicts = List.filled_by(30, seed => expect_model(rough_outing(seed), 100)).flat_map(it => it)
+  expect verdicts.count(verdict => verdict is :steady(_)) > 1000
+  for reason in Reason.all[Int(Reason.near_gap)..Int(Reason.too_few)] {
+    expect verdicts.has(:rejected(reason))
+  }
 }
