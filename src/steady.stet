@@ -1,5 +1,11 @@
 // Finds the readings that were taken in steady sailing. Each is judged by the seconds around it,
 // and by averages, so that waves and the logger's rate make little difference.
+part proofs/steady
+
+import ./settled {
+  is_average_of, is_clear_of_turns, is_gap, is_settled, is_settled_average, is_turning, is_wind_of,
+  micros_between,
+}
 import ./tally { Reason, Tally }
 import ./units { Angle, Side, Speed, knot, nearest }
 import ./wind { Reading, Wind }
@@ -37,6 +43,9 @@ data Surroundings { first: Moment, last: Moment, last_turn: Moment?, next_turn: 
 
 // Readings with no gap between them. `running[n]` is the sum of the first n.
 type Stretch { readings: [Reading], running: List<Totals> }
+  claim is_in_order(@readings)
+  claim @running.size == @readings.size + 1
+  claim every n in 0..=@readings.size { adds_up(@readings[..n], @running[n]) }
 
 pub fn steady_samples(
   readings: [Reading],
@@ -44,11 +53,21 @@ pub fn steady_samples(
   edit rejected: Tally,
 ) -> List<Sample> {
   claim result.size + rejected.total() == readings.size + (old rejected).total()
+  claim every sample in result { is_clear_of_turns(readings, sample, tolerance) }
 
   var samples = List<Sample>(), start = 0
   while start < readings.size {
+    invariant is_gap(readings, start)
+    invariant every sample in samples { is_clear_of_turns(readings, sample, tolerance) }
+
     var end = start + 1
-    while end < readings.size and follows(readings[end - 1], readings[end]) { end += 1 }
+    while end < readings.size and follows(readings[end - 1], readings[end]) {
+      invariant every at in start + 1..end { not is_gap(readings, at) }
+      invariant is_in_order(readings[start..end])
+
+      end += 1
+    }
+
     samples.append(samples_of_stretch(readings[start..end], tolerance, edit rejected))
     start = end
   }
@@ -64,7 +83,9 @@ fn samples_of_stretch(
   tolerance: Tolerance,
   edit rejected: Tally,
 ) -> List<Sample> {
+  proved require is_in_order(readings)
   claim result.size + rejected.total() == readings.size + (old rejected).total()
+  claim every sample in result { is_settled_average(readings, sample, tolerance) }
 
   stretch = Stretch.new(readings)
   turns = stretch.turn_times(tolerance)
@@ -82,8 +103,14 @@ fn samples_of_stretch(
 }
 
 fn Stretch.new(readings: [Reading]) -> Stretch {
+  proved require is_in_order(readings)
+  claim result.readings == readings
+
   var running: List<Totals> = [Totals {}], sum = Totals {}
-  for reading in readings {
+  for at, reading in readings {
+    invariant running.size == at + 1 and adds_up(readings[..at], sum)
+    invariant every n in 0..=at { adds_up(readings[..n], running[n]) }
+
     wind = reading.true_wind()
     sum.boat_speed += reading.boat_speed
     sum.wind_speed += wind.speed()
@@ -96,7 +123,12 @@ fn Stretch.new(readings: [Reading]) -> Stretch {
 }
 
 fn Stretch.average(self, start: Int, end: Int) -> Average {
-  require start < end
+  require 0 <= start < end <= @readings.size
+  claim is_wind_of(@readings[start..end], result.wind)
+  claim result.boat_speed
+    == @readings[start..end].sum(reading => reading.boat_speed) / (end - start)
+  claim result.wind_speed
+    == @readings[start..end].sum(reading => reading.true_wind().speed()) / (end - start)
 
   (low, high) = (@running[start], @running[end])
   Average {
@@ -108,9 +140,34 @@ fn Stretch.average(self, start: Int, end: Int) -> Average {
 
 // This is none for the first and the last reading, which have nothing on one side.
 fn Stretch.window(self, at: Int) -> Window? {
+  require 0 <= at < @readings.size
+  claim if result is some(window) {
+    0 <= window.start < at < window.end - 1 < @readings.size
+      and micros_between(@readings[window.start].time, @readings[at].time) <= 5_000_000
+      and micros_between(@readings[at].time, @readings[window.end - 1].time) <= 5_000_000
+  }
+
+  claim every tolerance: Tolerance {
+    if is_turning(@readings, @readings[at].time, tolerance) {
+      result is some(window) and differ_in_angle(window.before, window.after, tolerance)
+    }
+  }
+
   now = @readings[at].time
   start = @readings.partition_point(reading => now - reading.time > reach)
   end = @readings.partition_point(reading => reading.time - now <= reach)
+  proof filter_is_slice(
+    @readings,
+    reading => 0 < micros_between(reading.time, now) <= 5_000_000,
+    start,
+    at,
+  )
+  proof filter_is_slice(
+    @readings,
+    reading => 0 < micros_between(now, reading.time) <= 5_000_000,
+    at + 1,
+    end,
+  )
   if start == at or end == at + 1 { return none }
 
   Window {
@@ -124,6 +181,8 @@ fn Stretch.window(self, at: Int) -> Window? {
 }
 
 fn Stretch.turn_times(self, tolerance: Tolerance) -> List<Moment> {
+  claim has_all_turns(@readings, result, tolerance)
+
   var times = List<Moment>()
   for at, reading in @readings {
     if @window(at) is some(window) and differ_in_angle(window.before, window.after, tolerance) {
@@ -160,6 +219,9 @@ fn Surroundings.is_clear(self, time: Moment) -> Bool {
 
 // Fails with the first reason that the reading isn't steady.
 fn Stretch.sample_at(self, at: Int, turns: [Moment], tolerance: Tolerance) -> Sample {
+  proved require has_all_turns(@readings, turns, tolerance)
+  claim if succeeds { is_settled_average(@readings, result, tolerance) }
+
   now = @readings[at].time
   around = @surroundings(at, turns)
   if around.is_near_gap(now) { fail Reason.near_gap }
@@ -178,7 +240,11 @@ fn Stretch.sample_at(self, at: Int, turns: [Moment], tolerance: Tolerance) -> Sa
   start = window.start
     + @readings[window.start..at].partition_point(reading => not around.is_clear(reading.time))
   end = at + @readings[at..window.end].partition_point(reading => around.is_clear(reading.time))
+  prove every other in start..end { around.is_clear(@readings[other].time) }
+  prove every other in start..end { is_settled(@readings, @readings[other].time, tolerance) }
   sample = @average(start, end).sample()
+  prove is_average_of(@readings[start..end], sample)
+  prove micros_between(@readings[start].time, @readings[end - 1].time) <= 10_000_000
   if sample.angle < closest_sailing_angle { fail Reason.head_to_wind }
 
   sample

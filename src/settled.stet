@@ -1,0 +1,81 @@
+// The rule that turns never shape a curve, as steady.stet has to prove it. It's written out from
+// NOTES.md, and shares none of that module's limits, so that a slip there can't change it too.
+import ./steady { Sample }
+import ./units { nearest }
+import ./wind { Reading, Wind }
+
+pub spec fn micros_between(earlier: Moment, later: Moment) -> Int {
+  later.micros() - earlier.micros()
+}
+
+// Whether a log ends, falls silent or goes back in time just before this position.
+pub spec fn is_gap(readings: [Reading], at: Int) -> Bool {
+  at <= 0
+    or at >= readings.size
+    or not 0 < micros_between(readings[at - 1].time, readings[at].time) <= 5_000_000
+}
+
+pub spec fn is_wind_of(readings: [Reading], wind: Wind) -> Bool {
+  wind.ahead == readings.sum(reading => reading.true_wind().ahead)
+    and wind.abeam == readings.sum(reading => reading.true_wind().abeam)
+}
+
+// Whether the true wind's angle in the 5 seconds after a moment is too far from that in the 5
+// before.
+pub spec fn is_turning(readings: [Reading], now: Moment, tolerance: Int) -> Bool {
+  before = readings.filter(reading => 0 < micros_between(reading.time, now) <= 5_000_000)
+  after = readings.filter(reading => 0 < micros_between(now, reading.time) <= 5_000_000)
+  before.size > 0 and after.size > 0 and any from: Wind {
+    any to: Wind {
+      is_wind_of(before, from)
+        and is_wind_of(after, to)
+        and from.degrees_from(to) * 100.0 > F64(10 * tolerance)
+    }
+  }
+}
+
+// Whether there's no turn and no gap in the 15 seconds before a moment, or in the 5 after.
+pub spec fn is_settled(stretch: [Reading], now: Moment, tolerance: Int) -> Bool {
+  stretch.size > 0
+    and micros_between(stretch[0].time, now) >= 15_000_000
+    and micros_between(now, stretch[stretch.size - 1].time) >= 5_000_000
+    and every other in stretch {
+      if -5_000_000 <= micros_between(other.time, now) <= 15_000_000 {
+        not is_turning(stretch, other.time, tolerance)
+      }
+    }
+}
+
+pub spec fn is_average_of(readings: [Reading], sample: Sample) -> Bool {
+  readings.size > 0
+    and sample.boat_speed == readings.sum(reading => reading.boat_speed) / readings.size
+    and sample.wind_speed == readings.sum(reading => reading.true_wind().speed()) / readings.size
+    and any wind: Wind {
+      is_wind_of(readings, wind)
+        and sample.angle == nearest(wind.degrees().abs())
+        and (sample.side == :port) == (wind.degrees() < 0.0)
+    }
+}
+
+// Whether the sample is the average of at most 10 seconds of readings, which are all settled.
+pub spec fn is_settled_average(stretch: [Reading], sample: Sample, tolerance: Int) -> Bool {
+  any start in 0..stretch.size {
+    any end in start + 1..=stretch.size {
+      is_average_of(stretch[start..end], sample)
+        and micros_between(stretch[start].time, stretch[end - 1].time) <= 10_000_000
+        and every at in start..end { is_settled(stretch, stretch[at].time, tolerance) }
+    }
+  }
+}
+
+// Whether that's so in one of the stretches between the gaps.
+pub spec fn is_clear_of_turns(readings: [Reading], sample: Sample, tolerance: Int) -> Bool {
+  any start in 0..readings.size {
+    any end in start + 1..=readings.size {
+      is_gap(readings, start)
+        and is_gap(readings, end)
+        and (every at in start + 1..end { not is_gap(readings, at) })
+        and is_settled_average(readings[start..end], sample, tolerance)
+    }
+  }
+}
