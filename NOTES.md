@@ -35,6 +35,7 @@ SPEC.md is a short brief, so these were decided without the owner.
 - A rejected row is counted under the first reason that applies, in the order that the report lists them. Steady rows in a sector with too few are rejected too.
 - A wind band includes its lower limit and not its upper one. Speeds aren't adjusted for the wind within a band, so a good speed tends to belong to the top of it. Each side's mean wind is shown, since more wind would pass for a faster side.
 - Sectors are centered on multiples of 5°. A sector's speed is placed at the median angle of the samples that reached it, and a curve ends there. A full sector with no full neighbor is a dot.
+- Smoothing never takes a curve above the fastest good speed of a sector and the two beside it, or more than a tenth below the slowest.
 - The best upwind angle is sought up to 70°, and the best downwind angle from 110°. One at either of those limits is hollow, and one at 180° isn't, unless it stands alone. A tie goes to the angle nearer the bow.
 - In the comparison of the sides, beating is up to 60°, running is from 130°, and reaching is between them.
 - If there's nothing to draw, the rows are still accounted for, and no file is written.

@@ -105,8 +105,9 @@ fn mark_of(samples: [Sample], sector: Sector, recipe: Recipe) -> Mark? {
 fn rank(size: Size, percentile: Percentile) -> Int { (size * percentile).ceil_div(100) - 1 }
 
 // A smooth line can overshoot the marks, so it comes with a ceiling: the fastest mark in this
-// sector and the two beside it.
-data Fit { speed: F64, ceiling: Speed }
+// sector and the two beside it. Near a sharp step it can fall far short of them too, so its floor
+// is a tenth below the slowest. That leaves room for ordinary smoothing.
+data Fit { speed: F64, floor: Speed, ceiling: Speed } where floor <= ceiling
 
 // A curve runs from the first mark of a run to the last, and no further.
 fn fit_at(marks: [Mark?], angle: Angle) -> Fit? {
@@ -119,9 +120,12 @@ fn fit_at(marks: [Mark?], angle: Angle) -> Fit? {
   if angle < own.angle and below is none { return none }
   if angle > own.angle and above is none { return none }
 
+  (low, high) = ((below else own).speed, (above else own).speed)
+  slowest = min(own.speed, min(low, high))
   Fit {
     speed: smooth(run_around(marks, sector), angle),
-    ceiling: max(own.speed, max((below else own).speed, (above else own).speed)),
+    floor: slowest - slowest / 10,
+    ceiling: max(own.speed, max(low, high)),
   }
 }
 
@@ -138,7 +142,7 @@ fn capped_speed(fits: [Fit?], angle: Angle) -> Speed? {
     }
   }
 
-  (own.speed - easing).round().to_int_clamped(0, own.ceiling)
+  (own.speed - easing).round().to_int_clamped(own.floor, own.ceiling)
 }
 
 fn mark_at(marks: [Mark?], sector: Int) -> Mark? { try marks.get(sector) }

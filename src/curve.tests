@@ -54,6 +54,12 @@ test "a slow patch pulls the curve down to it, without a corner" {
   }
 }
 
+test "a sharp step doesn't swing the curve far below its slow end" {
+  (slow, fast) = each((1000, 7000), (6000, 12_000))
+  curve = curve_over([(150, 180)], angle => if angle < 165 { slow } else { fast })
+  expect curve.speed_at(150) == slow * 9 / 10
+}
+
 test "smoothing doesn't reach across a gap" {
   curve = curve_over([(100, 110), (120, 130)], angle => if angle < 115 { 4000 } else { 9000 })
   expect curve.speed_at(110) == 4000 and curve.speed_at(120) == 9000
