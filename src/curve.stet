@@ -1,5 +1,7 @@
 // The curve for one wind band and one side of the boat. The samples are sorted into sectors of 5°.
 // A sector with enough of them gets a mark, and the curve is fitted to each unbroken run of marks.
+part curve_rules, proofs/curve
+
 import ./steady { Sample }
 import ./units { Angle, Speed }
 
@@ -23,29 +25,9 @@ pub type Curve {
   speeds: List<Speed?>,
 } where speeds.size == 181
 
-// How many samples share this angle's sector.
-pub spec fn support(samples: [Sample], angle: Int) -> Int {
-  samples.count(sample => (sample.angle + 2) / 5 == (angle + 2) / 5)
-}
-
-// Whether the boat has gone this fast in this angle's sector, or in one beside it.
-pub spec fn has_shown(samples: [Sample], angle: Int, speed: Int) -> Bool {
-  any sample in samples {
-    sample.boat_speed >= speed and -1 <= (sample.angle + 2) / 5 - (angle + 2) / 5 <= 1
-  }
-}
-
-// Whether the curve stays where these samples vouch for it.
-pub spec fn Curve.rests_on(self, samples: [Sample], min_samples: Int) -> Bool {
-  every angle in 0..=180 {
-    if @speeds[angle] is some(speed) {
-      support(samples, angle) >= min_samples and has_shown(samples, angle, speed)
-    }
-  }
-}
-
 pub fn Curve.fit(samples: [Sample], recipe: Recipe) -> Curve {
   claim result.rests_on(samples, recipe.min_samples)
+  claim result.follows(samples, recipe)
   claim result.used == samples.count(sample => support(samples, sample.angle) >= recipe.min_samples)
 
   marks = List.filled_by(sector_count, sector => mark_of(samples, sector, recipe))
@@ -57,6 +39,11 @@ pub fn Curve.fit(samples: [Sample], recipe: Recipe) -> Curve {
     )
 
     if mark is some(found) { used += found.samples }
+  }
+
+  proof lists_each_mark(marks)
+  prove every angle in 0..=180 {
+    if support(samples, angle) >= recipe.min_samples { marks[(angle + 2) / 5] is not none }
   }
 
   fits = List.filled_by(181, angle => fit_at(marks, angle))
@@ -89,20 +76,37 @@ fn mark_of(samples: [Sample], sector: Sector, recipe: Recipe) -> Mark? {
     }
   }
 
+  claim if result is some(mark) {
+    (mark.angle + 2) / 5 == sector and sums_up(mark, samples, recipe)
+  }
+
   inside = samples.filter(sample => sector_of(sample.angle) == sector)
   if inside.size < recipe.min_samples { return none }
 
-  by_speed = inside.sorted_by(sample => sample.boat_speed)
-  speed = by_speed[rank(inside.size, recipe.percentile)].boat_speed
+  speed = percentile_of(inside.map(sample => Int(sample.boat_speed)), recipe.percentile)
 
   // Close-hauled, a sector's fast samples lie at its wide edge. Putting their speed in its middle
   // would flatter the boat's pointing.
-  angles = inside.filter(sample => sample.boat_speed >= speed).map(sample => sample.angle).sorted()
-  Mark { angle: angles[rank(angles.size, 50)], speed, samples: inside.size }
+  fast = inside.filter(sample => sample.boat_speed >= speed)
+  angle = percentile_of(fast.map(sample => Int(sample.angle)), 50)
+  prove (angle + 2) / 5 == sector
+  prove samples.filter(sample => sectors_apart(sample.angle, angle) == 0) == inside
+  Mark { angle, speed, samples: inside.size }
 }
 
-// The position of a percentile in a sorted list, by the nearest-rank method.
-fn rank(size: Size, percentile: Percentile) -> Int { (size * percentile).ceil_div(100) - 1 }
+// By the nearest-rank method.
+fn percentile_of(values: [Int], percent: Percentile) -> Int {
+  require values.size > 0
+  claim values.has(result) and is_percentile(values, percent, result)
+
+  sorted = values.sorted()
+  rank = (values.size * percent).ceil_div(100) - 1
+  prove sorted[..rank + 1].count(other => other <= sorted[rank]) == rank + 1
+  prove sorted[rank..].count(other => other < sorted[rank]) == 0
+  prove sorted.count(other => other <= sorted[rank]) >= rank + 1
+  prove sorted.count(other => other < sorted[rank]) <= rank
+  sorted[rank]
+}
 
 // A smooth line can overshoot the marks, so it comes with a ceiling: the fastest mark in this
 // sector and the two beside it. Near a sharp step it can fall far short of them too, so its floor
@@ -112,6 +116,21 @@ data Fit { speed: F64, floor: Speed, ceiling: Speed } where floor <= ceiling
 // A curve runs from the first mark of a run to the last, and no further.
 fn fit_at(marks: [Mark?], angle: Angle) -> Fit? {
   require marks.size == sector_count
+  proved require is_by_sector(marks)
+  claim (result is not none) == is_spanned(marks.filter_map(mark => mark), angle)
+  claim if result is some(fit) {
+    every speed in fit.floor..=fit.ceiling {
+      keeps_close(marks.filter_map(mark => mark), angle, speed)
+    }
+  }
+
+  claim if result is some(fit) {
+    marks[(angle + 2) / 5] is not none and any sector, mark in marks {
+      mark is some(found) and found.speed == fit.ceiling and -1 <= sector - (angle + 2) / 5 <= 1
+    }
+  }
+
+  proof lists_each_mark(marks)
 
   sector = sector_of(angle)
   own = try marks[sector]
@@ -132,6 +151,10 @@ fn fit_at(marks: [Mark?], angle: Angle) -> Fit? {
 // Cutting off an overshoot would leave a corner, which could pass for a best angle. So the curve
 // around it is eased down too.
 fn capped_speed(fits: [Fit?], angle: Angle) -> Speed? {
+  require fits.size == 181
+  claim (result is none) == (fits[angle] is none)
+  claim if result is some(speed) and fits[angle] is some(fit) { fit.floor <= speed <= fit.ceiling }
+
   own = try fits[angle]
   var easing = 0.0
   for direction in [-1, 1] {
