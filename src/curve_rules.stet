@@ -79,3 +79,12 @@ pub spec fn Curve.follows(self, samples: [Sample], recipe: Recipe) -> Bool {
       if @speeds[angle] is some(speed) { keeps_close(@marks, angle, speed) }
     })
 }
+
+// Both of those, and that the curve counts as used just its samples in sectors that have enough.
+pub spec fn Curve.is_drawn_from(self, samples: [Sample], recipe: Recipe) -> Bool {
+  opaque
+
+  @rests_on(samples, recipe.min_samples)
+    and @follows(samples, recipe)
+    and @used == samples.count(sample => support(samples, sample.angle) >= recipe.min_samples)
+}

@@ -48,6 +48,10 @@ SampleOptions is cli.Cli
 type Failure = no_curves | bad_input(Text) | write_failed(Text)
 
 fn read_logs(logs: Logs) -> Logbook {
+  claim if succeeds {
+    Logbook.add_log.calls.size == logs.size and Logbook.add_log never failed
+  }
+
   var logbook = Logbook.new()
   for log in logs {
     bytes = io.reader_or_stdin(log.path()).read_all() catch e {
@@ -63,6 +67,24 @@ fn read_logs(logs: Logs) -> Logbook {
 }
 
 fn draw(logs: Logs, options: DrawOptions) {
+  // The analysis is of these logs, with these options, and it's what is reported and drawn.
+  claim before Polar.of(logbook, settings) {
+    last read_logs(logs) returned read
+      and identical(read, logbook)
+      and settings.band_width == options.band
+      and settings.tolerance == options.tolerance
+      and settings.recipe.min_samples == options.min_samples
+      and settings.recipe.percentile == options.percentile
+  }
+
+  claim before report(polar) { last Polar.of returned made and identical(made, polar) }
+  claim before diagram(polar, settings, _) {
+    last Polar.of(_, settings) returned made and identical(made, polar)
+  }
+
+  claim before write(_, text) { last diagram returned picture and picture == text }
+  claim if succeeds { write returned _ }
+
   recipe = Recipe { min_samples: options.min_samples, percentile: options.percentile }
   settings = Settings { band_width: options.band, tolerance: options.tolerance, recipe }
   polar = Polar.of(read_logs(logs), settings)
@@ -122,6 +144,14 @@ fn report_error(exit_code: u8, message: Str) -> u8 {
 }
 
 fn main() -> u8 {
+  claim before draw(logs, options) {
+    any cli.read<Command>(_, _, _, _, _) returned command {
+      command is :draw(given_logs, given_options)
+        and identical(given_logs, logs)
+        and identical(given_options, options)
+    }
+  }
+
   command = cli.read<Command>("polar") catch e { return cli.report(e) }
   match command {
     :draw(logs, options) => draw(logs, options)

@@ -1,7 +1,8 @@
 // The whole analysis: from a logbook to a curve for each wind band and side, with every row
 // accounted for.
-import ./curve { Curve, Recipe }
+import ./curve { Curve, Recipe, support }
 import ./log { Logbook }
+import ./settled { is_clear_of_turns }
 import ./steady { Sample, Tolerance, steady_samples }
 import ./tally { Tally }
 import ./units { Side, knot }
@@ -38,6 +39,14 @@ pub type Polar {
 
 pub fn Polar.of(logbook: Logbook, settings: Settings) -> Polar {
   claim result.rows == logbook.rows
+  claim any steady_samples(readings, tolerance, _) returned samples {
+    readings == logbook.readings
+      and tolerance == settings.tolerance
+      and are_drawn_from(result.bands, samples, settings)
+      and every sample in samples {
+        is_clear_of_turns(logbook.readings, sample, settings.tolerance)
+      }
+  }
 
   var rejected = logbook.rejected
   samples = steady_samples(logbook.readings, settings.tolerance, edit rejected)
@@ -47,19 +56,43 @@ pub fn Polar.of(logbook: Logbook, settings: Settings) -> Polar {
   Polar { bands, rows: logbook.rows, used, rejected }
 }
 
-spec fn taken_in(samples: [Sample], band: Band, side: Side) -> [Sample] {
-  samples.filter(
-    sample => sample.side == side and band.low * 1000 <= sample.wind_speed < band.high * 1000
-  )
+// A curve can't borrow samples from another band, or from the other side.
+spec fn taken_in(samples: [Sample], low: Int, high: Int, side: Side) -> [Sample] {
+  samples.filter(sample => sample.side == side and low * 1000 <= sample.wind_speed < high * 1000)
+}
+
+spec fn Band.is_drawn_from(self, samples: [Sample], recipe: Recipe) -> Bool {
+  @port.is_drawn_from(taken_in(samples, @low, @high, :port), recipe)
+    and @starboard.is_drawn_from(taken_in(samples, @low, @high, :starboard), recipe)
+}
+
+// Whether any sector in this range of wind has enough samples, on either side.
+spec fn is_measured(samples: [Sample], low: Int, high: Int, min_samples: Int) -> Bool {
+  opaque
+
+  (port, starboard) =
+    (taken_in(samples, low, high, :port), taken_in(samples, low, high, :starboard))
+  port.count(sample => support(port, sample.angle) >= min_samples) > 0
+    or starboard.count(sample => support(starboard, sample.angle) >= min_samples) > 0
+}
+
+// Whether there's one band for each range of wind that was measured, in order, with the right
+// curves.
+spec fn are_drawn_from(bands: [Band], samples: [Sample], settings: Settings) -> Bool {
+  (width, recipe) = (settings.band_width, settings.recipe)
+  (every band in bands {
+    band.low % width == 0 and band.high == band.low + width and band.is_drawn_from(samples, recipe)
+  })
+    and (every at in 1..bands.size { bands[at - 1].high <= bands[at].low })
+    and (every low in 0..=200 {
+      if low % width == 0 and is_measured(samples, low, low + width, recipe.min_samples) {
+        any band in bands { band.low == low }
+      }
+    })
 }
 
 fn bands_of(samples: [Sample], settings: Settings) -> List<Band> {
-  // A curve can't borrow samples from another band, or from the other side.
-  claim every band in result {
-    band.port.rests_on(taken_in(samples, band, :port), settings.recipe.min_samples)
-      and band.starboard.rests_on(taken_in(samples, band, :starboard), settings.recipe.min_samples)
-  }
-
+  claim are_drawn_from(result, samples, settings)
   claim result.sum(band => band.port.used + band.starboard.used) <= samples.size
 
   strongest = samples.max_by(sample => sample.wind_speed)?.wind_speed else 0
@@ -67,6 +100,21 @@ fn bands_of(samples: [Sample], settings: Settings) -> List<Band> {
   while low * knot <= strongest {
     invariant bands.sum(band => band.port.used + band.starboard.used)
       <= samples.count(sample => sample.wind_speed < low * 1000)
+    invariant low >= 0 and low % settings.band_width == 0
+    invariant every band in bands {
+      band.low % settings.band_width == 0
+        and band.high == band.low + settings.band_width
+        and band.high <= low
+        and band.is_drawn_from(samples, settings.recipe)
+    }
+
+    invariant every at in 1..bands.size { bands[at - 1].high <= bands[at].low }
+    invariant every done in 0..low {
+      if done % settings.band_width == 0
+          and is_measured(samples, done, done + settings.band_width, settings.recipe.min_samples) {
+        any band in bands { band.low == done }
+      }
+    }
 
     band = band_of(samples, low, low + settings.band_width, settings.recipe)
     low = band.high
@@ -78,8 +126,11 @@ fn bands_of(samples: [Sample], settings: Settings) -> List<Band> {
 
 fn band_of(samples: [Sample], low: Int, high: Int, recipe: Recipe) -> Band {
   claim result.low == low and result.high == high
-  claim result.port.rests_on(taken_in(samples, result, :port), recipe.min_samples)
-  claim result.starboard.rests_on(taken_in(samples, result, :starboard), recipe.min_samples)
+  claim result.is_drawn_from(samples, recipe)
+  claim if is_measured(samples, low, high, recipe.min_samples) {
+    result.port.used + result.starboard.used > 0
+  }
+
   claim result.port.used + result.starboard.used
     <= samples.count(sample => low * 1000 <= sample.wind_speed < high * 1000)
 
