@@ -36,6 +36,25 @@ pub fn best_angle(curve: Curve, goal: Goal) -> Best? {
     }
   }
 
+  // A tie goes to the angle nearer the bow.
+  claim if result is some(best) {
+    every angle in goal.first..best.angle {
+      if curve.speed_at(angle) is some(speed) {
+        progress(angle, speed) < progress(best.angle, best.speed)
+      }
+    }
+  }
+
+  // A best angle is only called certain if it's been compared with the angles on both sides of it.
+  claim if result is some(best) {
+    best.is_at_edge
+      == (best.angle == 0
+        or best.angle == 70
+        or best.angle == 110
+        or curve.speed_at(best.angle - 1) is none
+        or (best.angle < 180 and curve.speed_at(best.angle + 1) is none))
+  }
+
   var best: Best? = none
   for angle in goal.first..goal.last + 1 {
     speed = curve.speed_at(angle) else continue

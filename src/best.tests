@@ -46,3 +46,10 @@ test "no drawn point beats the best, by plain trigonometry" (
     expect best_angle(curve, goal) is some(best) and F64(best.vmg()) > made_good - 1.5
   }
 }
+
+test "progress is the speed along the wind, at every angle" {
+  for angle in 0..=180 {
+    made_good = 10_000.0 * F64(angle).to_radians().cos().abs()
+    expect (F64(Best { angle, speed: 10_000, is_at_edge: false }.vmg()) - made_good).abs() < 1.01
+  }
+}

@@ -21,12 +21,32 @@ pub table PointOfSail | title: Str | first: Angle | last: Angle {
   running             | "Running"  | 130          | 180
 }
 
+spec fn is_shared(band: Band, angle: Int) -> Bool {
+  0 <= angle <= 180
+    and band.port.speed_at(angle) is not none
+    and band.starboard.speed_at(angle) is not none
+}
+
+spec fn shared_lead(band: Band, angle: Int) -> Int {
+  if not is_shared(band, angle) { return 0 }
+
+  (band.starboard.speed_at(angle) else 0) - (band.port.speed_at(angle) else 0)
+}
+
 // The average lead over the angles that were measured on both sides, or none if there aren't any.
 pub fn mean_lead(band: Band, point: PointOfSail) -> Int? {
   claim (result is none) == every angle in point.first..=point.last { lead_at(band, angle) is none }
+  claim if result is some(mean) {
+    angles = range_list(point.first, point.last + 1)
+    shared = angles.count(angle => is_shared(band, angle))
+    shared > 0 and mean == angles.sum(angle => shared_lead(band, angle)) / shared
+  }
 
   var total = 0, count = 0
   for angle in point.first..point.last + 1 {
+    invariant count == range_list(point.first, angle).count(done => is_shared(band, done))
+    invariant total == range_list(point.first, angle).sum(done => shared_lead(band, done))
+
     total += lead_at(band, angle) else continue
     count += 1
   }

@@ -106,8 +106,23 @@ pub fn strokes(values: [Int?]) -> List<Stroke> {
       and every at in stroke.start..stroke.end { values[at] is not none }
   }
 
+  // Each value is drawn, and is joined to the next if there's one.
+  claim every at, value in values {
+    if value is not none {
+      any stroke in result { stroke.start <= at < stroke.end }
+    }
+  }
+
+  claim every stroke in result { stroke.end == values.size or values[stroke.end] is none }
+
   var found = List<Stroke>(), start = 0
   while start < values.size {
+    invariant every at, value in values {
+      if at < start and value is not none {
+        any stroke in found { stroke.start <= at < stroke.end }
+      }
+    }
+
     var end = start
     while end < values.size and values[end] is not none { end += 1 }
     if end > start { found.push(Stroke { start, end }) }
