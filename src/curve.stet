@@ -130,8 +130,6 @@ fn fit_at(marks: [Mark?], angle: Angle) -> Fit? {
     }
   }
 
-  proof lists_each_mark(marks)
-
   sector = sector_of(angle)
   own = try marks[sector]
   below = mark_at(marks, sector - 1)

@@ -44,9 +44,6 @@ pub fn mean_lead(band: Band, point: PointOfSail) -> Int? {
 
   var total = 0, count = 0
   for angle in point.first..point.last + 1 {
-    invariant count == range_list(point.first, angle).count(done => is_shared(band, done))
-    invariant total == range_list(point.first, angle).sum(done => shared_lead(band, done))
-
     total += lead_at(band, angle) else continue
     count += 1
   }

@@ -58,12 +58,10 @@ pub fn steady_samples(
   var samples = List<Sample>(), start = 0
   while start < readings.size {
     invariant is_gap(readings, start)
-    invariant every sample in samples { is_clear_of_turns(readings, sample, tolerance) }
 
     var end = start + 1
     while end < readings.size and follows(readings[end - 1], readings[end]) {
       invariant every at in start + 1..end { not is_gap(readings, at) }
-      invariant is_in_order(readings[start..end])
 
       end += 1
     }

@@ -29,6 +29,7 @@ proof fn filter_is_slice(readings: [Reading], keep: fn(Reading) -> Bool, start: 
   require every at, reading in readings { keep(reading) == (start <= at < end) }
   claim readings.filter(keep) == readings[start..end]
 
+  // Of the three pieces, the filter keeps all of the middle one and nothing of the others.
   prove readings == readings[..start] + readings[start..end] + readings[end..]
   prove readings[..start].filter(keep) == []
   prove readings[end..].filter(keep) == []
