@@ -20,3 +20,7 @@ test "each angle belongs to one point of sail" {
     expect PointOfSail.all.count(point => point.first <= angle <= point.last) == 1
   }
 }
+
+test "beating is up to 60°, and running is from 130°" {
+  expect (PointOfSail.beating.last, PointOfSail.running.first) == (60, 130)
+}
