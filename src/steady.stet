@@ -151,9 +151,12 @@ fn Stretch.window(self, at: Int) -> Window? {
     }
   }
 
+  // The bounds stay within the stretch, since a Moment has limits of its own.
   now = @readings[at].time
-  start = @readings.partition_point(reading => now - reading.time > reach)
-  end = @readings.partition_point(reading => reading.time - now <= reach)
+  earliest = now - min(reach, now - @readings[0].time)
+  latest = now + min(reach, @readings[@readings.size - 1].time - now)
+  start = @readings.partition_point(reading => reading.time < earliest)
+  end = @readings.partition_point(reading => reading.time <= latest)
   proof filter_is_slice(
     @readings,
     reading => 0 < micros_between(reading.time, now) <= 5_000_000,
