@@ -8,6 +8,7 @@ SPEC.md is a short brief, so these were decided without the owner.
 - **Do the logs hold only sailing?** Taken to. A tow or an engine is noticed only in a calm or head to wind, and an instrument that's stuck on one value looks steady.
 - **How few samples are too few?** Fewer than 20 in a 5° sector, for one wind band and one side. A sample is a row, so a team that logs ten rows a second should ask for more.
 - **What is a good achievable speed?** The 90th percentile of a sector's steady speeds.
+- **What is a turn, and how long is settling?** A change of over 10° in the true wind angle, as set out below, and the 15 seconds after it. So a turn slower than about 1.7° a second counts as steady sailing, and can shape a curve.
 - **May a best angle be at the very end of a curve?** Yes, since the end was measured. But it's marked differently, because a better angle may lie just beyond it.
 
 ## Rules that must always hold
@@ -20,7 +21,7 @@ SPEC.md is a short brief, so these were decided without the owner.
 7. A log is never overwritten.
 
 ## Other rules
-- Each line is one row, so a quoted cell can't hold a line break. A row with more or fewer cells than the header is malformed.
+- Each line is one row, so a quoted cell can't hold a line break. A line with only spaces and tabs isn't a row. A row with more or fewer cells than the header is malformed.
 - A column's name may be in any case, with spaces, hyphens or underscores. Where commas don't separate the cells, they may be decimal marks.
 - A speed below 0 or above 90 knots is impossible, and is taken for an instrument's error code.
 - A row is a repeat if it has the time of the last row kept, or the time and all three values of any earlier row in any log.
