@@ -112,6 +112,13 @@ test "a spike in the paddle wheel reaches no sample" {
   expect samples.all(sample => sample.boat_speed == 6000)
 }
 
+test "nor do spikes that balance each other, on both sides of a steady row" {
+  (samples, rejected) =
+    judge(sail(second => Truth { boat: if second % 6 == 0 { 10.0 } else { 6.0 } }))
+  expect rejected.by_reason() == [(:near_gap, 20), (:spike, 17)]
+  expect samples.map(sample => sample.boat_speed).max() == 6000
+}
+
 type Course = Int where -6 <= it <= 6
 type Seconds = Int where 1 <= it <= 8
 
