@@ -188,6 +188,30 @@ test "nor of a small or slow turn, at any rate and tolerance, with rows missing"
   if dropped.is_empty() { expect not samples.is_empty() }
 }
 
+type Instrument = paddle_wheel | anemometer | vane
+type Spacing = Int where 6 <= it <= 40
+
+// Whichever rows are kept, they can only tell what the boat really did.
+test "a faulty instrument's spikes are in no sample, however they're spaced" (
+  instrument: Instrument,
+  spacing: Spacing,
+  size: Percent,
+  rate: Rate,
+) {
+  spike = match instrument {
+    :paddle_wheel => Truth { boat: 9.0 + F64(size) / 10.0 }
+    :anemometer => Truth { wind: 25.0 + F64(size) / 5.0 }
+    :vane => Truth { angle: 100.0 + F64(size) }
+  }
+
+  readings = List.filled_by(200, at => {
+    reading_of(at * rate.ms, if at % spacing == 0 { spike } else { Truth {} })
+  })
+
+  real = judge(sail(_ => Truth {})).0[0]
+  for sample in judge(readings).0 { expect sample == real }
+}
+
 type Step = Int where -2000 <= it <= 6000
 
 test "any readings at all are each counted once" (
@@ -242,25 +266,35 @@ fn changes_at(rows: [Row], row: Row, percent: Int) -> (Bool, Bool, Bool) {
   changes(mean_of(before), mean_of(after), percent)
 }
 
-// The rows have no gap between them.
-fn model_verdicts(rows: [Row], percent: Int) -> List<Verdict> {
+// What's wrong with each row, by its own 10 seconds. The rows have no gap between them.
+fn model_faults(rows: [Row], percent: Int) -> List<Reason?> {
   turns = rows.filter(row => changes_at(rows, row, percent).0)
   inner = rows_between(rows, rows[0].ms + 15_000, rows[rows.size - 1].ms - 5000)
   clear = inner.filter(row => not turns.any(turn => turn.ms - 5000 <= row.ms <= turn.ms + 15_000))
   rows.map(row => {
-    if not inner.has(row) { return Verdict.rejected(:near_gap) }
+    if not inner.has(row) { return some(Reason.near_gap) }
     whole = mean_of(rows_between(rows, row.ms - 5000, row.ms + 5000))
-    if whole.boat < 500 { return :rejected(:stopped) }
-    if whole.wind < 2000 { return :rejected(:calm) }
-    if turns.has(row) { return :rejected(:turning) }
-    if not clear.has(row) { return :rejected(:near_turn) }
-    if changes(mean_of([row]), whole, 3 * percent) != (false, false, false) {
-      return :rejected(:spike)
-    }
+    if whole.boat < 500 { return :stopped }
+    if whole.wind < 2000 { return :calm }
+    if turns.has(row) { return :turning }
+    if not clear.has(row) { return :near_turn }
+    if changes(mean_of([row]), whole, 3 * percent) != (false, false, false) { return :spike }
+    if changes_at(rows, row, percent).1 { return :changing_speed }
+    if changes_at(rows, row, percent).2 { return :changing_wind }
+    none
+  })
+}
 
-    if changes_at(rows, row, percent).1 { return :rejected(:changing_speed) }
-    if changes_at(rows, row, percent).2 { return :rejected(:changing_wind) }
-    mean = mean_of(rows_between(clear, row.ms - 5000, row.ms + 5000))
+fn model_verdicts(rows: [Row], percent: Int) -> List<Verdict> {
+  faults = model_faults(rows, percent)
+  var steady = List<Row>()
+  for at, row in rows {
+    if faults[at] is none { steady.push(row) }
+  }
+
+  List.filled_by(rows.size, at => {
+    if faults[at] is some(reason) { return Verdict.rejected(reason) }
+    mean = mean_of(rows_between(steady, rows[at].ms - 5000, rows[at].ms + 5000))
     if mean.degrees.abs() < 24.5 { return :rejected(:head_to_wind) }
     :steady(Sample {
       side: if mean.degrees < 0.0 { :port } else { :starboard },
