@@ -16,7 +16,7 @@ SPEC.md is a short brief, so these were decided without the owner.
 2. A best angle is marked only within the measured part of a curve, and no other upwind (or downwind) angle on that curve makes faster progress.
 3. Every log row is counted once, as used or as rejected for a named reason.
 4. A curve never promises more speed than the boat has shown.
-5. Turns, and the time it takes to settle after them, never shape a curve.
+5. Turns, the time it takes to settle after them, spikes and unsettled stretches never shape a curve.
 6. The two sides are compared only at angles that were measured on both.
 7. A log is never overwritten.
 
@@ -32,7 +32,7 @@ SPEC.md is a short brief, so these were decided without the owner.
   - It's a gust or a lull if the true wind's speed differs by over 1.5 knots and over 15%.
   - It's a spike if the row itself is further from the average of the whole 10 seconds than three times any of those limits.
 - A row is also rejected if the boat makes under 0.5 knots, the true wind is under 2 knots, or the wind is less than 25° off the bow.
-- A steady row stands for the averages of its 10 seconds, and not for its own values. Rows that are near a turn or a gap are left out of those averages.
+- A steady row stands for the averages of the steady rows in its 10 seconds, and not for its own values. Whether it's head to wind, and which sector it's in, go by those averages.
 - A rejected row is counted under the first reason that applies, in the order that the report lists them. Steady rows in a sector with too few are rejected too.
 - A wind band includes its lower limit and not its upper one. Speeds aren't adjusted for the wind within a band, so a good speed tends to belong to the top of it. Each side's mean wind is shown, since more wind would pass for a faster side.
 - Sectors are centered on multiples of 5°. A sector's speed is placed at the median angle of the samples that reached it, and a curve ends there. A full sector with no full neighbor is a dot.

@@ -57,14 +57,25 @@ pub spec fn is_average_of(readings: [Reading], sample: Sample) -> Bool {
     }
 }
 
+pub spec fn is_in_order(readings: [Reading]) -> Bool {
+  every later in 0..readings.size {
+    every earlier in 0..later { readings[earlier].time < readings[later].time }
+  }
+}
+
+// Whether these are settled readings from the stretch, with none of them twice.
+pub spec fn are_settled(stretch: [Reading], chosen: [Reading], tolerance: Int) -> Bool {
+  is_in_order(chosen) and every reading in chosen {
+    stretch.has(reading) and is_settled(stretch, reading.time, tolerance)
+  }
+}
+
 // Whether the sample is the average of at most 10 seconds of readings, which are all settled.
 pub spec fn is_settled_average(stretch: [Reading], sample: Sample, tolerance: Int) -> Bool {
-  any start in 0..stretch.size {
-    any end in start + 1..=stretch.size {
-      is_average_of(stretch[start..end], sample)
-        and micros_between(stretch[start].time, stretch[end - 1].time) <= 10_000_000
-        and every at in start..end { is_settled(stretch, stretch[at].time, tolerance) }
-    }
+  any chosen: List<Reading> {
+    is_average_of(chosen, sample)
+      and micros_between(chosen[0].time, chosen[chosen.size - 1].time) <= 10_000_000
+      and are_settled(stretch, chosen, tolerance)
   }
 }
 

@@ -3,8 +3,8 @@
 part proofs/steady
 
 import ./settled {
-  is_average_of, is_clear_of_turns, is_gap, is_settled, is_settled_average, is_turning, is_wind_of,
-  micros_between,
+  are_settled, is_average_of, is_clear_of_turns, is_gap, is_in_order, is_settled,
+  is_settled_average, is_turning, is_wind_of, micros_between,
 }
 import ./tally { Reason, Tally }
 import ./units { Angle, Side, Speed, knot, nearest }
@@ -23,8 +23,8 @@ const spike_factor = 3
 // How much change still counts as steady, as a percentage of the usual limits.
 pub type Tolerance = Int where 1 <= it <= 1000
 
-// A steady reading. Its values are averages over the seconds around it, less any that are near a
-// turn or a gap. Its wind is the true one.
+// A steady reading. Its values are averages over the steady readings within reach of it. Its wind
+// is the true one.
 pub data Sample { side: Side, angle: Angle, boat_speed: Speed, wind_speed: Speed }
 
 // The sums of some readings.
@@ -33,15 +33,14 @@ data Totals { boat_speed: Int = 0, wind_speed: Int = 0, ahead: Int = 0, abeam: I
 // The averages of some readings. Only the direction of `wind` has a meaning.
 data Average { boat_speed: Int, wind_speed: Int, wind: Wind }
 
-// A reading, the readings within reach before and after it, and all of those together, which lie
-// from `start` up to, but not including, `end`.
-data Window { start: Int, end: Int, own: Average, before: Average, after: Average, whole: Average }
+// A reading, the readings within reach before and after it, and all of those together.
+data Window { own: Average, before: Average, after: Average, whole: Average }
 
 // What lies on either side of a reading: the ends of its stretch, and the nearest turns. A turning
 // reading is its own `next_turn`.
 data Surroundings { first: Moment, last: Moment, last_turn: Moment?, next_turn: Moment? }
 
-// Readings with no gap between them. `running[n]` is the sum of the first n.
+// Some or all of the readings between two gaps. `running[n]` is the sum of the first n.
 type Stretch { readings: [Reading], running: List<Totals> }
   claim is_in_order(@readings)
   claim @running.size == @readings.size + 1
@@ -85,19 +84,69 @@ fn samples_of_stretch(
   claim result.size + rejected.total() == readings.size + (old rejected).total()
   claim every sample in result { is_settled_average(readings, sample, tolerance) }
 
+  // The rejected readings are gone before any sample is averaged, so none can shape a curve.
+  steady = steady_readings(readings, tolerance, edit rejected)
+  stretch = Stretch.new(steady)
+  var samples = List<Sample>()
+  for reading in steady {
+    (start, end) = within_reach(steady, reading.time)
+    sample = stretch.average(start, end).sample()
+    prove is_average_of(steady[start..end], sample)
+    prove are_settled(readings, steady[start..end], tolerance)
+    if sample.angle < closest_sailing_angle {
+      rejected.reject(:head_to_wind)
+    } else {
+      samples.push(sample)
+    }
+  }
+
+  samples
+}
+
+fn steady_readings(
+  readings: [Reading],
+  tolerance: Tolerance,
+  edit rejected: Tally,
+) -> List<Reading> {
+  proved require is_in_order(readings)
+  claim result.size + rejected.total() == readings.size + (old rejected).total()
+  claim are_settled(readings, result, tolerance)
+
   stretch = Stretch.new(readings)
   turns = stretch.turn_times(tolerance)
-  var samples = List<Sample>()
-  for at in 0..readings.size {
-    sample = stretch.sample_at(at, turns, tolerance) catch reason {
+  var steady = List<Reading>()
+  for at, reading in readings {
+    invariant are_settled(readings, steady, tolerance)
+    invariant every kept in steady { readings[..at].has(kept) }
+
+    stretch.check(at, turns, tolerance) catch reason {
       rejected.reject(reason)
       continue
     }
 
-    samples.push(sample)
+    steady.push(reading)
   }
 
-  samples
+  steady
+}
+
+// The readings within reach of a moment lie from the first position up to, but not including, the
+// second.
+fn within_reach(readings: [Reading], now: Moment) -> (Int, Int) {
+  require readings.size > 0 and readings[0].time <= now <= readings[readings.size - 1].time
+  proved require is_in_order(readings)
+  claim 0 <= result.0 <= result.1 <= readings.size
+  claim every at, reading in readings {
+    (result.0 <= at < result.1) == (-5_000_000 <= micros_between(now, reading.time) <= 5_000_000)
+  }
+
+  // The bounds stay within the readings, since a Moment has limits of its own.
+  earliest = now - min(reach, now - readings[0].time)
+  latest = now + min(reach, readings[readings.size - 1].time - now)
+  (
+    readings.partition_point(reading => reading.time < earliest),
+    readings.partition_point(reading => reading.time <= latest),
+  )
 }
 
 fn Stretch.new(readings: [Reading]) -> Stretch {
@@ -139,24 +188,14 @@ fn Stretch.average(self, start: Int, end: Int) -> Average {
 // This is none for the first and the last reading, which have nothing on one side.
 fn Stretch.window(self, at: Int) -> Window? {
   require 0 <= at < @readings.size
-  claim if result is some(window) {
-    0 <= window.start < at < window.end - 1 < @readings.size
-      and micros_between(@readings[window.start].time, @readings[at].time) <= 5_000_000
-      and micros_between(@readings[at].time, @readings[window.end - 1].time) <= 5_000_000
-  }
-
   claim every tolerance: Tolerance {
     if is_turning(@readings, @readings[at].time, tolerance) {
       result is some(window) and differ_in_angle(window.before, window.after, tolerance)
     }
   }
 
-  // The bounds stay within the stretch, since a Moment has limits of its own.
   now = @readings[at].time
-  earliest = now - min(reach, now - @readings[0].time)
-  latest = now + min(reach, @readings[@readings.size - 1].time - now)
-  start = @readings.partition_point(reading => reading.time < earliest)
-  end = @readings.partition_point(reading => reading.time <= latest)
+  (start, end) = within_reach(@readings, now)
   proof filter_is_slice(
     @readings,
     reading => 0 < micros_between(reading.time, now) <= 5_000_000,
@@ -172,8 +211,6 @@ fn Stretch.window(self, at: Int) -> Window? {
   if start == at or end == at + 1 { return none }
 
   Window {
-    start,
-    end,
     own: @average(at, at + 1),
     before: @average(start, at),
     after: @average(at + 1, end),
@@ -214,14 +251,10 @@ fn Surroundings.is_near_turn(self, time: Moment) -> Bool {
     or (@next_turn is some(turn) and turn - time <= reach)
 }
 
-fn Surroundings.is_clear(self, time: Moment) -> Bool {
-  not @is_near_gap(time) and not @is_near_turn(time)
-}
-
 // Fails with the first reason that the reading isn't steady.
-fn Stretch.sample_at(self, at: Int, turns: [Moment], tolerance: Tolerance) -> Sample {
+fn Stretch.check(self, at: Int, turns: [Moment], tolerance: Tolerance) {
   proved require has_all_turns(@readings, turns, tolerance)
-  claim if succeeds { is_settled_average(@readings, result, tolerance) }
+  claim if succeeds { is_settled(@readings, @readings[at].time, tolerance) }
 
   now = @readings[at].time
   around = @surroundings(at, turns)
@@ -235,20 +268,6 @@ fn Stretch.sample_at(self, at: Int, turns: [Moment], tolerance: Tolerance) -> Sa
   if is_spike(window.own, window.whole, tolerance) { fail Reason.spike }
   if differ_in_boat_speed(window.before, window.after, tolerance) { fail Reason.changing_speed }
   if differ_in_wind_speed(window.before, window.after, tolerance) { fail Reason.changing_wind }
-
-  // The window may reach readings that are rejected for a turn or a gap. They mustn't shape a curve
-  // by way of this average.
-  start = window.start
-    + @readings[window.start..at].partition_point(reading => not around.is_clear(reading.time))
-  end = at + @readings[at..window.end].partition_point(reading => around.is_clear(reading.time))
-  prove every other in start..end { around.is_clear(@readings[other].time) }
-  prove every other in start..end { is_settled(@readings, @readings[other].time, tolerance) }
-  sample = @average(start, end).sample()
-  prove is_average_of(@readings[start..end], sample)
-  prove micros_between(@readings[start].time, @readings[end - 1].time) <= 10_000_000
-  if sample.angle < closest_sailing_angle { fail Reason.head_to_wind }
-
-  sample
 }
 
 fn Average.sample(self) -> Sample {

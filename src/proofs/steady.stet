@@ -1,12 +1,6 @@
 // What the proofs in steady.stet need along the way.
 part of steady
 
-spec fn is_in_order(readings: [Reading]) -> Bool {
-  every later in 0..readings.size {
-    every earlier in 0..later { readings[earlier].time < readings[later].time }
-  }
-}
-
 spec fn adds_up(readings: [Reading], totals: Totals) -> Bool {
   totals.boat_speed == readings.sum(reading => reading.boat_speed)
     and totals.wind_speed == readings.sum(reading => reading.true_wind().speed())
