@@ -119,6 +119,12 @@ test "nor do spikes that balance each other, on both sides of a steady row" {
   expect samples.map(sample => sample.boat_speed).max() == 6000
 }
 
+test "the top of a surge isn't steady sailing" {
+  (samples, _) =
+    judge(sail(second => Truth { boat: 6.0 + 2.0 * F64(18 * second).to_radians().cos() }))
+  expect samples.map(sample => sample.boat_speed) == []
+}
+
 type Course = Int where -6 <= it <= 6
 type Seconds = Int where 1 <= it <= 8
 
