@@ -218,6 +218,28 @@ test "a faulty instrument's spikes are in no sample, however they're spaced" (
   for sample in judge(readings).0 { expect sample == real }
 }
 
+type Period = Int where 12 <= it <= 30
+
+// The swings are of 40% to 60% each way, so nothing holds still for more than a moment.
+test "a boat or a wind that never settles leaves no samples" (
+  is_wind: Bool,
+  period: Period,
+  phase: Percent,
+  size: Percent,
+) {
+  step = each(250, 1000, 2000)
+  readings = List.filled_by(120_000 / step, at => {
+    cycles = F64(at * step) / F64(period * 1000) + F64(phase) / 100.0
+    share = 1.0 + (0.4 + F64(size) / 500.0) * (360.0 * cycles).to_radians().cos()
+    reading_of(
+      at * step,
+      if is_wind { Truth { wind: 15.0 * share } } else { Truth { boat: 6.0 * share } },
+    )
+  })
+
+  expect judge(readings).0.size == 0
+}
+
 type Step = Int where -2000 <= it <= 6000
 
 test "any readings at all are each counted once" (
@@ -293,13 +315,19 @@ fn model_faults(rows: [Row], percent: Int) -> List<Reason?> {
 
 fn model_verdicts(rows: [Row], percent: Int) -> List<Verdict> {
   faults = model_faults(rows, percent)
-  var steady = List<Row>()
+  var faultless = List<Row>(), faulty = List<Row>()
   for at, row in rows {
-    if faults[at] is none { steady.push(row) }
+    if faults[at] is none { faultless.push(row) } else { faulty.push(row) }
   }
+
+  steady = faultless.filter(row => {
+    rows_between(faultless, row.ms - 5000, row.ms + 5000).size
+      > rows_between(faulty, row.ms - 5000, row.ms + 5000).size
+  })
 
   List.filled_by(rows.size, at => {
     if faults[at] is some(reason) { return Verdict.rejected(reason) }
+    if not steady.has(rows[at]) { return :rejected(:unsettled) }
     mean = mean_of(rows_between(steady, rows[at].ms - 5000, rows[at].ms + 5000))
     if mean.degrees.abs() < 24.5 { return :rejected(:head_to_wind) }
     :steady(Sample {
