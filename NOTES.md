@@ -32,6 +32,7 @@ SPEC.md is a short brief, so these were decided without the owner.
   - It's a gust or a lull if the true wind's speed differs by over 1.5 knots and over 15%.
   - It's a spike if the row itself is further from the average of the whole 10 seconds than three times any of those limits.
 - A row is also rejected if the boat makes under 0.5 knots, the true wind is under 2 knots, or the wind is less than 25° off the bow.
+- A row that passes those limits is still rejected, as amid unsettled sailing, unless most of the rows in its 10 seconds pass them too. Being head to wind doesn't count against a neighbor.
 - A steady row stands for the averages of the steady rows in its 10 seconds, and not for its own values. Whether it's head to wind, and which sector it's in, go by those averages.
 - A rejected row is counted under the first reason that applies, in the order that the report lists them. Steady rows in a sector with too few are rejected too.
 - A wind band includes its lower limit and not its upper one. Speeds aren't adjusted for the wind within a band, so a good speed tends to belong to the top of it. Each side's mean wind is shown, since more wind would pass for a faster side.

@@ -84,8 +84,13 @@ fn samples_of_stretch(
   claim result.size + rejected.total() == readings.size + (old rejected).total()
   claim every sample in result { is_settled_average(readings, sample, tolerance) }
 
+  // At the top of a surge, the seconds before mirror those after, so the reading there looks
+  // steady. What gives it away is that those around it don't.
+  candidates = candidates_in(readings, tolerance, edit rejected)
+  steady = candidates.filter(reading => are_most(candidates, readings, reading.time))
+  if steady.size < candidates.size { rejected.reject(:unsettled, candidates.size - steady.size) }
+
   // The rejected readings are gone before any sample is averaged, so none can shape a curve.
-  steady = steady_readings(readings, tolerance, edit rejected)
   stretch = Stretch.new(steady)
   var samples = List<Sample>()
   for reading in steady {
@@ -103,31 +108,37 @@ fn samples_of_stretch(
   samples
 }
 
-fn steady_readings(
-  readings: [Reading],
-  tolerance: Tolerance,
-  edit rejected: Tally,
-) -> List<Reading> {
+// The readings that look steady, when each is judged by itself.
+fn candidates_in(readings: [Reading], tolerance: Tolerance, edit rejected: Tally) -> List<Reading> {
   proved require is_in_order(readings)
   claim result.size + rejected.total() == readings.size + (old rejected).total()
   claim are_settled(readings, result, tolerance)
 
   stretch = Stretch.new(readings)
   turns = stretch.turn_times(tolerance)
-  var steady = List<Reading>()
+  var candidates = List<Reading>()
   for at, reading in readings {
-    invariant are_settled(readings, steady, tolerance)
-    invariant every kept in steady { readings[..at].has(kept) }
+    invariant are_settled(readings, candidates, tolerance)
+    invariant every kept in candidates { readings[..at].has(kept) }
 
     stretch.check(at, turns, tolerance) catch reason {
       rejected.reject(reason)
       continue
     }
 
-    steady.push(reading)
+    candidates.push(reading)
   }
 
-  steady
+  candidates
+}
+
+// Whether the candidates are most of the readings within reach of a moment.
+fn are_most(candidates: [Reading], readings: [Reading], now: Moment) -> Bool {
+  proved require is_in_order(candidates) and is_in_order(readings)
+
+  (start, end) = within_reach(candidates, now)
+  (all_start, all_end) = within_reach(readings, now)
+  2 * (end - start) > all_end - all_start
 }
 
 // The readings within reach of a moment lie from the first position up to, but not including, the

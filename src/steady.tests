@@ -115,7 +115,7 @@ test "a spike in the paddle wheel reaches no sample" {
 test "nor do spikes that balance each other, on both sides of a steady row" {
   (samples, rejected) =
     judge(sail(second => Truth { boat: if second % 6 == 0 { 10.0 } else { 6.0 } }))
-  expect rejected.by_reason() == [(:near_gap, 20), (:spike, 17)]
+  expect rejected.by_reason() == [(:near_gap, 20), (:spike, 17), (:unsettled, 2)]
   expect samples.map(sample => sample.boat_speed).max() == 6000
 }
 
