@@ -57,6 +57,11 @@ test "a tack is rejected, with 5 seconds before it and 15 after" {
   expect samples.count(sample => sample.side == :port) == 35
 }
 
+test "a tack is still a turn at a high tolerance" {
+  readings = sail(second => Truth { angle: 45.0 - 9.0 * F64((second - 60).clamp(0, 10)) })
+  expect judge(readings, 600).0.map(sample => sample.angle).min() == 45
+}
+
 test "the 15 seconds after a small turn are in no average" {
   (samples, _) = judge(sail(second => Truth {
     boat: if 60 <= second <= 75 { 6.2 } else { 6.0 },
