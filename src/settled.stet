@@ -21,7 +21,7 @@ pub spec fn is_wind_of(readings: [Reading], wind: Wind) -> Bool {
 }
 
 // Whether the true wind's angle in the 5 seconds after a moment is too far from that in the 5
-// before.
+// before, or has crossed the bow.
 pub spec fn is_turning(readings: [Reading], now: Moment, tolerance: Int) -> Bool {
   before = readings.filter(reading => 0 < micros_between(reading.time, now) <= 5_000_000)
   after = readings.filter(reading => 0 < micros_between(now, reading.time) <= 5_000_000)
@@ -29,7 +29,9 @@ pub spec fn is_turning(readings: [Reading], now: Moment, tolerance: Int) -> Bool
     any to: Wind {
       is_wind_of(before, from)
         and is_wind_of(after, to)
-        and from.degrees_from(to) * 100.0 > F64(10 * tolerance)
+        and (from.degrees_from(to) * 100.0 > F64(10 * tolerance)
+          or (min(from.ahead, to.ahead) > 0
+            and min(from.abeam, to.abeam) < 0 <= max(from.abeam, to.abeam)))
     }
   }
 }

@@ -199,6 +199,27 @@ test "nor of a small or slow turn, at any rate and tolerance, with rows missing"
   if dropped.is_empty() { expect not samples.is_empty() }
 }
 
+type CloseHauled = Int where 30 <= it <= 60
+type TackSeconds = Int where 1 <= it <= 12
+
+// Unlike the turns above, these don't grow with the tolerance.
+test "nor of an ordinary tack, at any rate and tolerance" (
+  angle: CloseHauled,
+  seconds: TackSeconds,
+  from: Side,
+  rate: Rate,
+  tolerance: Tolerance,
+) {
+  first = F64(if from == :port { -angle } else { angle })
+  readings = List.filled_by(120_000 / rate.ms, at => {
+    done = (F64(at * rate.ms - 60_000) / F64(seconds * 1000)).clamp(0.0, 1.0)
+    reading_of(at * rate.ms, Truth { angle: first * (1.0 - 2.0 * done) })
+  })
+
+  angles = judge(readings, tolerance).0.map(sample => Int(sample.angle))
+  expect angles.min() == Int(angle) and angles.max() == Int(angle)
+}
+
 type Instrument = paddle_wheel | anemometer | vane
 type Spacing = Int where 6 <= it <= 40
 
@@ -296,7 +317,11 @@ fn changes_at(rows: [Row], row: Row, percent: Int) -> (Bool, Bool, Bool) {
   after = rows_between(rows, row.ms + 1, row.ms + 5000)
   if before.is_empty() or after.is_empty() { return (false, false, false) }
 
-  changes(mean_of(before), mean_of(after), percent)
+  (from, to) = (mean_of(before), mean_of(after))
+  is_tack =
+    (from.degrees < 0.0) != (to.degrees < 0.0) and max(from.degrees.abs(), to.degrees.abs()) < 90.0
+  (angle, boat, wind) = changes(from, to, percent)
+  (angle or is_tack, boat, wind)
 }
 
 // What's wrong with each row, by its own 10 seconds. The rows have no gap between them.
