@@ -71,7 +71,7 @@ test "each option reaches the analysis" with scenarios {
     expect run_command("draw tacks.csv --band 3").stderr.contains("9–12 kn")
     expect run_command("draw tacks.csv --min-samples 35").exit_code == 0
     expect run_command("draw tacks.csv --min-samples 36").exit_code == 1
-    expect not run_command("draw tacks.csv --tolerance 1000").stderr.contains("turning")
+    expect run_command("draw tacks.csv --min-samples 36 --tolerance 1000").exit_code == 0
     expect run_command("draw tacks.csv --min-samples 0").exit_code == 2
 
     log = run_command("sample --hours 1").stdout

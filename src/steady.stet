@@ -201,7 +201,7 @@ fn Stretch.window(self, at: Int) -> Window? {
   require 0 <= at < @readings.size
   claim every tolerance: Tolerance {
     if is_turning(@readings, @readings[at].time, tolerance) {
-      result is some(window) and differ_in_angle(window.before, window.after, tolerance)
+      result is some(window) and window.has_turn(tolerance)
     }
   }
 
@@ -229,14 +229,20 @@ fn Stretch.window(self, at: Int) -> Window? {
   }
 }
 
+// A tack is a turn at any tolerance. Taken for sailing, it would show the boat at speed far closer
+// to the wind than it can point.
+fn Window.has_turn(self, tolerance: Tolerance) -> Bool {
+  (from, to) = (@before.wind, @after.wind)
+  is_tack = from.ahead > 0 and to.ahead > 0 and (from.abeam < 0) != (to.abeam < 0)
+  is_tack or differ_in_angle(@before, @after, tolerance)
+}
+
 fn Stretch.turn_times(self, tolerance: Tolerance) -> List<Moment> {
   claim has_all_turns(@readings, result, tolerance)
 
   var times = List<Moment>()
   for at, reading in @readings {
-    if @window(at) is some(window) and differ_in_angle(window.before, window.after, tolerance) {
-      times.push(reading.time)
-    }
+    if @window(at) is some(window) and window.has_turn(tolerance) { times.push(reading.time) }
   }
 
   times
