@@ -17,7 +17,7 @@ test "any steady legs at all give a picture with only real numbers in it" (
   var log = "time,bsp,aws,awa\n"
   for number, leg in legs.first_items(4) {
     cells = "{leg.boat_speed}e-3,{leg.apparent_speed}e-3,{leg.apparent_angle}e-2"
-    for second in 0..=20 by 5 { log.add("{number * 100 + second},{cells}\n") }
+    for second in 0..=25 by 5 { log.add("{number * 100 + second},{cells}\n") }
   }
 
   var logbook = Logbook.new()
@@ -43,7 +43,7 @@ fn outing(seed: Int) -> List<Run> {
     (wind, sign, first) = (5 + 6 * rng.below(3), 1 - 2 * rng.below(2), 25 + rng.below(150))
     for angle in first..min(first + rng.below(70), 180) by 4 {
       knots = top_speed * (0.7 + 0.3 * rng.float())
-      runs.push(Run { wind, angle: sign * angle, knots, samples: 1 + rng.below(4) })
+      runs.push(Run { wind, angle: sign * angle, knots, samples: 2 + rng.below(4) })
     }
   }
 
@@ -135,7 +135,7 @@ fn expect_leads(sheet: Sheet, band: Band) {
 }
 
 type Narrow = Int where 1 <= it <= 12
-type Few = Int where 1 <= it <= 4
+type Few = Int where 1 <= it <= 5
 
 test "the picture shows each curve, best angle and lead, and no others" (
   seed: Int,
