@@ -17,6 +17,11 @@ test "the rings are round numbers, and reach past the fastest curve" {
   expect Scale.fitting([band_at(90_000)]) == Scale { step: 10_000, rings: 10 }
 }
 
+test "and past a sector that's far faster than the smoothed curve" {
+  port = curve_over([(70, 110)], angle => if angle == 90 { 14_000 } else { 6000 })
+  expect Scale.fitting([Band { ..band_at(6000), port }]) == Scale { step: 2000, rings: 8 }
+}
+
 test "upwind is up, and port is on the left" {
   scale = Scale { step: 1000, rings: 8 }
   expect scale.place(:starboard, 0, 8000) == Point { x: 490.0, y: 170.0 }
