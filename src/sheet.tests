@@ -26,7 +26,7 @@ pub fn Element.points(self) -> List<(F64, F64)> {
 
 pub fn number_in(text: Str) -> F64 { text.to_float() else panic("the picture has a bad number") }
 
-pub data Sheet { elements: List<Element>, center: (F64, F64), knots_per_pixel: F64 }
+pub data Sheet { elements: List<Element>, center: (F64, F64), radius: F64, knots_per_pixel: F64 }
 
 pub fn Sheet.read(picture: Str) -> Sheet {
   var elements = List<Element>(), group = ""
@@ -44,18 +44,20 @@ pub fn Sheet.read(picture: Str) -> Sheet {
   face = elements.first_where(element => element.tag == "circle") else panic("there's no grid")
   rings = elements.filter_map(element => (try element.words.strip_suffix(" kn")).to_int())
   outer_knots = F64(rings.max() else panic("no ring has a label"))
-  Sheet { center: face.center(), knots_per_pixel: outer_knots / face.number("r"), elements }
+  radius = face.number("r")
+  Sheet { center: face.center(), radius, knots_per_pixel: outer_knots / radius, elements }
 }
 
 pub fn Sheet.find(self, group: Str, tag: Str) -> List<Element> {
   @elements.filter(element => element.group == group and element.tag == tag)
 }
 
-// Whether a point on the grid shows this angle, which is negative to port, and this speed.
+// Whether a point is on the grid, and shows this angle, which is negative to port, and this speed.
 // Coordinates are rounded to a tenth of a pixel.
 pub fn Sheet.shows(self, point: (F64, F64), degrees: Int, knots: F64) -> Bool {
   (pixels, radians) = (knots / @knots_per_pixel, F64(degrees).to_radians())
-  (point.0 - @center.0 - pixels * radians.sin()).abs() < 0.051
+  pixels < @radius
+    and (point.0 - @center.0 - pixels * radians.sin()).abs() < 0.051
     and (@center.1 - point.1 - pixels * radians.cos()).abs() < 0.051
 }
 
