@@ -15,7 +15,7 @@ const face = "#f7fafc"
 // The speed between one ring and the next, and how many rings there are.
 pub data Scale { step: Int, rings: Int }
 
-// The fewest rings, at a round step, that leave some room outside every curve.
+// The fewest rings, at a round step, that leave some room outside every curve and mark.
 pub fn Scale.fitting(bands: [Band]) -> Scale {
   var fastest = 0
   for band in bands {
@@ -23,6 +23,8 @@ pub fn Scale.fitting(bands: [Band]) -> Scale {
       for angle in 0..=180 {
         fastest = max(fastest, band.curve(side).speed_at(angle) else 0)
       }
+
+      for mark in band.curve(side).marks { fastest = max(fastest, mark.speed) }
     }
   }
 
