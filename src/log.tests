@@ -29,6 +29,16 @@ test "columns are found by name, whatever the spreadsheet's habits" {
   expect logbook.rows == 1
 }
 
+test "a quote in another column doesn't spoil a row" {
+  cell = each("41°22'15\"N", " \"Ann, Bo\"")
+  expect logbook_of("time,bsp,aws,awa,note\n7,5.5,12,-30,{cell}").readings == [reading_at(7000)]
+}
+
+test "commas in another column's name aren't taken for the separator" {
+  text = "time;bsp;aws;awa;sails (main, jib, kite, reef, code 0, storm)\n7;5,5;12;-30;main"
+  expect logbook_of(text).readings == [reading_at(7000)]
+}
+
 test "a time is a timestamp, a time of day or a number of seconds" {
   cell = each("1970-01-01T02:01:01.5+01:00", "1970-01-01 01:01:01.5", "01:01:01.500", "3661.5")
   expect logbook_of("{header}{cell},5.5,12,-30").readings == [reading_at(3_661_500)]
