@@ -39,6 +39,39 @@ test "commas in another column's name aren't taken for the separator" {
   expect logbook_of(text).readings == [reading_at(7000)]
 }
 
+table Piece | text: Str {
+  word      | "jib"
+  digit     | "4"
+  space     | " "
+  quote     | "\""
+  comma     | ","
+  semicolon | ";"
+  tab       | "\t"
+  bar       | "|"
+}
+
+type Position = Int where 0 <= it <= 4
+
+// A spreadsheet quotes a cell, and a simple logger only keeps the separator out of it.
+test "another column changes nothing, whatever is in it" (
+  pieces: List<Piece>,
+  position: Position,
+  is_quoted: Bool,
+) {
+  separator = each(",", ";", "\t")
+  words = "x" + pieces.map(piece => piece.text).join("")
+  cell = if is_quoted {
+    "\"" + words.replace("\"", "\"\"") + "\""
+  } else {
+    words.replace(separator, "")
+  }
+
+  var names: List<Text> = ["time", "bsp", "aws", "awa"], row: List<Text> = ["7", "5.5", "12", "-30"]
+  names.insert(position, cell)
+  row.insert(position, cell)
+  expect logbook_of("{names.join(separator)}\n{row.join(separator)}").readings == [reading_at(7000)]
+}
+
 test "a time is a timestamp, a time of day or a number of seconds" {
   cell = each("1970-01-01T02:01:01.5+01:00", "1970-01-01 01:01:01.5", "01:01:01.500", "3661.5")
   expect logbook_of("{header}{cell},5.5,12,-30").readings == [reading_at(3_661_500)]
