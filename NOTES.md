@@ -21,7 +21,7 @@ SPEC.md is a short brief, so these were decided without the owner.
 7. A log is never overwritten.
 
 ## Other rules
-- Each line is one row, so a quoted cell can't hold a line break. A line with only spaces and tabs isn't a row. A row with more or fewer cells than the header is malformed.
+- Each line is one row, so a quoted cell can't hold a line break. A line with only spaces and tabs isn't a row. A row with more or fewer cells than the header is malformed, and so is one with a quoted cell that's never closed.
 - A column's name may be in any case, with spaces, hyphens or underscores. Where commas don't separate the cells, they may be decimal marks.
 - A speed below 0 or above 90 knots is impossible, and is taken for an instrument's error code.
 - A row is a repeat if it has the time of the last row kept, or the time and all three values of any earlier row in any log.

@@ -13,6 +13,8 @@ pub table Column | title: Str            | names: Str {
   apparent_angle | "apparent wind angle" | "awa apparentwindangle"
 }
 
+fn Column.is_called(self, name: Str) -> Bool { @names.words().has(name) }
+
 pub type HeaderError = empty | malformed | missing(Column)
 
 pub fn HeaderError.message(self) -> Text {
@@ -116,10 +118,13 @@ pub fn is_log(text: Str) -> Bool {
   true
 }
 
+const separators: [csv.Separator; 4] = [',', ';', '\t', '|']
+
 fn layout_of(header: Str) -> Layout {
-  separator = csv.guess_separator(header)
-  names =
-    (cells_of(header, separator) else fail HeaderError.malformed).map(cell => plain_name(cell))
+  // The right separator is the one that reveals the columns, since other names may hold any of
+  // them.
+  separator = separators.max_by(it => columns_found(header, it)) else panic("there are separators")
+  names = names_in(header, separator) else fail HeaderError.malformed
   Layout {
     separator,
     width: names.size,
@@ -130,18 +135,33 @@ fn layout_of(header: Str) -> Layout {
   }
 }
 
+fn columns_found(header: Str, separator: csv.Separator) -> Int {
+  names = names_in(header, separator) else return 0
+  Column.all.count(column => names.any(name => column.is_called(name)))
+}
+
+fn names_in(header: Str, separator: csv.Separator) -> List<Text>? {
+  (try cells_of(header, separator)).map(cell => plain_name(cell))
+}
+
 // "Boat Speed" and "boat_speed" are both "boatspeed".
 fn plain_name(cell: Str) -> Text {
   cell.trim().lower_ascii().replace(" ", "").replace("_", "").replace("-", "")
 }
 
 fn position_of(column: Column, names: [Text]) -> Size {
-  names.find_where(name => column.names.words().has(name)) else fail HeaderError.missing(column)
+  names.find_where(name => column.is_called(name)) else fail HeaderError.missing(column)
 }
+
+// Loggers write positions such as 41°22'15"N without quoting them.
+const loose_quotes = csv.Leniency { quotes: :allow_stray, trim_around_quotes: true }
 
 // Each line is parsed alone, so that a quote that's never closed can't swallow the rows after it.
 fn cells_of(line: Str, separator: csv.Separator) -> List<Text>? {
-  var rows = csv.rows(line, separator) catch _ { return none }
+  var rows = csv.rows(line, separator) catch _ {
+    csv.rows(csv.repair(line, separator, loose_quotes), separator) catch _ { return none }
+  }
+
   rows.pop()
 }
 
