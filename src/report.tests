@@ -21,3 +21,15 @@ test "each point of sail has its own lead, and each side its own wind" {
   expect side_headings() == ["Beating", "Reaching", "Running", "Mean wind, P / S"]
   expect side_cells(band) == ["+0.10", "−0.20", "+0.30", "10.0 / 11.5"]
 }
+
+fn band_of(port: [Sample], starboard: [Sample]) -> Band {
+  recipe = Recipe { min_samples: 1 }
+  Band { low: 8, high: 12, port: Curve.fit(port, recipe), starboard: Curve.fit(starboard, recipe) }
+}
+
+test "a reach on one side doesn't hide that it had less wind on the beat" {
+  beat = Sample { side: :port, angle: 45, boat_speed: 5000, wind_speed: 8200 }
+  reach = Sample { side: :port, angle: 100, boat_speed: 7000, wind_speed: 11_800 }
+  other_beat = Sample { side: :starboard, angle: 45, boat_speed: 5500, wind_speed: 10_000 }
+  expect side_cells(band_of([beat, reach], [other_beat])) == ["+0.50", "–", "–", "8.2 / 10.0"]
+}
