@@ -1,6 +1,7 @@
 import ./curve { Curve, Recipe }
-import ./samples { curve_over }
+import ./samples { Offset, curve_over }
 import ./steady { Sample }
+import ./units { Side, Speed }
 
 test "each point of sail has its own lead, and each side its own wind" {
   band = Band {
@@ -32,4 +33,27 @@ test "a reach on one side doesn't hide that it had less wind on the beat" {
   reach = Sample { side: :port, angle: 100, boat_speed: 7000, wind_speed: 11_800 }
   other_beat = Sample { side: :starboard, angle: 45, boat_speed: 5500, wind_speed: 10_000 }
   expect side_cells(band_of([beat, reach], [other_beat])) == ["+0.50", "–", "–", "8.2 / 10.0"]
+}
+
+fn sailed(side: Side, first: Int, points: [(Offset, Speed, Speed)]) -> List<Sample> {
+  points.map(((offset, boat_speed, wind_speed)) => Sample {
+    side,
+    angle: first + offset,
+    boat_speed,
+    wind_speed,
+  })
+}
+
+test "sailing that the other side never did changes no cell of the comparison" (
+  port_beats: List<(Offset, Speed, Speed)>,
+  starboard_beats: List<(Offset, Speed, Speed)>,
+  port_reaches: List<(Offset, Speed, Speed)>,
+  starboard_runs: List<(Offset, Speed, Speed)>,
+) {
+  (port, starboard) = (sailed(:port, 30, port_beats), sailed(:starboard, 30, starboard_beats))
+  with_more = band_of(
+    port + sailed(:port, 80, port_reaches),
+    starboard + sailed(:starboard, 140, starboard_runs),
+  )
+  expect side_cells(with_more) == side_cells(band_of(port, starboard))
 }
