@@ -35,7 +35,7 @@ SPEC.md is a short brief, so these were decided without the owner.
 - A row that passes those limits is still rejected, as amid unsettled sailing, unless most of the rows in its 10 seconds pass them too. Being head to wind doesn't count against a neighbor.
 - A steady row stands for the averages of the steady rows in its 10 seconds, and not for its own values. Whether it's head to wind, and which sector it's in, go by those averages.
 - A rejected row is counted under the first reason that applies, in the order that the report lists them. Steady rows in a sector with too few are rejected too.
-- A wind band includes its lower limit and not its upper one. Speeds aren't adjusted for the wind within a band, so a good speed tends to belong to the top of it. Each side's mean wind is shown, since more wind would pass for a faster side.
+- A wind band includes its lower limit and not its upper one. Speeds aren't adjusted for the wind within a band, so a good speed tends to belong to the top of it. Each side's mean wind is shown, since more wind would pass for a faster side. It's averaged over the angles that were measured on both.
 - Sectors are centered on multiples of 5°. A sector's speed is placed at the median angle of the samples that reached it, and a curve ends there. A full sector with no full neighbor is a dot.
 - Smoothing never takes a curve above the fastest good speed of a sector and the two beside it, or more than a tenth below the slowest.
 - The best upwind angle is sought up to 70°, and the best downwind angle from 110°. One at either of those limits is hollow, and one at 180° isn't, unless it stands alone. A tie goes to the angle nearer the bow.

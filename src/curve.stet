@@ -20,10 +20,10 @@ pub data Mark { angle: Angle, speed: Speed, samples: Size }
 // There's a speed for each whole degree, which is none where the curve isn't drawn.
 pub type Curve {
   pub readonly marks: List<Mark>,
-  pub readonly used: Size,       // the samples behind the marks
-  pub readonly mean_wind: Int?,  // of those samples, since more wind would pass for more skill
+  pub readonly used: Size,  // the samples behind the marks
   speeds: List<Speed?>,
-} where speeds.size == 181
+  winds: List<Int?>,  // the mean in each sector
+} where speeds.size == 181 and winds.size == sector_count
 
 pub fn Curve.fit(samples: [Sample], recipe: Recipe) -> Curve {
   claim result.rests_on(samples, recipe.min_samples)
@@ -50,20 +50,22 @@ pub fn Curve.fit(samples: [Sample], recipe: Recipe) -> Curve {
   Curve {
     marks: marks.filter_map(mark => mark),
     used,
-    mean_wind: mean_wind(samples.filter(sample => marks[sector_of(sample.angle)] is not none)),
     speeds: List.filled_by(181, angle => capped_speed(fits, angle)),
+    winds: List.filled_by(sector_count, sector => mean_wind(samples, sector)),
   }
 }
 
 // This takes any Int, so that a caller can look past the end of a curve.
 pub fn Curve.speed_at(self, angle: Int) -> Speed? { try @speeds.get(angle) }
 
-fn mean_wind(samples: [Sample]) -> Int? {
-  if samples.is_empty() {
-    none
-  } else {
-    samples.sum(sample => Int(sample.wind_speed)) / samples.size
-  }
+// The mean wind of the samples in this angle's sector.
+pub fn Curve.wind_at(self, angle: Angle) -> Int? { @winds[sector_of(angle)] }
+
+fn mean_wind(samples: [Sample], sector: Sector) -> Int? {
+  inside = samples.filter(sample => sector_of(sample.angle) == sector)
+  if inside.is_empty() { return none }
+
+  inside.sum(sample => Int(sample.wind_speed)) / inside.size
 }
 
 fn sector_of(angle: Angle) -> Sector { (angle + 2) / 5 }

@@ -65,13 +65,13 @@ test "smoothing doesn't reach across a gap" {
   expect curve.speed_at(110) == 4000 and curve.speed_at(120) == 9000
 }
 
-test "the mean wind is that of the used samples" {
+test "an angle's wind is the mean of its sector's samples" {
   samples = [(40, 9000), (41, 10_000), (90, 11_900)].map(((angle, wind_speed)) => {
     Sample { ..sample_at(angle, 5000), wind_speed }
   })
 
-  expect Curve.fit(samples, Recipe { min_samples: 2 }).mean_wind == 9500
-  expect Curve.fit(samples, Recipe { min_samples: 3 }).mean_wind is none
+  curve = Curve.fit(samples, Recipe { min_samples: 1 })
+  expect curve.wind_at(38) == 9500 and curve.wind_at(90) == 11_900 and curve.wind_at(43) is none
 }
 
 type Few = Int where 1 <= it <= 3

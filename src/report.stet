@@ -2,7 +2,7 @@
 import unicode
 import ./best { Goal, best_angle }
 import ./polar { Band, Polar }
-import ./sides { PointOfSail, mean_lead }
+import ./sides { PointOfSail, mean_lead, mean_wind }
 import ./units { Side, knots }
 
 const not_measured = "–"
@@ -24,7 +24,7 @@ pub fn side_cells(band: Band) -> List<Text> {
   leads =
     PointOfSail.all.map(point => mean_lead(band, point).map(lead => signed(lead)) else not_measured)
   winds = Side.all.map(
-    side => band.curve(side).mean_wind.map(wind => knots(wind).to_fixed(1)) else not_measured
+    side => mean_wind(band, side).map(wind => knots(wind).to_fixed(1)) else not_measured
   )
   leads + [winds.join(" / ")]
 }

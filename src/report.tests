@@ -57,3 +57,10 @@ test "sailing that the other side never did changes no cell of the comparison" (
   )
   expect side_cells(with_more) == side_cells(band_of(port, starboard))
 }
+
+test "the time spent at each angle doesn't make the same winds look different" {
+  beat = Sample { side: :port, angle: 45, boat_speed: 5000, wind_speed: 8000 }
+  reach = Sample { side: :port, angle: 100, boat_speed: 7000, wind_speed: 11_000 }
+  starboard = [beat, reach, reach].map(sample => Sample { ..sample, side: :starboard })
+  expect side_cells(band_of([beat, beat, reach], starboard))[3] == "9.5 / 9.5"
+}

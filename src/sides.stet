@@ -1,6 +1,6 @@
 // Compares the boat's two sides, in one band of wind.
 import ./polar { Band }
-import ./units { Angle }
+import ./units { Angle, Side }
 
 // How much faster the boat is on starboard than on port.
 pub fn lead_at(band: Band, angle: Int) -> Int? {
@@ -45,6 +45,19 @@ pub fn mean_lead(band: Band, point: PointOfSail) -> Int? {
   var total = 0, count = 0
   for angle in point.first..point.last + 1 {
     total += lead_at(band, angle) else continue
+    count += 1
+  }
+
+  if count == 0 { none } else { total / count }
+}
+
+// More wind would pass for a faster side. This is averaged by angle, as the leads are, so that it's
+// the wind behind them, however long was spent at each.
+pub fn mean_wind(band: Band, side: Side) -> Int? {
+  var total = 0, count = 0
+  for angle in 0..=180 {
+    if lead_at(band, angle) is none { continue }
+    total += band.curve(side).wind_at(angle) else panic("a curve rests on samples")
     count += 1
   }
 
