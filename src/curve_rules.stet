@@ -17,7 +17,7 @@ pub spec fn has_shown(samples: [Sample], angle: Int, speed: Int) -> Bool {
 // Whether the curve stays where these samples vouch for it.
 pub spec fn Curve.rests_on(self, samples: [Sample], min_samples: Int) -> Bool {
   every angle in 0..=180 {
-    if @speeds[angle] is some(speed) {
+    if @speed_at(angle) is some(speed) {
       support(samples, angle) >= min_samples and has_shown(samples, angle, speed)
     }
   }
@@ -74,9 +74,9 @@ pub spec fn Curve.follows(self, samples: [Sample], recipe: Recipe) -> Bool {
         any mark in @marks { sectors_apart(mark.angle, angle) == 0 }
       }
     })
-    and (every angle in 0..=180 { (@speeds[angle] is not none) == is_spanned(@marks, angle) })
+    and (every angle in 0..=180 { (@speed_at(angle) is not none) == is_spanned(@marks, angle) })
     and (every angle in 0..=180 {
-      if @speeds[angle] is some(speed) { keeps_close(@marks, angle, speed) }
+      if @speed_at(angle) is some(speed) { keeps_close(@marks, angle, speed) }
     })
 }
 
