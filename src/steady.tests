@@ -62,6 +62,11 @@ test "a tack is still a turn at a high tolerance" {
   expect judge(readings, 600).0.map(sample => sample.angle).min() == 45
 }
 
+test "and so is a gybe" {
+  readings = sail(second => Truth { angle: 150.0 + 6.0 * F64((second - 60).clamp(0, 10)) })
+  expect judge(readings, 400).0.map(sample => sample.angle).max() == 150
+}
+
 test "the 15 seconds after a small turn are in no average" {
   (samples, _) = judge(sail(second => Truth {
     boat: if 60 <= second <= 75 { 6.2 } else { 6.0 },
