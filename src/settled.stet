@@ -20,18 +20,20 @@ pub spec fn is_wind_of(readings: [Reading], wind: Wind) -> Bool {
     and wind.abeam == readings.sum(reading => reading.true_wind().abeam)
 }
 
-// Whether the true wind's angle in the 5 seconds after a moment is too far from that in the 5
-// before, or has crossed the bow.
+// A wind that changes sides is held to the usual 10° at most, or to nothing if it crosses the bow.
+spec fn is_turn(from: Wind, to: Wind, tolerance: Int) -> Bool {
+  changes_side = min(from.abeam, to.abeam) < 0 <= max(from.abeam, to.abeam)
+  from.degrees_from(to) * 100.0 > F64(10 * tolerance)
+    or (changes_side and (from.degrees_from(to) * 100.0 > 1000.0 or min(from.ahead, to.ahead) > 0))
+}
+
+// Whether there's a turn between the true wind of the 5 seconds before a moment and of the 5 after.
 pub spec fn is_turning(readings: [Reading], now: Moment, tolerance: Int) -> Bool {
   before = readings.filter(reading => 0 < micros_between(reading.time, now) <= 5_000_000)
   after = readings.filter(reading => 0 < micros_between(now, reading.time) <= 5_000_000)
   before.size > 0 and after.size > 0 and any from: Wind {
     any to: Wind {
-      is_wind_of(before, from)
-        and is_wind_of(after, to)
-        and (from.degrees_from(to) * 100.0 > F64(10 * tolerance)
-          or (min(from.ahead, to.ahead) > 0
-            and min(from.abeam, to.abeam) < 0 <= max(from.abeam, to.abeam)))
+      is_wind_of(before, from) and is_wind_of(after, to) and is_turn(from, to, tolerance)
     }
   }
 }

@@ -204,25 +204,26 @@ test "nor of a small or slow turn, at any rate and tolerance, with rows missing"
   if dropped.is_empty() { expect not samples.is_empty() }
 }
 
-type CloseHauled = Int where 30 <= it <= 60
-type TackSeconds = Int where 1 <= it <= 12
+type HalfTurn = Int where 30 <= it <= 60
+type TurnSeconds = Int where 1 <= it <= 12
 
 // Unlike the turns above, these don't grow with the tolerance.
-test "nor of an ordinary tack, at any rate and tolerance" (
-  angle: CloseHauled,
-  seconds: TackSeconds,
+test "nor of an ordinary tack or gybe, at any rate and tolerance" (
+  half: HalfTurn,
+  seconds: TurnSeconds,
   from: Side,
   rate: Rate,
   tolerance: Tolerance,
 ) {
-  first = F64(if from == :port { -angle } else { angle })
+  (middle, sailed) = each((0.0, Int(half)), (180.0, 180 - half))
+  first = F64(if from == :port { -half } else { half })
   readings = List.filled_by(120_000 / rate.ms, at => {
     done = (F64(at * rate.ms - 60_000) / F64(seconds * 1000)).clamp(0.0, 1.0)
-    reading_of(at * rate.ms, Truth { angle: first * (1.0 - 2.0 * done) })
+    reading_of(at * rate.ms, Truth { angle: middle + first * (1.0 - 2.0 * done) })
   })
 
   angles = judge(readings, tolerance).0.map(sample => Int(sample.angle))
-  expect angles.min() == Int(angle) and angles.max() == Int(angle)
+  expect angles.min() == sailed and angles.max() == sailed
 }
 
 type Instrument = paddle_wheel | anemometer | vane
@@ -323,10 +324,11 @@ fn changes_at(rows: [Row], row: Row, percent: Int) -> (Bool, Bool, Bool) {
   if before.is_empty() or after.is_empty() { return (false, false, false) }
 
   (from, to) = (mean_of(before), mean_of(after))
-  is_tack =
-    (from.degrees < 0.0) != (to.degrees < 0.0) and max(from.degrees.abs(), to.degrees.abs()) < 90.0
+  changes_side = (from.degrees < 0.0) != (to.degrees < 0.0)
+  is_tack = changes_side and max(from.degrees.abs(), to.degrees.abs()) < 90.0
+  is_gybe = changes_side and changes(from, to, 100).0
   (angle, boat, wind) = changes(from, to, percent)
-  (angle or is_tack, boat, wind)
+  (angle or is_tack or is_gybe, boat, wind)
 }
 
 // What's wrong with each row, by its own 10 seconds. The rows have no gap between them.
