@@ -27,7 +27,7 @@ SPEC.md is a short brief, so these were decided without the owner.
 - A row is a repeat if it has the time of the last row kept, or the time and all three values of any earlier row in any log.
 - Rows aren't sorted. A silence of over 5 seconds, or a clock that goes back, is a gap. The 15 seconds after a gap and the 5 before it are rejected, and so are those at the ends of a log, unless the next log carries straight on.
 - A row is judged by comparing the average of the 5 seconds before it with that of the 5 seconds after. `--tolerance` scales these limits:
-  - It's turning if the true wind angle differs by over 10°. So a sharp wind shift counts as a turn, and a turn slower than about 1.7° a second doesn't. It's also turning, at any tolerance, if the wind crosses the bow. The 5 seconds before a turn and the 15 after are rejected too.
+  - It's turning if the true wind angle differs by over 10°. So a sharp wind shift counts as a turn, and a turn slower than about 1.7° a second doesn't. It's also turning, at any tolerance, if the wind crosses the bow, or crosses the stern and differs by over 10°. The 5 seconds before a turn and the 15 after are rejected too.
   - It's speeding up or slowing down if the boat's speed differs by over 0.3 knots and over 5%.
   - It's a gust or a lull if the true wind's speed differs by over 1.5 knots and over 15%.
   - It's a spike if the row itself is further from the average of the whole 10 seconds than three times any of those limits.

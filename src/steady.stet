@@ -229,12 +229,15 @@ fn Stretch.window(self, at: Int) -> Window? {
   }
 }
 
-// A tack is a turn at any tolerance. Taken for sailing, it would show the boat at speed far closer
-// to the wind than it can point.
+// No tolerance hides a tack or a gybe. Taken for sailing, the speed that's carried through one
+// would make a best angle of it. Crossing the stern isn't enough, since a boat on a dead run
+// wanders.
 fn Window.has_turn(self, tolerance: Tolerance) -> Bool {
   (from, to) = (@before.wind, @after.wind)
-  is_tack = from.ahead > 0 and to.ahead > 0 and (from.abeam < 0) != (to.abeam < 0)
-  is_tack or differ_in_angle(@before, @after, tolerance)
+  changes_side = (from.abeam < 0) != (to.abeam < 0)
+  is_tack = changes_side and from.ahead > 0 and to.ahead > 0
+  is_gybe = changes_side and differ_in_angle(@before, @after, 100)
+  is_tack or is_gybe or differ_in_angle(@before, @after, tolerance)
 }
 
 fn Stretch.turn_times(self, tolerance: Tolerance) -> List<Moment> {
