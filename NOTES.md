@@ -3,12 +3,15 @@
 ## Open questions
 SPEC.md is a short brief, so these were decided without the owner.
 
-- **What do the team's logs look like?** Taken to be CSV with a header, in knots and degrees, with a row at least every 5 seconds. NMEA sentences aren't read.
+- **What do the team's logs look like?** Taken to be CSV with a header, in knots and degrees, with a row at least every 5 seconds. NMEA sentences aren't read. Nor are a name with a unit such as `BSP (kn)`, a time such as `9:13:20`, UTF-16, or lines that end in a lone CR. A time such as `141320` is taken for seconds, which loses a third of the rows to gaps. One real log would show which of these to add.
 - **Are the instruments calibrated?** Taken to be. Nothing corrects for leeway, heel, mast height or a crooked vane, so a difference between the sides may be the instruments' and not the boat's.
 - **Do the logs hold only sailing?** Taken to. A tow or an engine is noticed only in a calm or head to wind, and an instrument that's stuck on one value looks steady.
 - **How few samples are too few?** Fewer than 20 in a 5° sector, for one wind band and one side. A sample is a row, so a team that logs ten rows a second should ask for more.
 - **What is a good achievable speed?** The 90th percentile of a sector's steady speeds.
-- **What is a turn, and how long is settling?** A change of over 10° in the true wind angle, as set out below, and the 15 seconds after it. So a turn slower than about 1.7° a second counts as steady sailing, and can shape a curve.
+- **What is a turn, and how long is settling?** A change of over 10° in the true wind angle, as set out below, and the 15 seconds after it. So a turn slower than about 1.7° a second counts as steady sailing, and can shape a curve. The speed that a heavy boat carries through a slow luff can add 5% to its VMG, or move its best angle by 6°. Comparing over a longer time would catch that, but would also reject slow wind shifts and deliberate sweeps through the angles.
+- **Is every log from the same boat?** Not assumed, so two logs may have different values for the same time. But then two exports of one outing that round differently both count, and thin data looks twice as plentiful. With one boat, any second row with the same date and time could be a repeat.
+- **How far may smoothing lower a curve?** To a tenth below the slowest good speed nearby. One very fast sector, as when the boat planes, can pull the curve that low 20° away from it. A higher floor would be truer there, but would put corners in other curves.
+- **Might another program write to the `--out` file during a run?** Taken not to. A log that appears there in the instant between the check and the save is lost. Only refusing to replace any file, even an earlier diagram, would rule that out.
 - **May a best angle be at the very end of a curve?** Yes, since the end was measured. But it's marked differently, because a better angle may lie just beyond it.
 
 ## Rules that must always hold
@@ -41,4 +44,4 @@ SPEC.md is a short brief, so these were decided without the owner.
 - The best upwind angle is sought up to 70°, and the best downwind angle from 110°. One at either of those limits is hollow, and one at 180° isn't, unless it stands alone. A tie goes to the angle nearer the bow.
 - In the comparison of the sides, beating is up to 60°, running is from 130°, and reaching is between them.
 - If there's nothing to draw, the rows are still accounted for, and no file is written.
-- `--out` replaces a file only if it's empty or an earlier diagram, which begins with `<svg` and ends with `</svg>`. Any other file may be a log, even if this program can't read it, so it's refused with exit code 2.
+- `--out` replaces a file only if it's empty, or begins with `<svg` and ends with `</svg>`, whichever program drew it. Any other file may be a log, even if this program can't read it, so it's refused with exit code 2.
