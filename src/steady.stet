@@ -91,6 +91,7 @@ fn samples_of_stretch(
   if steady.size < candidates.size { rejected.reject(:unsettled, candidates.size - steady.size) }
 
   // The rejected readings are gone before any sample is averaged, so none can shape a curve.
+  prove are_settled(readings, steady, tolerance)
   stretch = Stretch.new(steady)
   var samples = List<Sample>()
   for reading in steady {
@@ -118,7 +119,6 @@ fn candidates_in(readings: [Reading], tolerance: Tolerance, edit rejected: Tally
   turns = stretch.turn_times(tolerance)
   var candidates = List<Reading>()
   for at, reading in readings {
-    invariant are_settled(readings, candidates, tolerance)
     invariant every kept in candidates { readings[..at].has(kept) }
 
     stretch.check(at, turns, tolerance) catch reason {
