@@ -11,6 +11,17 @@ fn two_tacks() -> Text {
   "time,bsp,aws,awa\n{rows.join("\n")}\n"
 }
 
+// A row a second at 6 knots, in 10 knots of true wind at the given angle.
+fn steered(seconds: Size, angle_at: fn(Int) -> F64) -> Text {
+  rows = List.filled_by(seconds, at => {
+    radians = angle_at(at).to_radians()
+    (ahead, abeam) = (10.0 * radians.cos() + 6.0, 10.0 * radians.sin())
+    "{at},6.00,{ahead.hypot(abeam).to_fixed(2)},{abeam.atan2(ahead).to_degrees().to_fixed(1)}"
+  })
+
+  "time,bsp,aws,awa\n{rows.join("\n")}\n"
+}
+
 fn with_tool(scene: fn()) {
   log = two_tacks()
   files = [
@@ -45,6 +56,36 @@ test "the report on two tacks" with scenarios {
       total                          120
 
       """
+  })
+}
+
+test "an angle that a slow tack only passed through isn't the best" with scenarios {
+  with_tool(() => {
+    // A minute at 45° and a minute of tacking, by turns.
+    log = steered(540, at => {
+      side = if at / 120 % 2 == 0 { 1.0 } else { -1.0 }
+      side * (45.0 - 1.5 * F64(max(at % 120 - 60, 0)))
+    })
+
+    result = run_command("draw - --min-samples 5", input: log)
+    expect result.exit_code == 0
+    expect result.stderr.lines()[2..4].map(line => line.words().list()[2..4].join(" "))
+      == ["Port *45°", "Starboard *45°"]
+  })
+}
+
+test "a long, slow luff leaves nothing to draw" with scenarios {
+  with_tool(() => {
+    result = run_command("draw - --min-samples 1", input: steered(80, at => 170.0 - 1.5 * F64(at)))
+    expect result.exit_code == 1 and result.stderr.contains("\nturning slowly                 60\n")
+  })
+}
+
+test "a sweep at half a degree a second is steady sailing" with scenarios {
+  with_tool(() => {
+    result = run_command("draw - --min-samples 1", input: steered(137, at => 170.2 - 0.5 * F64(at)))
+    expect result.exit_code == 0
+      and result.stderr.contains("\nused                           117\n")
   })
 }
 
