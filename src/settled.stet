@@ -38,9 +38,24 @@ pub spec fn is_turning(readings: [Reading], now: Moment, tolerance: Int) -> Bool
   }
 }
 
-// Whether there's no turn and no gap in the 15 seconds before a moment, or in the 5 after.
+// Whether the true wind of the 15 seconds before a moment is too far from that of the 15 after.
+pub spec fn is_turning_slowly(stretch: [Reading], now: Moment, tolerance: Int) -> Bool {
+  before = stretch.filter(reading => 0 < micros_between(reading.time, now) <= 15_000_000)
+  after = stretch.filter(reading => 0 < micros_between(now, reading.time) <= 15_000_000)
+  before.size > 0 and after.size > 0 and any from: Wind {
+    any to: Wind {
+      is_wind_of(before, from)
+        and is_wind_of(after, to)
+        and from.degrees_from(to) * 100.0 > F64(12 * tolerance)
+    }
+  }
+}
+
+// Whether the boat isn't turning slowly at a moment, and there's no turn and no gap in the 15
+// seconds before it, or in the 5 after.
 pub spec fn is_settled(stretch: [Reading], now: Moment, tolerance: Int) -> Bool {
   stretch.size > 0
+    and not is_turning_slowly(stretch, now, tolerance)
     and micros_between(stretch[0].time, now) >= 15_000_000
     and micros_between(now, stretch[stretch.size - 1].time) >= 5_000_000
     and every other in stretch {

@@ -204,6 +204,38 @@ test "nor of a small or slow turn, at any rate and tolerance, with rows missing"
   if dropped.is_empty() { expect not samples.is_empty() }
 }
 
+type Sailed = Int where 30 <= it <= 180
+type ModestTolerance = Int where 20 <= it <= 200
+
+// The boat holds a course for a minute, turns for a minute, and holds another. It turns at 1° to 2°
+// a second at the usual tolerance, and may pass the bow or the stern on the way.
+test "a long, slow turn leaves no sample far from the courses that were held" (
+  sailed: Sailed,
+  from: Side,
+  is_to_port: Bool,
+  quickness: Percent,
+  rate: Rate,
+  tolerance: ModestTolerance,
+) {
+  scale = F64(tolerance) / 100.0
+  first = F64(if from == :port { -sailed } else { sailed })
+  turn = scale * (60.0 + 0.6 * F64(quickness)) * if is_to_port { -1.0 } else { 1.0 }
+  readings = List.filled_by(180_000 / rate.ms, at => {
+    done = (F64(at * rate.ms) / 60_000.0 - 1.0).clamp(0.0, 1.0)
+    reading_of(at * rate.ms, Truth { angle: first + turn * done })
+  })
+
+  samples = judge(readings, tolerance).0
+  expect samples.any(sample => sample.angle == sailed)
+  for sample in samples {
+    angle = F64(if sample.side == :port { -sample.angle } else { sample.angle })
+    strays = [first, first + turn].map(held => (angle - held + 180.0).floor_mod(360.0) - 180.0)
+
+    // A sample's angle is rounded to a degree.
+    expect strays.any(stray => stray.abs() <= 3.0 * scale + 0.5)
+  }
+}
+
 type HalfTurn = Int where 30 <= it <= 60
 type TurnSeconds = Int where 1 <= it <= 12
 
@@ -331,7 +363,14 @@ fn changes_at(rows: [Row], row: Row, percent: Int) -> (Bool, Bool, Bool) {
   (angle or is_tack or is_gybe, boat, wind)
 }
 
-// What's wrong with each row, by its own 10 seconds. The rows have no gap between them.
+fn turns_slowly_at(rows: [Row], row: Row, percent: Int) -> Bool {
+  before = mean_of(rows_between(rows, row.ms - 15_000, row.ms - 1))
+  after = mean_of(rows_between(rows, row.ms + 1, row.ms + 15_000))
+  degrees = (before.degrees - after.degrees).abs()
+  [degrees, 360.0 - degrees].all(turn => turn * 100.0 > F64(12 * percent))
+}
+
+// What's wrong with each row, by the seconds around it. The rows have no gap between them.
 fn model_faults(rows: [Row], percent: Int) -> List<Reason?> {
   turns = rows.filter(row => changes_at(rows, row, percent).0)
   inner = rows_between(rows, rows[0].ms + 15_000, rows[rows.size - 1].ms - 5000)
@@ -346,6 +385,7 @@ fn model_faults(rows: [Row], percent: Int) -> List<Reason?> {
     if changes(mean_of([row]), whole, 3 * percent) != (false, false, false) { return :spike }
     if changes_at(rows, row, percent).1 { return :changing_speed }
     if changes_at(rows, row, percent).2 { return :changing_wind }
+    if turns_slowly_at(rows, row, percent) { return :turning_slowly }
     none
   })
 }

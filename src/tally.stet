@@ -16,6 +16,7 @@ pub table Reason | label: Str {
   spike          | "spike in an instrument"
   changing_speed | "speeding up or slowing down"
   changing_wind  | "gust or lull"
+  turning_slowly | "turning slowly"
   unsettled      | "amid unsettled sailing"
   head_to_wind   | "head to wind, or under tow"
   too_few        | "too few samples at that angle"
