@@ -8,7 +8,7 @@ SPEC.md is a short brief, so these were decided without the owner.
 - **Do the logs hold only sailing?** Taken to. A tow or an engine is noticed only in a calm or head to wind, and an instrument that's stuck on one value looks steady.
 - **How few samples are too few?** Fewer than 20 in a 5° sector, for one wind band and one side. A sample is a row, so a team that logs ten rows a second should ask for more.
 - **What is a good achievable speed?** The 90th percentile of a sector's steady speeds.
-- **What is a turn, and how long is settling?** A change of over 10° in the true wind angle, as set out below, and the 15 seconds after it. So a turn slower than about 1.7° a second counts as steady sailing, and can shape a curve. The speed that a heavy boat carries through a slow luff can add 5% to its VMG, or move its best angle by 6°. Comparing over a longer time would catch that, but would also reject slow wind shifts and deliberate sweeps through the angles.
+- **Should the top of a slow luff be rejected too?** It isn't. Where a boat luffs and bears away again at the same rate, the seconds before the top mirror those after, so the rows there aren't turning slowly. A boat that beats at 45°, and often luffs by 20° and back at 1.5° a second without losing speed, is told 29°. Comparing a row's own angle with its two 15-second averages would notice that.
 - **Is every log from the same boat?** Not assumed, so two logs may have different values for the same time. But then two exports of one outing that round differently both count, and thin data looks twice as plentiful. With one boat, any second row with the same date and time could be a repeat.
 - **How far may smoothing lower a curve?** To a tenth below the slowest good speed nearby. One very fast sector, as when the boat planes, can pull the curve that low 20° away from it. A higher floor would be truer there, but would put corners in other curves.
 - **Might another program write to the `--out` file during a run?** Taken not to. A log that appears there in the instant between the check and the save is lost. Only refusing to replace any file, even an earlier diagram, would rule that out.
@@ -19,7 +19,7 @@ SPEC.md is a short brief, so these were decided without the owner.
 2. A best angle is marked only within the measured part of a curve, and no other upwind (or downwind) angle on that curve makes faster progress.
 3. Every log row is counted once, as used or as rejected for a named reason.
 4. A curve never promises more speed than the boat has shown.
-5. Turns, the time it takes to settle after them, spikes and unsettled stretches never shape a curve.
+5. Turns, the time it takes to settle after them, rows that are turning slowly, spikes and unsettled stretches never shape a curve.
 6. The two sides are compared only at angles that were measured on both.
 7. A log is never overwritten.
 
@@ -30,10 +30,11 @@ SPEC.md is a short brief, so these were decided without the owner.
 - A row is a repeat if it has the time of the last row kept, or the time and all three values of any earlier row in any log.
 - Rows aren't sorted. A silence of over 5 seconds, or a clock that goes back, is a gap. The 15 seconds after a gap and the 5 before it are rejected, and so are those at the ends of a log, unless the next log carries straight on.
 - A row is judged by comparing the average of the 5 seconds before it with that of the 5 seconds after. `--tolerance` scales these limits:
-  - It's turning if the true wind angle differs by over 10°. So a sharp wind shift counts as a turn, and a turn slower than about 1.7° a second doesn't. It's also turning, at any tolerance, if the wind crosses the bow, or crosses the stern and differs by over 10°. The 5 seconds before a turn and the 15 after are rejected too.
+  - It's turning if the true wind angle differs by over 10°. So a sharp wind shift counts as a turn, and one slower than about 1.7° a second is left to the next rule. It's also turning, at any tolerance, if the wind crosses the bow, or crosses the stern and differs by over 10°. The 5 seconds before a turn and the 15 after are rejected too.
   - It's speeding up or slowing down if the boat's speed differs by over 0.3 knots and over 5%.
   - It's a gust or a lull if the true wind's speed differs by over 1.5 knots and over 15%.
   - It's a spike if the row itself is further from the average of the whole 10 seconds than three times any of those limits.
+- A row is turning slowly if the average true wind angles of the 15 seconds before it and the 15 after differ by over 12°, scaled by `--tolerance`. Those averages stop at a gap. The seconds around such a row aren't rejected for it, as they are around a turn.
 - A row is also rejected if the boat makes under 0.5 knots, the true wind is under 2 knots, or the wind is less than 25° off the bow.
 - A row that passes those limits is still rejected, as amid unsettled sailing, unless most of the rows in its 10 seconds pass them too. Being head to wind doesn't count against a neighbor.
 - A steady row stands for the averages of the steady rows in its 10 seconds, and not for its own values. Whether it's head to wind, and which sector it's in, go by those averages.

@@ -49,10 +49,11 @@ test "the report on two tacks" with scenarios {
       8–12 kn    +0.50         –        –       10.0 / 10.0
 
       Log rows
-      used                            70
+      used                            67
       near a gap or an end of a log   20
       turning                         10
       just before or after a turn     20
+      turning slowly                   3
       total                          120
 
       """
@@ -204,7 +205,9 @@ test "an empty file or an earlier diagram is replaced" with scenarios {
 test "the diagram lists the best angles and the account of rows" with scenarios {
   with_tool(() => {
     picture = run_command("draw tacks.csv").stdout
-    for words in ["8–12 kn", "*45°", "3.18", "3.54", "Log rows: 120", "used", "70", "turning"] {
+    for words in [
+      "8–12 kn", "*45°", "3.18", "3.54", "Log rows: 120", "used", "67", "turning slowly", "turning",
+    ] {
       expect picture.contains(">{words}</text>")
     }
   })

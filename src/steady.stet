@@ -4,7 +4,7 @@ part proofs/steady
 
 import ./settled {
   are_settled, is_average_of, is_clear_of_turns, is_gap, is_in_order, is_settled,
-  is_settled_average, is_turning, is_wind_of, micros_between,
+  is_settled_average, is_turning, is_turning_slowly, is_wind_of, micros_between,
 }
 import ./tally { Reason, Tally }
 import ./units { Angle, Side, Speed, knot, nearest }
@@ -12,6 +12,7 @@ import ./wind { Reading, Wind }
 
 // How far a reading looks to each side. A longer silence is a gap in the log.
 const reach = 5s
+const long_reach = 15s  // for a turn that's too slow to show within `reach`
 const settling_time = 15s
 const least_boat_speed = knot / 2
 const least_wind_speed = 2 * knot
@@ -95,7 +96,7 @@ fn samples_of_stretch(
   stretch = Stretch.new(steady)
   var samples = List<Sample>()
   for reading in steady {
-    (start, end) = within_reach(steady, reading.time)
+    (start, end) = within(reach, steady, reading.time)
     sample = stretch.average(start, end).sample()
     prove is_average_of(steady[start..end], sample)
     prove are_settled(readings, steady[start..end], tolerance)
@@ -136,24 +137,26 @@ fn candidates_in(readings: [Reading], tolerance: Tolerance, edit rejected: Tally
 fn are_most(candidates: [Reading], readings: [Reading], now: Moment) -> Bool {
   proved require is_in_order(candidates) and is_in_order(readings)
 
-  (start, end) = within_reach(candidates, now)
-  (all_start, all_end) = within_reach(readings, now)
+  (start, end) = within(reach, candidates, now)
+  (all_start, all_end) = within(reach, readings, now)
   2 * (end - start) > all_end - all_start
 }
 
-// The readings within reach of a moment lie from the first position up to, but not including, the
+// The readings within `span` of a moment lie from the first position up to, but not including, the
 // second.
-fn within_reach(readings: [Reading], now: Moment) -> (Int, Int) {
+fn within(span: Duration, readings: [Reading], now: Moment) -> (Int, Int) {
+  require span >= 0s
   require readings.size > 0 and readings[0].time <= now <= readings[readings.size - 1].time
   proved require is_in_order(readings)
   claim 0 <= result.0 <= result.1 <= readings.size
   claim every at, reading in readings {
-    (result.0 <= at < result.1) == (-5_000_000 <= micros_between(now, reading.time) <= 5_000_000)
+    (result.0 <= at < result.1)
+      == (-span.micros() <= micros_between(now, reading.time) <= span.micros())
   }
 
   // The bounds stay within the readings, since a Moment has limits of its own.
-  earliest = now - min(reach, now - readings[0].time)
-  latest = now + min(reach, readings[readings.size - 1].time - now)
+  earliest = now - min(span, now - readings[0].time)
+  latest = now + min(span, readings[readings.size - 1].time - now)
   (
     readings.partition_point(reading => reading.time < earliest),
     readings.partition_point(reading => reading.time <= latest),
@@ -206,7 +209,7 @@ fn Stretch.window(self, at: Int) -> Window? {
   }
 
   now = @readings[at].time
-  (start, end) = within_reach(@readings, now)
+  (start, end) = within(reach, @readings, now)
   proof filter_is_slice(
     @readings,
     reading => 0 < micros_between(reading.time, now) <= 5_000_000,
@@ -238,6 +241,29 @@ fn Window.has_turn(self, tolerance: Tolerance) -> Bool {
   is_tack = changes_side and from.ahead > 0 and to.ahead > 0
   is_gybe = changes_side and differ_in_angle(@before, @after, 100)
   is_tack or is_gybe or differ_in_angle(@before, @after, tolerance)
+}
+
+// The usual limit is 12°.
+fn Stretch.turns_slowly(self, at: Int, tolerance: Tolerance) -> Bool {
+  require 0 < at < @readings.size - 1
+  claim if is_turning_slowly(@readings, @readings[at].time, tolerance) { result }
+
+  now = @readings[at].time
+  (start, end) = within(long_reach, @readings, now)
+  proof filter_is_slice(
+    @readings,
+    reading => 0 < micros_between(reading.time, now) <= 15_000_000,
+    start,
+    at,
+  )
+  proof filter_is_slice(
+    @readings,
+    reading => 0 < micros_between(now, reading.time) <= 15_000_000,
+    at + 1,
+    end,
+  )
+  (before, after) = (@average(start, at), @average(at + 1, end))
+  before.wind.degrees_from(after.wind) * 100.0 > F64(12 * tolerance)
 }
 
 fn Stretch.turn_times(self, tolerance: Tolerance) -> List<Moment> {
@@ -288,6 +314,7 @@ fn Stretch.check(self, at: Int, turns: [Moment], tolerance: Tolerance) {
   if is_spike(window.own, window.whole, tolerance) { fail Reason.spike }
   if differ_in_boat_speed(window.before, window.after, tolerance) { fail Reason.changing_speed }
   if differ_in_wind_speed(window.before, window.after, tolerance) { fail Reason.changing_wind }
+  if @turns_slowly(at, tolerance) { fail Reason.turning_slowly }
 }
 
 fn Average.sample(self) -> Sample {

@@ -52,8 +52,11 @@ test "the ends of time are gaps like any other" {
 test "a tack is rejected, with 5 seconds before it and 15 after" {
   (samples, rejected) =
     judge(sail(second => Truth { angle: if second < 60 { 45.0 } else { -45.0 } }))
-  expect rejected.by_reason() == [(:near_gap, 20), (:turning, 10), (:near_turn, 20)]
-  expect samples.count(sample => sample.side == :starboard) == 35
+
+  // Three earlier rows have enough of the new tack in their next 15 seconds to be turning slowly.
+  expect rejected.by_reason()
+    == [(:near_gap, 20), (:turning, 10), (:near_turn, 20), (:turning_slowly, 3)]
+  expect samples.count(sample => sample.side == :starboard) == 32
   expect samples.count(sample => sample.side == :port) == 35
 }
 
@@ -65,6 +68,15 @@ test "a tack is still a turn at a high tolerance" {
 test "and so is a gybe" {
   readings = sail(second => Truth { angle: 150.0 + 6.0 * F64((second - 60).clamp(0, 10)) })
   expect judge(readings, 400).0.map(sample => sample.angle).max() == 150
+}
+
+test "a sweep is a slow turn from about 0.75° a second, which the tolerance scales" {
+  (rate, tolerance, turning_rows) =
+    each((0.74, 100, 0), (0.76, 100, 90), (0.36, 50, 0), (0.38, 50, 90), (0.76, 102, 0))
+  readings = sail(second => Truth { angle: 140.0 + rate * F64(second) })
+
+  // The end of the log cuts short the last 10 rows' averages, so they see less of the turn.
+  expect judge(readings, tolerance).1.count(:turning_slowly) == turning_rows
 }
 
 test "the 15 seconds after a small turn are in no average" {
