@@ -11,15 +11,17 @@ fn two_tacks() -> Text {
   "time,bsp,aws,awa\n{rows.join("\n")}\n"
 }
 
+fn log_of(rows: Size, row_at: fn(Int) -> Text) -> Text {
+  "time,bsp,aws,awa\n{List.filled_by(rows, row_at).join("\n")}\n"
+}
+
 // A row a second at 6 knots, in 10 knots of true wind at the given angle.
 fn steered(seconds: Size, angle_at: fn(Int) -> F64) -> Text {
-  rows = List.filled_by(seconds, at => {
+  log_of(seconds, at => {
     radians = angle_at(at).to_radians()
     (ahead, abeam) = (10.0 * radians.cos() + 6.0, 10.0 * radians.sin())
     "{at},6.00,{ahead.hypot(abeam).to_fixed(2)},{abeam.atan2(ahead).to_degrees().to_fixed(1)}"
   })
-
-  "time,bsp,aws,awa\n{rows.join("\n")}\n"
 }
 
 fn with_tool(scene: fn()) {
@@ -105,6 +107,35 @@ test "with too little data, the rows of every log are still accounted for" with 
 
         """,
     }
+  })
+}
+
+test "two exports of one outing count once, though they round differently" with scenarios {
+  with_tool(() => {
+    write_file("a.csv", log_of(30, at => "2026-09-21T14:13:{20 + at}Z,6.00,14.86,28.4"))
+    write_file("b.csv", log_of(30, at => "{1_790_000_000 + at},6.0,14.9,28"))
+    expect run_command("draw a.csv b.csv") == CommandResult {
+      exit_code: 1,
+      stderr: """
+        Log rows
+        used                            0
+        repeat of an earlier row       30
+        near a gap or an end of a log  20
+        too few samples at that angle  10
+        total                          60
+        polar: no angle has enough steady samples, so nothing was drawn
+
+        """,
+    }
+  })
+}
+
+test "two logs with the same times of day both count" with scenarios {
+  with_tool(() => {
+    write_file("monday.csv", log_of(30, at => "14:00:{at.zero_pad(2)},6.00,14.86,28.4"))
+    write_file("tuesday.csv", log_of(30, at => "14:00:{at.zero_pad(2)},6.20,15.04,28.0"))
+    result = run_command("draw monday.csv tuesday.csv")
+    expect result.exit_code == 0 and result.stderr.contains("6.20")
   })
 }
 
