@@ -118,6 +118,80 @@ test "another day's log may use the same times" {
   expect logbook.readings.size == 4
 }
 
+// So few that rows often meet. Numbers begin to have a date between the second and the third.
+table Instant | micros: Int           | date: Str    | hour: Int | rest: Str {
+  early       | 1_000_000             | "1970-01-01" | 0         | "00:01"
+  last_plain  | 999_999_999_000_000   | "2001-09-09" | 1         | "46:39"
+  first_unix  | 1_000_000_000_000_000 | "2001-09-09" | 1         | "46:40"
+  recent      | 1_790_000_000_123_000 | "2026-09-21" | 14        | "13:20.123"
+  just_after  | 1_790_000_000_123_456 | "2026-09-21" | 14        | "13:20.123456"
+  next_day    | 1_790_086_400_123_000 | "2026-09-22" | 14        | "13:20.123"
+}
+
+type Spelling = number | utc | no_zone | other_zone | time_of_day
+
+table Logged | boat_speed: Str {
+  precise    | "5.52"
+  rounded    | "5.5"
+  impossible | "99"
+  missing    | ""
+}
+
+data Entry { instant: Instant, spelling: Spelling, logged: Logged }
+
+fn Entry.line(self) -> Text {
+  (micros, date, hour, rest) = (@instant.micros, @instant.date, @instant.hour, @instant.rest)
+  cell = match @spelling {
+    :number => "{micros / 1_000_000}.{(micros % 1_000_000).zero_pad(6)}"
+    :utc => "{date}T{hour.zero_pad(2)}:{rest}Z"
+    :no_zone => "{date} {hour.zero_pad(2)}:{rest}"
+    :other_zone => "{date}T{(hour + 2).zero_pad(2)}:{rest}+02:00"
+    :time_of_day => "{hour.zero_pad(2)}:{rest}"
+  }
+
+  "{cell},{@logged.boat_speed},12,-30\n"
+}
+
+fn Entry.has_date(self) -> Bool {
+  @spelling != :time_of_day and (@spelling != :number or @instant is not (:early | :last_plain))
+}
+
+// The reading's time in microseconds, and its boat speed.
+fn Entry.as_read(self) -> (Int, Int) {
+  micros = match @spelling {
+    :number => (@instant.micros + 500) / 1000 * 1000
+    :time_of_day => @instant.micros % 86_400_000_000
+    else => @instant.micros
+  }
+
+  (micros, if @logged == :precise { 5520 } else { 5500 })
+}
+
+test "a dated instant counts once, however it's written and the logs overlap" (
+  logs: List<List<Entry>>,
+) {
+  var logbook = Logbook.new()
+  for log in logs {
+    logbook.add_log(header + log.map(entry => entry.line()).join(""))
+  }
+
+  given = logs.flat_map(log => copy log)
+  possible = given.filter(entry => entry.logged is :precise | :rounded)
+  var kept = List<(Int, Int)>()
+  for at, entry in possible {
+    is_repeat = kept.last()?.0 == entry.as_read().0 or possible[..at].any(earlier => {
+      earlier.as_read() == entry.as_read()
+        or (earlier.has_date() and entry.has_date() and earlier.instant == entry.instant)
+    })
+
+    if not is_repeat { kept.push(entry.as_read()) }
+  }
+
+  expect logbook.readings.map(reading => (reading.time.micros(), Int(reading.boat_speed))) == kept
+  expect logbook.rejected.count(:repeated) == possible.size - kept.size
+  expect logbook.rows == given.size
+}
+
 test "a log needs a header with all four columns" {
   expect logbook_of(" \n") fails :empty
   expect logbook_of("time,\"bsp") fails :malformed
