@@ -9,7 +9,6 @@ SPEC.md is a short brief, so these were decided without the owner.
 - **How few samples are too few?** Fewer than 20 in a 5° sector, for one wind band and one side. A sample is a row, so a team that logs ten rows a second should ask for more.
 - **What is a good achievable speed?** The 90th percentile of a sector's steady speeds.
 - **Should the top of a slow luff be rejected too?** It isn't. Where a boat luffs and bears away again at the same rate, the seconds before the top mirror those after, so the rows there aren't turning slowly. A boat that beats at 45°, and often luffs by 20° and back at 1.5° a second without losing speed, is told 29°. Comparing a row's own angle with its two 15-second averages would notice that.
-- **Is every log from the same boat?** Not assumed, so two logs may have different values for the same time. But then two exports of one outing that round differently both count, and thin data looks twice as plentiful. With one boat, any second row with the same date and time could be a repeat.
 - **How far may smoothing lower a curve?** To a tenth below the slowest good speed nearby. One very fast sector, as when the boat planes, can pull the curve that low 20° away from it. A higher floor would be truer there, but would put corners in other curves.
 - **Might another program write to the `--out` file during a run?** Taken not to. A log that appears there in the instant between the check and the save is lost. Only refusing to replace any file, even an earlier diagram, would rule that out.
 - **May a best angle be at the very end of a curve?** Yes, since the end was measured. But it's marked differently, because a better angle may lie just beyond it.
@@ -22,12 +21,14 @@ SPEC.md is a short brief, so these were decided without the owner.
 5. Turns, the time it takes to settle after them, rows that are turning slowly, spikes and unsettled stretches never shape a curve.
 6. The two sides are compared only at angles that were measured on both.
 7. A log is never overwritten.
+8. No dated instant is kept twice, however the logs overlap.
 
 ## Other rules
 - Each line is one row, so a quoted cell can't hold a line break. A line with only spaces and tabs isn't a row. A row with more or fewer cells than the header is malformed, and so is one with a quoted cell that's never closed.
 - A column's name may be in any case, with spaces, hyphens or underscores. Where commas don't separate the cells, they may be decimal marks.
 - A speed below 0 or above 90 knots is impossible, and is taken for an instrument's error code.
 - A row is a repeat if it has the time of the last row kept, or the time and all three values of any earlier row in any log.
+- A row with a date is also a repeat if an earlier readable, possible row with a date, in any log, has the same instant, whatever its values. That earlier row needn't have been kept. Instants are compared to the microsecond.
 - Rows aren't sorted. A silence of over 5 seconds, or a clock that goes back, is a gap. The 15 seconds after a gap and the 5 before it are rejected, and so are those at the ends of a log, unless the next log carries straight on.
 - A row is judged by comparing the average of the 5 seconds before it with that of the 5 seconds after. `--tolerance` scales these limits:
   - It's turning if the true wind angle differs by over 10°. So a sharp wind shift counts as a turn, and one slower than about 1.7° a second is left to the next rule. It's also turning, at any tolerance, if the wind crosses the bow, or crosses the stern and differs by over 10°. The 5 seconds before a turn and the 15 after are rejected too.

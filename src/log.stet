@@ -38,20 +38,39 @@ type Layout {
   apparent_angle: Size,
 }
 
+// A row has an instant only if its time has a date, since other times may be from any day.
+data Row { reading: Reading, instant: Moment? }
+
 // The readings of all the logs so far, in the order that they were read.
 pub type Logbook {
   pub readonly rows: Size,
   pub readonly readings: List<Reading>,
   pub readonly rejected: Tally,
   seen: Set<Reading>,
+  instants: Set<Moment>,
+  kept: ProofOnly<List<Row>>,
 }
   claim @readings.size + @rejected.total() == @rows
   // No reading is kept twice, however the logs overlap.
   claim every at, reading in @readings { not @readings[..at].has(reading) }
   claim every reading in @readings { @seen.has(reading) }
+  // Nor is a dated instant, whatever its values.
+  claim @readings == @kept.map(row => row.reading)
+  claim every at, row in @kept {
+    if row.instant is some(instant) {
+      @instants.has(instant) and every earlier in @kept[..at] { earlier.instant != instant }
+    }
+  }
 
 pub fn Logbook.new() -> Logbook {
-  Logbook { rows: 0, readings: [], rejected: Tally.new(), seen: Set() }
+  Logbook {
+    rows: 0,
+    readings: [],
+    rejected: Tally.new(),
+    seen: Set(),
+    instants: Set(),
+    kept: proof_only([]),
+  }
 }
 
 // Only spaces, tabs and line endings make a line empty. One of other invisible characters is a
@@ -96,19 +115,20 @@ fn Logbook.add_row(edit self, layout: Layout, line: Str) {
   claim @rows == old @rows + 1
 
   @rows += 1
-  reading = reading_of(layout, line) catch reason {
+  row = row_of(layout, line) catch reason {
     @rejected.reject(reason)
     return
   }
 
   // Exports that overlap, or a log that's named twice, mustn't make thin data look plentiful.
-  if @seen.has(reading) or @readings.last()?.time == reading.time {
+  is_new_reading = @seen.add(row.reading)
+  is_new_instant = if row.instant is some(instant) { @instants.add(instant) } else { true }
+  if not is_new_reading or not is_new_instant or @readings.last()?.time == row.reading.time {
     @rejected.reject(:repeated)
   } else {
-    @readings.push(reading)
+    @readings.push(row.reading)
+    @kept = proof_only(@kept + [row])
   }
-
-  _ = @seen.add(reading)
 }
 
 // Whether the text begins with a log's header.
@@ -165,20 +185,22 @@ fn cells_of(line: Str, separator: csv.Separator) -> List<Text>? {
   rows.pop()
 }
 
-fn reading_of(layout: Layout, line: Str) -> Reading {
+fn row_of(layout: Layout, line: Str) -> Row {
   cells = cells_of(line, layout.separator) else fail Reason.malformed
   if cells.size != layout.width { fail Reason.malformed }
 
-  moment = moment_of(cells[layout.time], layout) else fail Reason.bad_time
+  (moment, instant) = time_of(cells[layout.time], layout) else fail Reason.bad_time
   boat_speed = number_of(cells[layout.boat_speed], layout) else fail Reason.missing_value
   apparent_speed = number_of(cells[layout.apparent_speed], layout) else fail Reason.missing_value
   apparent_angle = number_of(cells[layout.apparent_angle], layout) else fail Reason.missing_value
-  Reading {
+  reading = Reading {
     time: moment,
     boat_speed: speed_of(boat_speed) else fail Reason.out_of_range,
     apparent_speed: speed_of(apparent_speed) else fail Reason.out_of_range,
     apparent_angle: angle_of(apparent_angle) else fail Reason.out_of_range,
   }
+
+  Row { reading, instant }
 }
 
 // A log that isn't separated by commas may use them as decimal marks.
@@ -190,14 +212,24 @@ fn number_of(cell: Str, layout: Layout) -> F64? {
   }
 }
 
-// Only the time between rows matters, so a time without a date or a zone can be given any.
-fn moment_of(cell: Str, layout: Layout) -> Moment? {
+// A smaller number of seconds is taken to count from some start of the logger's own.
+const least_unix_seconds = 1_000_000_000.0
+
+// The reading's time, and the row's instant. Only the time between readings matters, so one without
+// a date can be given any. A date without a zone is in UTC.
+fn time_of(cell: Str, layout: Layout) -> (Moment, Moment?)? {
   if number_of(cell, layout) is some(seconds) {
-    return Moment.checked_from_ms(try (seconds * 1000.0).round().to_int())
+    moment = try Moment.checked_from_ms(try (seconds * 1000.0).round().to_int())
+    if seconds < least_unix_seconds { return (moment, none) }
+
+    // A timestamp is read to the microsecond, so this has to be too, for the two to match.
+    instant = try Moment.checked_from_micros(try (seconds * 1_000_000.0).round().to_int())
+    return (moment, instant)
   }
 
   text = cell.trim()
-  time.parse(text) else time.parse("{text}Z") else time.parse("1970-01-01T{text}Z")
+  if (time.parse(text) else time.parse("{text}Z")) is some(instant) { return (instant, instant) }
+  (try time.parse("1970-01-01T{text}Z"), none)
 }
 
 fn speed_of(knots: F64) -> LoggedSpeed? { LoggedSpeed.of(try (knots * F64(knot)).round().to_int()) }
