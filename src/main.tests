@@ -139,6 +139,18 @@ test "two logs with the same times of day both count" with scenarios {
   })
 }
 
+test "the rows before 10:00 count, though their hour has one digit" with scenarios {
+  with_tool(() => {
+    log = log_of(40, at => {
+      clock = if at < 20 { "9:59:{40 + at}" } else { "10:00:{(at - 20).zero_pad(2)}" }
+      "{clock},6.00,14.86,28.4"
+    })
+
+    result = run_command("draw -", input: log)
+    expect result.exit_code == 0 and result.stderr.contains("4.24")
+  })
+}
+
 test "each option reaches the analysis" with scenarios {
   with_tool(() => {
     expect run_command("draw tacks.csv --band 3").stderr.contains("9–12 kn")
