@@ -77,6 +77,26 @@ test "a time is a timestamp, a time of day or a number of seconds" {
   expect logbook_of("{header}{cell},5.5,12,-30").readings == [reading_at(3_661_500)]
 }
 
+type Digit = Int where 0 <= it <= 9
+type Sixtieths = Int where 0 <= it <= 59
+
+test "an hour of one digit means what it does with a leading zero" (
+  hour: Digit,
+  minute: Sixtieths,
+  second: Sixtieths,
+) {
+  (date, zone) =
+    each(("", ""), (" ", " "), ("2026-09-21 ", ""), ("2026-09-21T", "Z"), ("2026-09-21t", "-05:00"))
+  rest = ":{minute.zero_pad(2)}:{second.zero_pad(2)}{each("", ".25")}{zone},5.5,12,-30\n"
+  (short, padded) = ("{date}{hour}{rest}", "{date}0{hour}{rest}")
+  expect logbook_of(header + short).readings.size == 1
+  expect logbook_of(header + short).readings == logbook_of(header + padded).readings
+
+  // It has a date, or none, just as the padded one does. A row between them hides the other rules.
+  later = "7,1,1,1\n" + padded.replace("5.5", "6")
+  expect logbook_of(header + short + later).readings == logbook_of(header + padded + later).readings
+}
+
 test "a bad row is rejected for its reason, and the next row is still read" {
   (row, reason) = each(
     ("1,5.5,12", Reason.malformed),
@@ -88,6 +108,11 @@ test "a bad row is rejected for its reason, and the next row is still read" {
     ("1,5,5,12,30", Reason.malformed),
     ("1,\"5.5,12,30", Reason.malformed),
     ("noon,5.5,12,30", Reason.bad_time),
+    (":13:20,5.5,12,30", Reason.bad_time),
+    ("9:3:20,5.5,12,30", Reason.bad_time),
+    ("009:13:20,5.5,12,30", Reason.bad_time),
+    ("9:13:20 PM,5.5,12,30", Reason.bad_time),
+    ("2026-09-21é:13:20,5.5,12,30", Reason.bad_time),
     ("1e30,5.5,12,30", Reason.bad_time),
     ("time,bsp,aws,awa", Reason.bad_time),
     ("1,,12,30", Reason.missing_value),
