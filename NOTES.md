@@ -3,7 +3,7 @@
 ## Open questions
 SPEC.md is a short brief, so these were decided without the owner.
 
-- **What do the team's logs look like?** Taken to be CSV with a header, in knots and degrees, with a row at least every 5 seconds. NMEA sentences aren't read. Nor are a name with a unit such as `BSP (kn)`, a time such as `9:13:20`, UTF-16, or lines that end in a lone CR. A time such as `141320` is taken for seconds, which loses a third of the rows to gaps. One real log would show which of these to add.
+- **What do the team's logs look like?** Taken to be CSV with a header, in knots and degrees, with a row at least every 5 seconds. NMEA sentences aren't read. Nor are a name with a unit such as `BSP (kn)`, UTF-16, or lines that end in a lone CR. A time such as `141320` is taken for seconds, which loses a third of the rows to gaps. One real log would show which of these to add.
 - **Are the instruments calibrated?** Taken to be. Nothing corrects for leeway, heel, mast height or a crooked vane, so a difference between the sides may be the instruments' and not the boat's.
 - **Do the logs hold only sailing?** Taken to. A tow or an engine is noticed only in a calm or head to wind, and an instrument that's stuck on one value looks steady.
 - **How few samples are too few?** Fewer than 20 in a 5° sector, for one wind band and one side. A sample is a row, so a team that logs ten rows a second should ask for more.

@@ -227,9 +227,18 @@ fn time_of(cell: Str, layout: Layout) -> (Moment, Moment?)? {
     return (moment, instant)
   }
 
-  text = cell.trim()
+  text = with_padded_hour(cell.trim())
   if (time.parse(text) else time.parse("{text}Z")) is some(instant) { return (instant, instant) }
   (try time.parse("1970-01-01T{text}Z"), none)
+}
+
+// Spreadsheets write 9:13:20. The hour comes first, or else after a date and one more character.
+fn with_padded_hour(text: Str) -> Text {
+  for at in [0, "2026-09-21T".size] {
+    if text.find(':') == at + 1 and text[at].is_digit() { return "{text[..at]}0{text[at..]}" }
+  }
+
+  text
 }
 
 fn speed_of(knots: F64) -> LoggedSpeed? { LoggedSpeed.of(try (knots * F64(knot)).round().to_int()) }
