@@ -176,6 +176,25 @@ test "a log that can't be read stops the run, and is named" with scenarios {
   })
 }
 
+test "a header may have units, and the speed that's read is the one in knots" with scenarios {
+  with_tool(() => {
+    log = "Time (s),BSP (m/s),Boat Speed [Kts],AWS(kn),AWA (°)\n"
+      + List.filled_by(40, at => "{at},3.09,6.00,14.86,28.4\n").join("")
+    result = run_command("draw -", input: log)
+    expect result.exit_code == 0 and result.stderr.contains("4.24")
+  })
+}
+
+test "a log whose speed is only in another unit is refused, and told why" with scenarios {
+  with_tool(() => {
+    write_file("metric.csv", "Time,BSP (m/s),AWS (kn),AWA (deg)\n0,3.09,14.86,28.4\n")
+    expect run_command("draw metric.csv") == CommandResult {
+      exit_code: 2,
+      stderr: "polar: metric.csv: speeds must be in knots, and the boat speed has another unit\n",
+    }
+  })
+}
+
 test "the sample is a log that can be drawn" with scenarios {
   with_tool(() => {
     sample = run_command("sample --hours 1")
