@@ -223,6 +223,77 @@ test "a log needs a header with all four columns" {
   expect logbook_of("time,sog,aws,awa") fails :missing(:boat_speed)
 }
 
+table Unit | text: Str | fits: Str {
+  kn       | "kn"      | "bsp aws"
+  kt       | "kt"      | "bsp aws"
+  kts      | "kts"     | "bsp aws"
+  knots    | "knots"   | "bsp aws"
+  deg      | "deg"     | "awa"
+  degrees  | "degrees" | "awa"
+  sign     | "°"       | "awa"
+  seconds  | "s"       | "time"
+  utc      | "utc"     | "time"
+  metric   | "m/s"     | ""
+  road     | "km/h"    | ""
+  miles    | "mph"     | ""
+  tenths   | "0.1 kn"  | ""
+  negated  | "-deg"    | ""
+  radians  | "rad"     | ""
+  zoned    | "utc+1"   | ""
+  blank    | ""        | ""
+}
+
+data Label { unit: Unit?, is_square: Bool, is_spaced: Bool, is_upper: Bool }
+
+fn Label.heading(self, name: Str) -> Text {
+  unit = @unit else return name
+  space = if @is_spaced { " " } else { "" }
+  heading = if @is_square { "{name}{space}[{unit.text}]" } else { "{name}{space}({unit.text})" }
+  if @is_upper { heading.upper_ascii() } else { heading }
+}
+
+fn Label.fits(self, name: Str) -> Bool { @unit.map(unit => unit.fits.words().has(name)) else true }
+
+// One value has several columns, and each holds its own position, so the reading shows which won.
+test "a value is read from the first column whose unit fits, and never from another" (
+  first: Label,
+  others: List<Label>,
+) {
+  (names, at, separator) = (["time", "bsp", "aws", "awa"], each(0..4), each(",", ";", "\t"))
+  labels = [first] + others.first_items(8)
+  headings = labels.map(label => label.heading(names[at]))
+    + names.filter(name => name != names[at]).map(name => copy name)
+  cells = List.filled_by(headings.size, position => "{position}")
+  text = "{headings.join(separator)}\n{cells.join(separator)}"
+  if labels.find_where(label => label.fits(names[at])) is some(position) {
+    reading = logbook_of(text).readings[0]
+    values: [Int; 4] = [
+      reading.time.ms(),
+      reading.boat_speed,
+      reading.apparent_speed,
+      reading.apparent_angle * 10,
+    ]
+    expect values[at] == position * 1000
+  } else {
+    expect refusal(text).contains("speeds must be in knots") == (names[at] is "bsp" | "aws")
+  }
+}
+
+fn refusal(text: Str) -> Text {
+  _ = logbook_of(text) catch e { return e.message() }
+  panic("the log is refused")
+}
+
+test "a speed in another unit is reported, whatever else the header lacks" {
+  text = each("time,sog,aws (m/s),awa", "time (ms);bsp (m/s);aws (m/s);awa (rad)", "stw [mph]")
+  expect refusal(text).contains("speeds must be in knots")
+}
+
+test "knots beside another unit, or in the wrong brackets, don't make a column" {
+  heading = each("bsp (m/s) (kn)", "bsp (kn) [m/s]", "bsp m/s [kn]", "bsp (kn) x10", "bsp (kn]")
+  expect not is_log("time,{heading},aws,awa")
+}
+
 const padding = ascii_set(" \t\r")
 
 test "any text after the header is counted, line by line" (lines: List<Text>) {
