@@ -3,7 +3,7 @@
 ## Open questions
 SPEC.md is a short brief, so these were decided without the owner.
 
-- **What do the team's logs look like?** Taken to be CSV with a header, in knots and degrees, with a row at least every 5 seconds. NMEA sentences aren't read. Nor are a name with a unit such as `BSP (kn)`, UTF-16, or lines that end in a lone CR. A time such as `141320` is taken for seconds, which loses a third of the rows to gaps. One real log would show which of these to add.
+- **What do the team's logs look like?** Taken to be CSV with a header, in knots and degrees, with a row at least every 5 seconds. NMEA sentences aren't read. Nor are UTF-16, or lines that end in a lone CR. A time such as `141320` is taken for seconds, which loses a third of the rows to gaps. One real log would show which of these to add.
 - **Are the instruments calibrated?** Taken to be. Nothing corrects for leeway, heel, mast height or a crooked vane, so a difference between the sides may be the instruments' and not the boat's.
 - **Do the logs hold only sailing?** Taken to. A tow or an engine is noticed only in a calm or head to wind, and an instrument that's stuck on one value looks steady.
 - **How few samples are too few?** Fewer than 20 in a 5° sector, for one wind band and one side. A sample is a row, so a team that logs ten rows a second should ask for more.
@@ -22,10 +22,12 @@ SPEC.md is a short brief, so these were decided without the owner.
 6. The two sides are compared only at angles that were measured on both.
 7. A log is never overwritten.
 8. No dated instant is kept twice, however the logs overlap.
+9. A speed whose name is labeled with another unit is never read as knots.
 
 ## Other rules
 - Each line is one row, so a quoted cell can't hold a line break. A line with only spaces and tabs isn't a row. A row with more or fewer cells than the header is malformed, and so is one with a quoted cell that's never closed.
 - A column's name may be in any case, with spaces, hyphens or underscores. Where commas don't separate the cells, they may be decimal marks.
+- Spaces just inside a unit's brackets don't matter, and empty brackets are another unit. A speed that's only there in another unit is reported before any column that's missing.
 - A speed below 0 or above 90 knots is impossible, and is taken for an instrument's error code.
 - A row is a repeat if it has the time of the last row kept, or the time and all three values of any earlier row in any log.
 - A row with a date is also a repeat if an earlier readable, possible row with a date, in any log, has the same instant, whatever its values. That earlier row needn't have been kept. Instants are compared to the microsecond.

@@ -5,17 +5,24 @@ import ./tally { Reason, Tally }
 import ./units { knot, nearest }
 import ./wind { LoggedSpeed, Reading, VaneAngle }
 
-// The names are in the form that `plain_name` gives.
-pub table Column | title: Str            | names: Str {
-  time           | "time"                | "time timestamp datetime utc"
-  boat_speed     | "boat speed"          | "bsp stw boatspeed"
-  apparent_speed | "apparent wind speed" | "aws apparentwindspeed"
-  apparent_angle | "apparent wind angle" | "awa apparentwindangle"
+// The names and units are in the form that `heading_of` gives.
+pub table Column | title: Str            | names: Str                    | units: Str {
+  time           | "time"                | "time timestamp datetime utc" | "s utc"
+  boat_speed     | "boat speed"          | "bsp stw boatspeed"           | "kn kt kts knots"
+  apparent_speed | "apparent wind speed" | "aws apparentwindspeed"       | "kn kt kts knots"
+  apparent_angle | "apparent wind angle" | "awa apparentwindangle"       | "deg degrees °"
 }
 
-fn Column.is_called(self, name: Str) -> Bool { @names.words().has(name) }
+// A cell of the header.
+data Heading { name: Text, unit: Text? }
 
-pub type HeaderError = empty | malformed | missing(Column)
+fn Column.is_named_by(self, heading: Heading) -> Bool { @names.words().has(heading.name) }
+
+fn Column.fits(self, heading: Heading) -> Bool {
+  @is_named_by(heading) and if heading.unit is some(unit) { @units.words().has(unit) } else { true }
+}
+
+pub type HeaderError = empty | malformed | missing(Column) | not_in_knots(Column)
 
 pub fn HeaderError.message(self) -> Text {
   match self {
@@ -25,6 +32,7 @@ pub fn HeaderError.message(self) -> Text {
       names = column.names.replace(" ", ", ")
       "no column has the {column.title}: name it one of {names}"
     }
+    :not_in_knots(column) => "speeds must be in knots, and the {column.title} has another unit"
   }
 }
 
@@ -144,24 +152,41 @@ fn layout_of(header: Str) -> Layout {
   // The right separator is the one that reveals the columns, since other names may hold any of
   // them.
   separator = separators.max_by(it => columns_found(header, it)) else panic("there are separators")
-  names = names_in(header, separator) else fail HeaderError.malformed
+  headings = headings_in(header, separator) else fail HeaderError.malformed
+  for speed in [Column.boat_speed, :apparent_speed] {
+    if headings.any(it => speed.is_named_by(it)) and not headings.any(it => speed.fits(it)) {
+      fail HeaderError.not_in_knots(speed)
+    }
+  }
+
   Layout {
     separator,
-    width: names.size,
-    time: position_of(:time, names),
-    boat_speed: position_of(:boat_speed, names),
-    apparent_speed: position_of(:apparent_speed, names),
-    apparent_angle: position_of(:apparent_angle, names),
+    width: headings.size,
+    time: position_of(:time, headings),
+    boat_speed: position_of(:boat_speed, headings),
+    apparent_speed: position_of(:apparent_speed, headings),
+    apparent_angle: position_of(:apparent_angle, headings),
   }
 }
 
 fn columns_found(header: Str, separator: csv.Separator) -> Int {
-  names = names_in(header, separator) else return 0
-  Column.all.count(column => names.any(name => column.is_called(name)))
+  headings = headings_in(header, separator) else return 0
+  Column.all.count(column => headings.any(heading => column.is_named_by(heading)))
 }
 
-fn names_in(header: Str, separator: csv.Separator) -> List<Text>? {
-  (try cells_of(header, separator)).map(cell => plain_name(cell))
+fn headings_in(header: Str, separator: csv.Separator) -> List<Heading>? {
+  (try cells_of(header, separator)).map(cell => heading_of(cell))
+}
+
+// A unit follows the name, in round or square brackets.
+fn heading_of(cell: Str) -> Heading {
+  for (open, close) in [("(", ")"), ("[", "]")] {
+    if cell.trim().strip_suffix(close) is some(rest) and rest.cut_text(open) is (name, some(unit)) {
+      return Heading { name: plain_name(name), unit: unit.trim().lower_ascii() }
+    }
+  }
+
+  Heading { name: plain_name(cell), unit: none }
 }
 
 // "Boat Speed" and "boat_speed" are both "boatspeed".
@@ -169,8 +194,8 @@ fn plain_name(cell: Str) -> Text {
   cell.trim().lower_ascii().replace(" ", "").replace("_", "").replace("-", "")
 }
 
-fn position_of(column: Column, names: [Text]) -> Size {
-  names.find_where(name => column.is_called(name)) else fail HeaderError.missing(column)
+fn position_of(column: Column, headings: [Heading]) -> Size {
+  headings.find_where(heading => column.fits(heading)) else fail HeaderError.missing(column)
 }
 
 // Loggers write positions such as 41°22'15"N without quoting them.

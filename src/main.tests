@@ -235,10 +235,21 @@ test "a log is never overwritten" with scenarios {
   })
 }
 
+test "nor is one whose header has units" with scenarios {
+  with_tool(() => {
+    log = "Time,BSP (kn),AWS (kn),AWA (deg)\n1,5.5,12,30\n"
+    name = each("day.csv", "day.svg")
+    write_file(name, log)
+    result = run_command("draw tacks.csv -o {name}")
+    expect result.exit_code == 2 and read_file(name) == log
+    expect result.stderr.ends_with("polar: --out names a log, which would be overwritten\n")
+  })
+}
+
 test "nor is a log that the program can't read, whatever it's called" with scenarios {
   with_tool(() => {
     log = each(
-      "Time,BSP (kn),AWS (kn),AWA (deg)\n1,5.5,12,30\n",
+      "Time,BSP (m/s),AWS (m/s),AWA (deg)\n1,5.5,12,30\n",
       "Exported on Monday\n{short_log}",
       "1,5.5,12,30\n",
       "time,bsp,aws,awa\r1,5.5,12,30\r",
