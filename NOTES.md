@@ -3,15 +3,9 @@
 ## Open questions
 SPEC.md is a short brief, so these were decided without the owner.
 
-- **What do the team's logs look like?** Taken to be CSV with a header, in knots and degrees, with a row at least every 5 seconds. NMEA sentences aren't read. Nor are UTF-16, or lines that end in a lone CR. A time such as `141320` is taken for seconds, which loses a third of the rows to gaps. One real log would show which of these to add.
-- **Are the instruments calibrated?** Taken to be. Nothing corrects for leeway, heel, mast height or a crooked vane, so a difference between the sides may be the instruments' and not the boat's.
-- **Do the logs hold only sailing?** Taken to. A tow or an engine is noticed only in a calm or head to wind, and an instrument that's stuck on one value looks steady.
-- **How few samples are too few?** Fewer than 20 in a 5° sector, for one wind band and one side. A sample is a row, so a team that logs ten rows a second should ask for more.
-- **What is a good achievable speed?** The 90th percentile of a sector's steady speeds.
 - **Should the top of a slow luff be rejected too?** It isn't. Where a boat luffs and bears away again at the same rate, the seconds before the top mirror those after, so the rows there aren't turning slowly. A boat that beats at 45°, and often luffs by 20° and back at 1.5° a second without losing speed, is told 29°. Comparing a row's own angle with its two 15-second averages would notice that.
-- **How far may smoothing lower a curve?** To a tenth below the slowest good speed nearby. One very fast sector, as when the boat planes, can pull the curve that low 20° away from it. A higher floor would be truer there, but would put corners in other curves.
-- **Might another program write to the `--out` file during a run?** Taken not to. A log that appears there in the instant between the check and the save is lost. Only refusing to replace any file, even an earlier diagram, would rule that out.
-- **May a best angle be at the very end of a curve?** Yes, since the end was measured. But it's marked differently, because a better angle may lie just beyond it.
+- **Do any logs give their units in a row under the header?** Taken not to. Such a row is rejected as an unreadable time, and the speeds below it are read as knots, whatever it says.
+- **Are the logs in UTF-8?** Taken to be. It only matters for `°`: in a spreadsheet's older encoding, `AWA (°)` has another unit, so the log is refused for having no angle.
 
 ## Rules that must always hold
 1. A curve is never drawn through angles with too few steady samples.
