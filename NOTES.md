@@ -3,9 +3,8 @@
 ## Open questions
 SPEC.md is a short brief, so these were decided without the owner.
 
-- **Should the top of a slow luff be rejected too?** It isn't. Where a boat luffs and bears away again at the same rate, the seconds before the top mirror those after, so the rows there aren't turning slowly. A boat that beats at 45°, and often luffs by 20° and back at 1.5° a second without losing speed, is told 29°. Comparing a row's own angle with its two 15-second averages would notice that.
-- **Do any logs give their units in a row under the header?** Taken not to. Such a row is rejected as an unreadable time, and the speeds below it are read as knots, whatever it says.
-- **Are the logs in UTF-8?** Taken to be. It only matters for `°`: in a spreadsheet's older encoding, `AWA (°)` has another unit, so the log is refused for having no angle.
+- **Should a lone sector give a target?** Only if its dot is exactly on a multiple of 5°, since a target is read off the curves and nothing is filled in. So a wind that was only sailed at 47° is drawn by `draw --winds`, and its rows count as used, but it's left off the card, best angle and all.
+- **Should `targets -o` replace a card or a polar file that has had a log added to it?** It doesn't, if any line is a header that this program can read. Its first line would allow it, but no command may overwrite a log.
 
 ## Rules that must always hold
 1. A curve is never drawn through angles with too few steady samples.
@@ -14,14 +13,17 @@ SPEC.md is a short brief, so these were decided without the owner.
 4. A curve never promises more speed than the boat has shown.
 5. Turns, the time it takes to settle after them, rows that are turning slowly, spikes and unsettled stretches never shape a curve.
 6. The two sides are compared only at angles that were measured on both.
-7. A log is never overwritten.
+7. No command overwrites a log.
 8. No dated instant is kept twice, however the logs overlap.
-9. A speed whose name is labeled with another unit is never read as knots.
+9. A speed whose name is labeled with another unit is never read as knots, and nor is one with `m/s`, `km/h` or `mph` in the first row under the header.
+10. A target rests only on enough steady samples of one tack, or of each, within a knot of its wind, and never promises more speed than they showed.
+11. The card, the polar file and `draw --winds` come from the same curves, and count every row once.
 
 ## Other rules
 - Each line is one row, so a quoted cell can't hold a line break. A line with only spaces and tabs isn't a row. A row with more or fewer cells than the header is malformed, and so is one with a quoted cell that's never closed.
 - A column's name may be in any case, with spaces, hyphens or underscores. Where commas don't separate the cells, they may be decimal marks.
 - Spaces just inside a unit's brackets don't matter, and empty brackets are another unit. A speed that's only there in another unit is reported before any column that's missing.
+- In the first row under a header, a unit counts only in the two columns that the speeds are read from. It refuses the log even if that row has too many or too few cells, the header says knots, or a later column has the same speed in knots. Any other row of units is rejected like any bad row.
 - A speed below 0 or above 90 knots is impossible, and is taken for an instrument's error code.
 - A row is a repeat if it has the time of the last row kept, or the time and all three values of any earlier row in any log.
 - A row with a date is also a repeat if an earlier readable, possible row with a date, in any log, has the same instant, whatever its values. That earlier row needn't have been kept. Instants are compared to the microsecond.
@@ -37,9 +39,13 @@ SPEC.md is a short brief, so these were decided without the owner.
 - A steady row stands for the averages of the steady rows in its 10 seconds, and not for its own values. Whether it's head to wind, and which sector it's in, go by those averages.
 - A rejected row is counted under the first reason that applies, in the order that the report lists them. Steady rows in a sector with too few are rejected too.
 - A wind band includes its lower limit and not its upper one. Speeds aren't adjusted for the wind within a band, so a good speed tends to belong to the top of it. Each side's mean wind is shown, since more wind would pass for a faster side. It's averaged over the angles that were measured on both.
+- `--winds` takes only digits and commas, so a space, a sign or a decimal point exits with 2.
+- A speed that's scaled down to its target wind, and the mean of two curves, are rounded down to a thousandth of a knot. Like every speed, they're printed to the nearest hundredth. The mean winds of `draw --winds` are those that blew.
+- The card's AWA is `–` if there's no wind on board, as on a dead run at the wind's own speed.
 - Sectors are centered on multiples of 5°. A sector's speed is placed at the median angle of the samples that reached it, and a curve ends there. A full sector with no full neighbor is a dot.
 - Smoothing never takes a curve above the fastest good speed of a sector and the two beside it, or more than a tenth below the slowest.
 - The best upwind angle is sought up to 70°, and the best downwind angle from 110°. One at either of those limits is hollow, and one at 180° isn't, unless it stands alone. A tie goes to the angle nearer the bow.
 - In the comparison of the sides, beating is up to 60°, running is from 130°, and reaching is between them.
 - If there's nothing to draw, the rows are still accounted for, and no file is written.
-- `--out` replaces a file only if it's empty, or begins with `<svg` and ends with `</svg>`, whichever program drew it. Any other file may be a log, even if this program can't read it, so it's refused with exit code 2.
+- `draw --out` replaces a file only if it's empty, or begins with `<svg` and ends with `</svg>`, whichever program drew it. Any other file may be a log, even if this program can't read it, so it's refused with exit code 2.
+- For `targets --out`, a card's first line is exactly its title, and a polar file's is `TWA\TWS` and one or more whole numbers, each after a tab. The line may end in CR LF, and either form may replace the other.
