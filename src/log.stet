@@ -116,6 +116,7 @@ pub fn Logbook.add_log(edit self, text: Str) {
   lines = filled_lines(text)
   header = lines.first() else fail HeaderError.empty
   layout = layout_of(header)
+  if lines.get(1) is some(first_row) { refuse_other_units(layout, first_row) }
   for line in lines[1..] { @add_row(layout, line) }
 }
 
@@ -196,6 +197,21 @@ fn plain_name(cell: Str) -> Text {
 
 fn position_of(column: Column, headings: [Heading]) -> Size {
   headings.find_where(heading => column.fits(heading)) else fail HeaderError.missing(column)
+}
+
+// Some loggers give their units in a row under the header, which may stop short of the last column.
+fn refuse_other_units(layout: Layout, first_row: Str) {
+  cells = cells_of(first_row, layout.separator) else return
+  speeds = [(Column.boat_speed, layout.boat_speed), (Column.apparent_speed, layout.apparent_speed)]
+  for (speed, at) in speeds {
+    if cells.get(at) is some(cell) and is_other_unit(cell) { fail HeaderError.not_in_knots(speed) }
+  }
+}
+
+// The unit may be bare, or in brackets as it is in a heading.
+fn is_other_unit(cell: Str) -> Bool {
+  heading = heading_of(cell)
+  (heading.unit else heading.name) is "m/s" | "km/h" | "mph"
 }
 
 // Loggers write positions such as 41°22'15"N without quoting them.

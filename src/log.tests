@@ -294,6 +294,30 @@ test "knots beside another unit, or in the wrong brackets, don't make a column" 
   expect not is_log("time,{heading},aws,awa")
 }
 
+test "a speed with another unit under the header is refused, however that's written" {
+  unit = each("m/s", "M/S", "km/h", "Km/H", "mph", "MPH")
+  cell = each("{unit}", " {unit} ", "({unit})", "[ {unit} ]", "\"{unit}\"")
+  expect logbook_of("{header}s,{cell},kn,deg\n7,5.5,12,-30") fails :not_in_knots(:boat_speed)
+  expect logbook_of("aws (kn);awa;time;bsp\r\n\r\n{cell};;;\r\n") fails :not_in_knots(
+    :apparent_speed
+  )
+}
+
+test "a row of units needn't be as wide as the header" {
+  expect logbook_of(header + each("s,m/s", "s,m/s,kn,deg,")) fails :not_in_knots(:boat_speed)
+}
+
+test "knots under the header, or another unit for a column that isn't read, cost just that row" {
+  units = each("s,m/s,kn,[kts],deg,mph", "s,m/s")
+  logbook = logbook_of("time,bsp (m/s),stw,aws,awa,sog\n{units}\n7,2.8,5.5,12,-30,6")
+  expect logbook.readings == [reading_at(7000)] and logbook.rows == 2
+}
+
+test "a unit further down is just a bad row" {
+  logbook = logbook_of("{header}7,5.5,12,-30\ns,m/s,kn,deg")
+  expect logbook.rejected.by_reason() == [(:bad_time, 1)]
+}
+
 const padding = ascii_set(" \t\r")
 
 test "any text after the header is counted, line by line" (lines: List<Text>) {

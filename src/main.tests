@@ -195,6 +195,21 @@ test "a log whose speed is only in another unit is refused, and told why" with s
   })
 }
 
+test "so is one that gives that unit under its header" with scenarios {
+  with_tool(() => {
+    write_file("metric.csv", log_of(41, at => if at == 0 {
+      "s,M/S,kn,deg"
+    } else {
+      "{at - 1},6.20,14.66,27.6"
+    }))
+
+    expect run_command("draw metric.csv") == CommandResult {
+      exit_code: 2,
+      stderr: "polar: metric.csv: speeds must be in knots, and the boat speed has another unit\n",
+    }
+  })
+}
+
 test "the sample is a log that can be drawn" with scenarios {
   with_tool(() => {
     sample = run_command("sample --hours 1")
