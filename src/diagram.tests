@@ -4,6 +4,7 @@ import ./curve { Percentile, Recipe }
 import ./log { Logbook }
 import ./polar { Band, BandWidth }
 import ./sheet { Sheet }
+import ./target_winds { TargetWinds }
 import ./units { Side, knots }
 import ./wind { LoggedSpeed, VaneAngle }
 
@@ -24,7 +25,11 @@ test "any steady legs at all give a picture with only real numbers in it" (
   logbook.add_log(log)
   expect logbook.readings.size == logbook.rows
 
-  settings = Settings { band_width, recipe: Recipe { min_samples: 1, percentile } }
+  settings = Settings {
+    grouping: :bands(band_width),
+    recipe: Recipe { min_samples: 1, percentile },
+  }
+
   polar = Polar.of(logbook, settings)
   if polar.bands.is_empty() { return }
 
@@ -80,8 +85,12 @@ fn spans(has: fn(Int) -> Bool) -> List<List<Int>> {
   found
 }
 
+fn name_of(band: Band) -> Text {
+  if band.wind is none { "{band.low}–{band.high} kn" } else { "{band.low + 1} kn" }
+}
+
 fn expect_curve(sheet: Sheet, band: Band, side: Side) {
-  (curve, group) = (band.curve(side), "{band.low}–{band.high} kn, {side.name} tack")
+  (curve, group) = (band.curve(side), "{name_of(band)}, {side.name} tack")
   lines = sheet.find(group, "polyline")
   expected = spans(angle => curve.speed_at(angle) is not none)
   expect lines.map(line => line.points().size) == expected.map(span => span.size)
@@ -103,7 +112,7 @@ fn expect_curve(sheet: Sheet, band: Band, side: Side) {
 
 // Returns the cells that the table should have for it.
 fn expect_best(sheet: Sheet, band: Band, side: Side, goal: Goal) -> List<Text> {
-  group = "{band.low}–{band.high} kn, {side.name} tack, best {goal.name}"
+  group = "{name_of(band)}, {side.name} tack, best {goal.name}"
   found = sheet.elements.filter(element => element.group.starts_with(group))
   best = best_angle(band.curve(side), goal) else {
     expect found.is_empty()
@@ -143,8 +152,21 @@ test "the picture shows each curve, best angle and lead, and no others" (
   min_samples: Few,
   percentile: Percentile,
 ) {
-  runs = outing(seed)
-  settings = Settings { band_width, recipe: Recipe { min_samples, percentile } }
+  expect_picture(outing(seed), Settings {
+    grouping: :bands(band_width),
+    recipe: Recipe { min_samples, percentile },
+  })
+}
+
+test "so does a picture of target winds" (seed: Int, min_samples: Few, percentile: Percentile) {
+  winds = TargetWinds.read("5,12,17") else panic("the winds are valid")
+  expect_picture(outing(seed), Settings {
+    grouping: :winds(winds),
+    recipe: Recipe { min_samples, percentile },
+  })
+}
+
+fn expect_picture(runs: [Run], settings: Settings) {
   polar = Polar.of(logbook_of(runs), settings)
   if polar.bands.is_empty() { return }
 

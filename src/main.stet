@@ -5,11 +5,12 @@ import system
 import ./curve { Percentile, Recipe, SampleCount }
 import ./diagram { diagram }
 import ./log { Logbook, is_log }
-import ./polar { BandWidth, Polar, Settings }
+import ./polar { BandWidth, Grouping, Polar, Settings, usual_band_width }
 import ./report { report }
 import ./simulator
 import ./steady { Tolerance }
 import ./svg
+import ./target_winds { TargetWinds }
 
 // There's one way to write a file, and it's only taken once that file is known not to be a log.
 claim never uses files except [files.read, io.save_or_print]
@@ -28,11 +29,12 @@ type Logs = List<cli.FileOrDash> where it.size > 0
 data DrawOptions {
   out: cli.File?,                    // where to save the SVG, in place of printing it
   title: Text = "Boat speed polar",  // the diagram's heading
-  band: BandWidth = 4,               // the width of a wind band, in knots
+  band: BandWidth?,                  // the width of a wind band, in knots (4 by default)
+  winds: TargetWinds?,               // draw these true winds in place of bands, as in 6,8,10
   min_samples: SampleCount = 20,     // the fewest steady samples that a 5° sector needs
   percentile: Percentile = 90,       // which of a sector's speeds counts as good
   tolerance: Tolerance = 100,        // how much change counts as steady, in percent of the usual
-}
+} where band is none or winds is none, "--band and --winds can't be used together"
 
 data SampleOptions {
   hours: Hours = 12,  // how long the boat sails
@@ -42,7 +44,7 @@ data SampleOptions {
 type Hours = Int where 1 <= it <= 1000
 
 Command is cli.Cli
-DrawOptions is cli.Cli { out as "-o --out" }
+DrawOptions is cli.Cli { out as "-o --out", winds as "--winds KNOTS" }
 SampleOptions is cli.Cli
 
 type Failure = no_curves | bad_input(Text) | write_failed(Text)
@@ -71,7 +73,10 @@ fn draw(logs: Logs, options: DrawOptions) {
   claim before Polar.of(logbook, settings) {
     last read_logs(logs) returned read
       and identical(read, logbook)
-      and settings.band_width == options.band
+      and match settings.grouping {
+        :bands(width) => options.winds is none and width == (options.band else 4)
+        :winds(winds) => options.winds == winds
+      }
       and settings.tolerance == options.tolerance
       and settings.recipe.min_samples == options.min_samples
       and settings.recipe.percentile == options.percentile
@@ -86,7 +91,13 @@ fn draw(logs: Logs, options: DrawOptions) {
   claim if succeeds { write returned _ }
 
   recipe = Recipe { min_samples: options.min_samples, percentile: options.percentile }
-  settings = Settings { band_width: options.band, tolerance: options.tolerance, recipe }
+  grouping: Grouping = if options.winds is some(winds) {
+    :winds(winds)
+  } else {
+    :bands(options.band else usual_band_width)
+  }
+
+  settings = Settings { grouping, tolerance: options.tolerance, recipe }
   polar = Polar.of(read_logs(logs), settings)
   io.print_error(report(polar).trim_end())
   if polar.bands.is_empty() { fail Failure.no_curves }

@@ -24,6 +24,11 @@ fn steered(seconds: Size, angle_at: fn(Int) -> F64) -> Text {
   })
 }
 
+// Each leg repeats its cells once a second, and a gap follows it. 40 rows leave 20 steady samples.
+fn legs(cells: [Str], rows: Size = 40) -> Text {
+  log_of(cells.size * rows, at => "{at / rows * 100 + at % rows},{cells[at / rows]}")
+}
+
 fn with_tool(scene: fn()) {
   log = two_tacks()
   files = [
@@ -298,5 +303,23 @@ test "the diagram lists the best angles and the account of rows" with scenarios 
     ] {
       expect picture.contains(">{words}</text>")
     }
+  })
+}
+
+test "--winds draws and reports the speeds for a stated wind" with scenarios {
+  with_tool(() => {
+    // The boat makes 6.3 knots in 10.5.
+    result = run_command("draw - --winds 10 -o out.svg", input: legs(["6.30,15.60,28.4"]))
+    expect result.exit_code == 0 and result.stdout == ""
+    expect result.stderr.contains("\n10 kn  Starboard    *45°   6.00  4.24")
+    expect read_file("out.svg") is some(picture) and picture.contains(">10 kn, starboard tack<")
+  })
+}
+
+test "--winds can't go with --band, even the usual one" with scenarios {
+  with_tool(() => {
+    result = run_command("draw tacks.csv --winds 10 --band {each(2, 4)}")
+    expect result.exit_code == 2 and result.stdout == ""
+    expect result.stderr.contains("--band and --winds can't be used together")
   })
 }

@@ -5,19 +5,31 @@ import ./log { Logbook }
 import ./settled { is_clear_of_turns }
 import ./steady { Sample, Tolerance, steady_samples }
 import ./tally { Tally }
+import ./target_winds { TargetWind, TargetWinds, is_near, samples_for }
 import ./units { Side, knot }
 
 // In knots.
 pub type BandWidth = Int where 1 <= it <= 200
 
+pub const usual_band_width = 4
+
+// Samples are grouped in bands that take in every wind, or in one around each target wind.
+pub type Grouping = bands(BandWidth) | winds(TargetWinds)
+
 pub data Settings {
-  band_width: BandWidth = 4,
+  grouping: Grouping = :bands(usual_band_width),
   tolerance: Tolerance = 100,
   recipe: Recipe = Recipe {},
 }
 
 // The curves for true winds from `low` knots up to, but not including, `high`.
-pub data Band { low: Int, high: Int, port: Curve, starboard: Curve }
+pub data Band {
+  low: Int,
+  high: Int,
+  wind: TargetWind? = none,  // the wind that the speeds are stated for, if there's one
+  port: Curve,
+  starboard: Curve,
+}
 
 pub fn Band.curve(self, side: Side) -> read Curve {
   match side {
@@ -26,7 +38,9 @@ pub fn Band.curve(self, side: Side) -> read Curve {
   }
 }
 
-pub fn Band.title(self) -> Text { "{@low}–{@high} kn" }
+pub fn Band.title(self) -> Text {
+  if @wind is some(wind) { "{wind} kn" } else { "{@low}–{@high} kn" }
+}
 
 pub type Polar {
   pub readonly bands: List<Band>,  // from light wind to strong, without those that have no curve
@@ -42,7 +56,9 @@ pub fn Polar.of(logbook: Logbook, settings: Settings) -> Polar {
   claim any steady_samples(readings, tolerance, _) returned samples {
     readings == logbook.readings
       and tolerance == settings.tolerance
-      and are_drawn_from(result.bands, samples, settings)
+      and (if settings.grouping is :bands(width) {
+        are_drawn_from(result.bands, samples, width, settings.recipe)
+      })
       and every sample in samples {
         is_clear_of_turns(logbook.readings, sample, settings.tolerance)
       }
@@ -50,9 +66,18 @@ pub fn Polar.of(logbook: Logbook, settings: Settings) -> Polar {
 
   var rejected = logbook.rejected
   samples = steady_samples(logbook.readings, settings.tolerance, edit rejected)
-  bands = bands_of(samples, settings)
+  (bands, off_target) = match settings.grouping {
+    :bands(width) => (bands_of(samples, width, settings.recipe), 0)
+    :winds(winds) => (
+      bands_around(samples, winds, settings.recipe),
+      samples.count(sample => not winds.knots.any(wind => is_near(sample, wind))),
+    )
+  }
+
   used = bands.sum(band => band.port.used + band.starboard.used)
-  if used < samples.size { rejected.reject(:too_few, samples.size - used) }
+  too_few = samples.size - off_target - used
+  if off_target > 0 { rejected.reject(:off_target, off_target) }
+  if too_few > 0 { rejected.reject(:too_few, too_few) }
   Polar { bands, rows: logbook.rows, used, rejected }
 }
 
@@ -78,8 +103,7 @@ spec fn is_measured(samples: [Sample], low: Int, high: Int, min_samples: Int) ->
 
 // Whether there's one band for each range of wind that was measured, in order, with the right
 // curves.
-spec fn are_drawn_from(bands: [Band], samples: [Sample], settings: Settings) -> Bool {
-  (width, recipe) = (settings.band_width, settings.recipe)
+spec fn are_drawn_from(bands: [Band], samples: [Sample], width: BandWidth, recipe: Recipe) -> Bool {
   (every band in bands {
     band.low % width == 0 and band.high == band.low + width and band.is_drawn_from(samples, recipe)
   })
@@ -91,8 +115,8 @@ spec fn are_drawn_from(bands: [Band], samples: [Sample], settings: Settings) -> 
     })
 }
 
-fn bands_of(samples: [Sample], settings: Settings) -> List<Band> {
-  claim are_drawn_from(result, samples, settings)
+fn bands_of(samples: [Sample], width: BandWidth, recipe: Recipe) -> List<Band> {
+  claim are_drawn_from(result, samples, width, recipe)
   claim result.sum(band => band.port.used + band.starboard.used) <= samples.size
 
   strongest = samples.max_by(sample => sample.wind_speed)?.wind_speed else 0
@@ -100,28 +124,41 @@ fn bands_of(samples: [Sample], settings: Settings) -> List<Band> {
   while low * knot <= strongest {
     invariant bands.sum(band => band.port.used + band.starboard.used)
       <= samples.count(sample => sample.wind_speed < low * 1000)
-    invariant low >= 0 and low % settings.band_width == 0
+    invariant low >= 0 and low % width == 0
     invariant every band in bands {
-      band.low % settings.band_width == 0
-        and band.high == band.low + settings.band_width
+      band.low % width == 0
+        and band.high == band.low + width
         and band.high <= low
-        and band.is_drawn_from(samples, settings.recipe)
+        and band.is_drawn_from(samples, recipe)
     }
 
     invariant every at in 1..bands.size { bands[at - 1].high <= bands[at].low }
     invariant every done in 0..low {
-      if done % settings.band_width == 0
-          and is_measured(samples, done, done + settings.band_width, settings.recipe.min_samples) {
+      if done % width == 0 and is_measured(samples, done, done + width, recipe.min_samples) {
         any band in bands { band.low == done }
       }
     }
 
-    band = band_of(samples, low, low + settings.band_width, settings.recipe)
+    band = band_of(samples, low, low + width, recipe)
     low = band.high
     if band.port.used + band.starboard.used > 0 { bands.push(band) }
   }
 
   bands
+}
+
+fn bands_around(samples: [Sample], winds: TargetWinds, recipe: Recipe) -> List<Band> {
+  var bands = List<Band>()
+  for wind in winds.knots {
+    band = band_around(samples, wind, recipe)
+    if band.port.used + band.starboard.used > 0 { bands.push(band) }
+  }
+
+  bands
+}
+
+fn band_around(samples: [Sample], wind: TargetWind, recipe: Recipe) -> Band {
+  Band { ..band_of(samples_for(samples, wind), wind - 1, wind + 1, recipe), wind }
 }
 
 fn band_of(samples: [Sample], low: Int, high: Int, recipe: Recipe) -> Band {

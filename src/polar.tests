@@ -1,6 +1,7 @@
 import ./best { best_angle }
 import ./sides { mean_lead }
 import ./simulator { ideal_speed, practice_log }
+import ./tally { Reason }
 import ./units { Speed, knots }
 
 fn sample_in(wind_speed: Speed, side: Side) -> Sample {
@@ -9,7 +10,7 @@ fn sample_in(wind_speed: Speed, side: Side) -> Sample {
 
 test "a wind on the boundary belongs to the stronger band, and empty bands are left out" {
   samples = [sample_in(7999, :port), sample_in(8000, :port), sample_in(20_000, :starboard)]
-  bands = bands_of(samples, Settings { recipe: Recipe { min_samples: 1 } })
+  bands = bands_of(samples, 4, Recipe { min_samples: 1 })
   expect bands.map(band => (band.low, band.high, band.port.used, band.starboard.used))
     == [(4, 8, 1, 0), (8, 12, 1, 0), (20, 24, 0, 1)]
 }
@@ -17,7 +18,7 @@ test "a wind on the boundary belongs to the stronger band, and empty bands are l
 test "thin samples aren't pooled across bands or sides" {
   other = each(sample_in(9000, :starboard), sample_in(12_000, :port))
   samples = List.filled(19, sample_in(9000, :port)) + List.filled(19, other)
-  expect bands_of(samples, Settings {}).is_empty()
+  expect bands_of(samples, 4, Recipe {}).is_empty()
 }
 
 test "steady rows in a thin sector are rejected, and not called used" {
@@ -26,6 +27,31 @@ test "steady rows in a thin sector are rejected, and not called used" {
   logbook.add_log("time,bsp,aws,awa\n" + List.filled_by(rows, at => "{at},6,10,53").join("\n"))
   polar = Polar.of(logbook, Settings {})
   expect polar.used == used and polar.rejected.count(:too_few) == rows - 20 - used
+}
+
+fn winds_of(text: Str) -> TargetWinds { TargetWinds.read(text) else panic("the winds are valid") }
+
+test "each target wind has a band of its own, unless too little was sailed in it" {
+  samples = [
+    sample_in(5000, :port),
+    sample_in(6999, :port),
+    sample_in(7000, :port),
+    sample_in(9000, :port),
+    sample_in(9000, :starboard),
+    sample_in(11_000, :starboard),
+    sample_in(12_000, :starboard),
+  ]
+  bands = bands_around(samples, winds_of("6,10,12"), Recipe { min_samples: 2 })
+  expect bands.map(band => (band.title(), band.port.used, band.starboard.used))
+    == [("6 kn", 2, 0), ("12 kn", 0, 2)]
+}
+
+test "a thin sector that's near no target wind is rejected for its wind" {
+  (winds, reason) = each(("8", Reason.too_few), ("6,10", Reason.off_target))
+  var logbook = Logbook.new()
+  logbook.add_log("time,bsp,aws,awa\n" + List.filled_by(39, at => "{at},6,10,53").join("\n"))
+  polar = Polar.of(logbook, Settings { grouping: :winds(winds_of(winds)) })
+  expect polar.rejected.by_reason() == [(:near_gap, 20), (reason, 19)]
 }
 
 test "the simulated boat's real speeds are found again" {
@@ -61,4 +87,14 @@ test "the simulated boat's best angle and its slow side are found again" {
   // Port is 4% slower to windward, at about 6 knots, and no slower on a run.
   expect mean_lead(band, :beating) is some(beating) and 140 < beating < 340
   expect mean_lead(band, :running) is some(running) and running.abs() < 100
+}
+
+test "the simulated boat's upwind speed in a stated wind is found within 4%" {
+  var logbook = Logbook.new()
+  logbook.add_log(practice_log(48 * 3600, 2))
+  polar = Polar.of(logbook, Settings { grouping: :winds(winds_of("6,10,14")) })
+  for at, wind in [6.0, 10.0, 14.0] {
+    expect polar.bands[at].starboard.speed_at(45) is some(speed)
+      and 0.96 < knots(speed) / ideal_speed(wind, 45.0) < 1.04
+  }
 }

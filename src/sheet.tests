@@ -10,6 +10,9 @@ pub fn Element.get(self, attribute: Str) -> Str {
 
 pub fn Element.number(self, attribute: Str) -> F64 { number_in(@get(attribute)) }
 
+// This tells the name of a target wind from the label of a ring.
+fn Element.is_bold(self) -> Bool { @get("font-weight") == "700" }
+
 // Where a circle or a text is centered.
 pub fn Element.center(self) -> (F64, F64) {
   if @tag == "circle" { return (@number("cx"), @number("cy")) }
@@ -42,7 +45,9 @@ pub fn Sheet.read(picture: Str) -> Sheet {
   }
 
   face = elements.first_where(element => element.tag == "circle") else panic("there's no grid")
-  rings = elements.filter_map(element => (try element.words.strip_suffix(" kn")).to_int())
+  rings = elements
+    .filter(element => not element.is_bold())
+    .filter_map(element => (try element.words.strip_suffix(" kn")).to_int())
   outer_knots = F64(rings.max() else panic("no ring has a label"))
   radius = face.number("r")
   Sheet { center: face.center(), radius, knots_per_pixel: outer_knots / radius, elements }
@@ -63,7 +68,8 @@ pub fn Sheet.shows(self, point: (F64, F64), degrees: Int, knots: F64) -> Bool {
 
 // The color of the line beside a band's name.
 pub fn Sheet.legend_color(self, band: Str) -> Str {
-  at = @elements.find_where(element => element.words == band) else panic("a band has no legend")
+  at = @elements.find_where(element => element.words == band and element.is_bold())
+    else panic("a band has no legend")
   @elements[at - 1].get("stroke")
 }
 

@@ -491,7 +491,7 @@ test "every row gets the model's verdict, at any tolerance" (seed: Int, toleranc
 test "and at the usual tolerance, on outings that meet every reason" {
   verdicts = List.filled_by(30, seed => expect_model(rough_outing(seed), 100)).flat_map(it => it)
   expect verdicts.count(verdict => verdict is :steady(_)) > 1000
-  for reason in Reason.all[Int(Reason.near_gap)..Int(Reason.too_few)] {
+  for reason in Reason.all[Int(Reason.near_gap)..Int(Reason.off_target)] {
     expect verdicts.has(:rejected(reason))
   }
 }

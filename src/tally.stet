@@ -19,6 +19,7 @@ pub table Reason | label: Str {
   turning_slowly | "turning slowly"
   unsettled      | "amid unsettled sailing"
   head_to_wind   | "head to wind, or under tow"
+  off_target     | "not near a target wind"
   too_few        | "too few samples at that angle"
 }
 
