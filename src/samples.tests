@@ -1,6 +1,8 @@
 // Samples and curves for other modules' tests.
 import ./curve { Curve, Recipe }
+import ./polar { Band }
 import ./steady { Sample }
+import ./target_winds { TargetWind }
 import ./units { Angle, Speed }
 
 pub fn sample_at(angle: Angle, boat_speed: Speed) -> Sample {
@@ -15,6 +17,10 @@ pub fn curve_over(ranges: [(Angle, Angle)], speed_at: fn(Int) -> Int) -> Curve {
   }
 
   Curve.fit(samples, Recipe { min_samples: 1 })
+}
+
+pub fn band_for(wind: TargetWind, take port: Curve, take starboard: Curve) -> Band {
+  Band { low: wind - 1, high: wind + 1, wind, port, starboard }
 }
 
 // Generated samples are bunched in a few sectors, so that neighbors meet and gaps are narrow.
