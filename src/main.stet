@@ -2,15 +2,17 @@
 import cli
 import io
 import system
+import ./card { card }
 import ./curve { Percentile, Recipe, SampleCount }
 import ./diagram { diagram }
 import ./log { Logbook, is_log }
 import ./polar { BandWidth, Grouping, Polar, Settings, usual_band_width }
-import ./report { report }
+import ./report { account_table, report }
 import ./simulator
 import ./steady { Tolerance }
 import ./svg
 import ./target_winds { TargetWinds }
+import ./targets { Targets }
 
 // There's one way to write a file, and it's only taken once that file is known not to be a log.
 claim never uses files except [files.read, io.save_or_print]
@@ -22,7 +24,8 @@ claim before io.save_or_print(out, _) {
 // Draws a boat's polar diagram from its instrument logs.
 type Command =
   | draw(logs: Logs, DrawOptions)  // draw the diagram from CSV logs, where - is standard input
-  | sample(SampleOptions)          // print the log of a made-up practice, to try the program on
+  | targets(logs: Logs, TargetOptions)  // list the speeds to aim for, by true wind and angle
+  | sample(SampleOptions)  // print the log of a made-up practice, to try the program on
 
 type Logs = List<cli.FileOrDash> where it.size > 0
 
@@ -36,6 +39,13 @@ data DrawOptions {
   tolerance: Tolerance = 100,        // how much change counts as steady, in percent of the usual
 } where band is none or winds is none, "--band and --winds can't be used together"
 
+data TargetOptions {
+  winds: TargetWinds = TargetWinds.usual(),  // the true winds to give targets for
+  min_samples: SampleCount = 20,  // the fewest steady samples that a 5° sector needs
+  percentile: Percentile = 90,  // which of a sector's speeds counts as good
+  tolerance: Tolerance = 100,  // how much change counts as steady, in percent of the usual
+}
+
 data SampleOptions {
   hours: Hours = 12,  // how long the boat sails
   seed: Int = 1,      // each seed gives a different log
@@ -45,9 +55,10 @@ type Hours = Int where 1 <= it <= 1000
 
 Command is cli.Cli
 DrawOptions is cli.Cli { out as "-o --out", winds as "--winds KNOTS" }
+TargetOptions is cli.Cli { winds as "--winds KNOTS" }
 SampleOptions is cli.Cli
 
-type Failure = no_curves | bad_input(Text) | write_failed(Text)
+type Failure = no_curves | no_targets | bad_input(Text) | write_failed(Text)
 
 fn read_logs(logs: Logs) -> Logbook {
   claim if succeeds {
@@ -103,6 +114,17 @@ fn draw(logs: Logs, options: DrawOptions) {
   if polar.bands.is_empty() { fail Failure.no_curves }
 
   write(options.out?.path(), diagram(polar, settings, options.title))
+}
+
+fn list_targets(logs: Logs, options: TargetOptions) {
+  recipe = Recipe { min_samples: options.min_samples, percentile: options.percentile }
+  settings = Settings { grouping: :winds(options.winds), tolerance: options.tolerance, recipe }
+  polar = Polar.of(read_logs(logs), settings)
+  io.print_error(account_table(polar).trim_end())
+  targets = Targets.of(polar.bands)
+  if targets.bands.is_empty() { fail Failure.no_targets }
+
+  write(none, card(targets))
 }
 
 // A log may be in any format, even one that this program can't read, so only an earlier picture is
@@ -166,10 +188,12 @@ fn main() -> u8 {
   command = cli.read<Command>("polar") catch e { return cli.report(e) }
   match command {
     :draw(logs, options) => draw(logs, options)
+    :targets(logs, options) => list_targets(logs, options)
     :sample(options) => print_sample(options)
   } catch failure {
     return match failure {
       :no_curves => report_error(1, "no angle has enough steady samples, so nothing was drawn")
+      :no_targets => 1  // The account of rows is all that may be written.
       :bad_input(message) => report_error(2, message)
       :write_failed(message) => report_error(3, message)
     }

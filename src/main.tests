@@ -208,7 +208,7 @@ test "so is one that gives that unit under its header" with scenarios {
       "{at - 1},6.20,14.66,27.6"
     }))
 
-    expect run_command("draw metric.csv") == CommandResult {
+    expect run_command("{each("draw", "targets")} metric.csv") == CommandResult {
       exit_code: 2,
       stderr: "polar: metric.csv: speeds must be in knots, and the boat speed has another unit\n",
     }
@@ -321,5 +321,78 @@ test "--winds can't go with --band, even the usual one" with scenarios {
     result = run_command("draw tacks.csv --winds 10 --band {each(2, 4)}")
     expect result.exit_code == 2 and result.stdout == ""
     expect result.stderr.contains("--band and --winds can't be used together")
+  })
+}
+
+// Beats in 6 knots on port, and in 10 on each tack.
+const light_beat = "4.40,9.08,-28.2"
+const port_beat = "5.80,14.30,-28.3"
+const starboard_beat = "6.20,14.66,27.6"
+
+test "the card for two winds" with scenarios {
+  with_tool(() => {
+    log = legs([light_beat, port_beat, starboard_beat, "5.50,5.56,120.4"])
+    result = run_command("targets -", input: log)
+    expect result.exit_code == 0
+    expect result.stdout == """
+      Targets by true wind, with speeds in knots
+      Wind   Tack       Upwind  AWA  Speed   VMG  Downwind   AWA  Speed   VMG
+      6 kn   Port         *50°  29°   4.40  2.83         –     –      –     –
+      6 kn   Starboard       –    –      –     –         –     –      –     –
+      10 kn  Port         *45°  29°   5.80  4.10         –     –      –     –
+      10 kn  Starboard    *45°  28°   6.20  4.38     *150°  122°   5.50  4.76
+
+      Angle    6 kn   10 kn
+      45°         –    6.00
+      50°    P 4.40       –
+      150°        –  S 5.50
+
+      * at the edge of the data, so a better angle may lie beyond it
+      P, S: measured only on port, or only on starboard
+
+      """
+    expect result.stderr == """
+      Log rows
+      used                            80
+      near a gap or an end of a log   80
+      total                          160
+
+      """
+  })
+}
+
+test "two thin tacks make no target, so only the account is written" with scenarios {
+  with_tool(() => {
+    log = legs([light_beat, port_beat, starboard_beat], rows: 39)
+    expect run_command("targets - --winds 10", input: log) == CommandResult {
+      exit_code: 1,
+      stderr: """
+        Log rows
+        used                             0
+        near a gap or an end of a log   60
+        not near a target wind          19
+        too few samples at that angle   38
+        total                          117
+
+        """,
+    }
+  })
+}
+
+test "nor does a dot between two multiples of 5°, though it's drawn" with scenarios {
+  with_tool(() => {
+    log = steered(40, _ => 47.0)
+    (listed, drawn) =
+      (run_command("targets -", input: log), run_command("draw - --winds 10", input: log))
+    expect listed.exit_code == 1 and listed.stdout == "" and drawn.exit_code == 0
+    expect listed.stderr.starts_with("Log rows\n") and drawn.stderr.ends_with(listed.stderr)
+  })
+}
+
+test "winds that are too close are refused" with scenarios {
+  with_tool(() => {
+    result = run_command("{each("targets", "draw")} tacks.csv --winds 8,9")
+    expect result.exit_code == 2 and result.stdout == ""
+    expect result.stderr.starts_with("polar: --winds must be whole knots from 2 to 60")
   })
 }

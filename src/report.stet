@@ -5,7 +5,7 @@ import ./polar { Band, Polar }
 import ./sides { PointOfSail, mean_lead, mean_wind }
 import ./units { Side, knots }
 
-const not_measured = "–"
+pub const not_measured = "–"
 pub const edge_note = "at the edge of the data, so a better angle may lie beyond it"
 
 // The angle, the speed and the VMG.
@@ -76,7 +76,7 @@ fn side_table(polar: Polar) -> Text {
   "Starboard minus port, in knots\n{tabulate(rows, 1)}"
 }
 
-fn account_table(polar: Polar) -> Text {
+pub fn account_table(polar: Polar) -> Text {
   var rows = List<List<Text>>()
   for share in account(polar) { rows.push([share.label, share.rows.with_commas()]) }
   rows.push(["total", polar.rows.with_commas()])
@@ -84,7 +84,7 @@ fn account_table(polar: Polar) -> Text {
 }
 
 // The first columns hold words, and the others hold numbers.
-fn tabulate(rows: [List<Text>], word_columns: Int) -> Text {
+pub fn tabulate(rows: [List<Text>], word_columns: Int) -> Text {
   alignments = List.filled_by(rows[0].size, column => {
     if column < word_columns { unicode.Align.left } else { unicode.Align.right }
   })

@@ -9,6 +9,11 @@ pub type TargetWind = Int where 2 <= it <= 60
 pub type TargetWinds { pub readonly knots: List<TargetWind> }
   claim every at in 1..@knots.size { @knots[at - 1] + 2 <= @knots[at] }
 
+// Every even wind from 4 to 30.
+pub fn TargetWinds.usual() -> TargetWinds {
+  TargetWinds { knots: List.filled_by(14, step => 4 + 2 * step) }
+}
+
 TargetWinds is Shown {
   fn text(self) -> Text { @knots.map(wind => "{wind}").join(",") }
 }

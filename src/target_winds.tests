@@ -28,6 +28,10 @@ test "anything else is refused" {
   expect TargetWinds.read(text) is none
 }
 
+test "the usual winds are the even ones from 4 to 30" {
+  expect "{TargetWinds.usual()}" == "4,6,8,10,12,14,16,18,20,22,24,26,28,30"
+}
+
 fn speeds_for_ten_knots(wind_speed: Speed) -> List<Speed> {
   sample = Sample { side: :port, angle: 90, boat_speed: 6300, wind_speed }
   samples_for([sample], 10).map(kept => kept.boat_speed)

@@ -1,5 +1,5 @@
 // The wind triangle: the true wind is the wind felt on board, less the boat's own motion.
-import ./units { knot, nearest }
+import ./units { Angle, Speed, knot, nearest }
 
 // No boat sails at 90 knots, or in a wind of 90, so anything higher is an instrument's error code.
 pub type LoggedSpeed = Int where 0 <= it <= 90 * knot
@@ -36,4 +36,15 @@ pub fn Wind.degrees(self) -> F64 { F64(@abeam).atan2(F64(@ahead)).to_degrees() }
 pub fn Wind.degrees_from(self, other: Wind) -> F64 {
   apart = (@degrees() - other.degrees()).abs()
   min(apart, 360.0 - apart)
+}
+
+// The triangle in reverse: the angle of the wind that's felt on board, to the nearest degree.
+// There's none if the boat just keeps up with a following wind.
+pub fn apparent_angle(wind_speed: Speed, angle: Angle, boat_speed: Speed) -> Int? {
+  if angle == 180 and boat_speed == wind_speed { return none }
+
+  radians = F64(angle).to_radians()
+  ahead = F64(wind_speed) * radians.cos() + F64(boat_speed)
+  abeam = F64(wind_speed) * radians.sin()
+  nearest(abeam.atan2(ahead).to_degrees())
 }

@@ -32,3 +32,15 @@ test "winds on either side of dead astern are close together" {
   port = Wind { ahead: -1000, abeam: -87 }
   expect nearest(port.degrees_from(Wind { ahead: -1000, abeam: 87 })) == 10
 }
+
+test "the boat's speed brings the apparent wind forward" {
+  expect apparent_angle(10_000, 90, 0) == 90
+  expect apparent_angle(10_000, 90, 10_000) == 45
+  expect apparent_angle(10_000, 120, 5000) == 90
+  expect apparent_angle(3000, 90, 4000) == 37
+}
+
+test "on a dead run, the apparent wind is astern until the boat catches up with it" {
+  expect apparent_angle(6000, 180, 5999) == 180
+  expect apparent_angle(6000, 180, 6000) is none
+}

@@ -1,0 +1,59 @@
+// The card that the crew takes aboard: the angles to steer, and the speeds to aim for.
+import ./best { Goal, best_angle }
+import ./polar { Band }
+import ./report { best_cells, edge_note, not_measured, tabulate }
+import ./targets { Targets, target_at }
+import ./units { Angle, Side, knot, knots }
+import ./wind { apparent_angle }
+
+const title = "Targets by true wind, with speeds in knots"
+
+pub fn card(targets: Targets) -> Text {
+  notes = "* {edge_note}\nP, S: measured only on port, or only on starboard\n"
+  "{title}\n{best_table(targets)}\n{target_table(targets)}\n{notes}"
+}
+
+fn best_table(targets: Targets) -> Text {
+  var rows: List<List<Text>> = [
+    ["Wind", "Tack", "Upwind", "AWA", "Speed", "VMG", "Downwind", "AWA", "Speed", "VMG"],
+  ]
+  for band in targets.bands {
+    for side in Side.all {
+      names: List<Text> = [band.title(), side.title]
+      rows.push(names + Goal.all.flat_map(goal => steering_cells(band, side, goal)))
+    }
+  }
+
+  tabulate(rows, 2)
+}
+
+fn steering_cells(band: Band, side: Side, goal: Goal) -> List<Text> {
+  var cells = best_cells(band, side, goal)
+  cells.insert(1, angle_to_steer(band, side, goal).map(angle => "{angle}°") else not_measured)
+  cells
+}
+
+fn angle_to_steer(band: Band, side: Side, goal: Goal) -> Int? {
+  wind = band.wind else panic("a card is made from target winds")
+  best = try best_angle(band.curve(side), goal)
+  apparent_angle(wind * knot, best.angle, best.speed)
+}
+
+fn target_table(targets: Targets) -> Text {
+  var rows: List<List<Text>> = [["Angle"] + targets.bands.map(band => band.title())]
+  for angle in targets.angles {
+    rows.push(["{angle}°"] + targets.bands.map(band => target_cell(band, angle)))
+  }
+
+  tabulate(rows, 1)
+}
+
+fn target_cell(band: Band, angle: Angle) -> Text {
+  target = target_at(band, angle) else return not_measured
+  speed = knots(target.speed).to_fixed(2)
+  match target.only_side {
+    some(:port) => "P {speed}"
+    some(:starboard) => "S {speed}"
+    none => speed
+  }
+}
