@@ -7,6 +7,7 @@ import ./curve { Percentile, Recipe, SampleCount }
 import ./diagram { diagram }
 import ./log { Logbook, is_log }
 import ./polar { BandWidth, Grouping, Polar, Settings, usual_band_width }
+import ./polar_file { polar_file }
 import ./report { account_table, report }
 import ./simulator
 import ./steady { Tolerance }
@@ -40,11 +41,14 @@ data DrawOptions {
 } where band is none or winds is none, "--band and --winds can't be used together"
 
 data TargetOptions {
+  format: Format = :card,  // a card for the crew, or a polar file for the navigator
   winds: TargetWinds = TargetWinds.usual(),  // the true winds to give targets for
   min_samples: SampleCount = 20,  // the fewest steady samples that a 5° sector needs
   percentile: Percentile = 90,  // which of a sector's speeds counts as good
   tolerance: Tolerance = 100,  // how much change counts as steady, in percent of the usual
 }
+
+type Format = card | pol
 
 data SampleOptions {
   hours: Hours = 12,  // how long the boat sails
@@ -55,7 +59,7 @@ type Hours = Int where 1 <= it <= 1000
 
 Command is cli.Cli
 DrawOptions is cli.Cli { out as "-o --out", winds as "--winds KNOTS" }
-TargetOptions is cli.Cli { winds as "--winds KNOTS" }
+TargetOptions is cli.Cli { format as "--format", winds as "--winds KNOTS" }
 SampleOptions is cli.Cli
 
 type Failure = no_curves | no_targets | bad_input(Text) | write_failed(Text)
@@ -124,7 +128,12 @@ fn list_targets(logs: Logs, options: TargetOptions) {
   targets = Targets.of(polar.bands)
   if targets.bands.is_empty() { fail Failure.no_targets }
 
-  write(none, card(targets))
+  text = match options.format {
+    :card => card(targets)
+    :pol => polar_file(targets)
+  }
+
+  write(none, text)
 }
 
 // A log may be in any format, even one that this program can't read, so only an earlier picture is

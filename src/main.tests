@@ -396,3 +396,74 @@ test "winds that are too close are refused" with scenarios {
     expect result.stderr.starts_with("polar: --winds must be whole knots from 2 to 60")
   })
 }
+
+test "a polar file has an empty cell for each missing target" with scenarios {
+  with_tool(() => {
+    log = legs([
+      light_beat,
+      port_beat,
+      starboard_beat,
+      "6.50,11.78,54.5",
+      "7.00,11.58,55.9",
+      "6.80,10.23,65.0",
+      "6.60,18.85,30.7",
+    ])
+    result = run_command("targets - --format pol", input: log)
+    expect result.exit_code == 0
+    expect result.stdout
+      == "TWA\\TWS\t6\t10\t14\n45\t\t6.00\t6.60\n50\t4.40\t\t\n90\t\t6.70\t\n105\t\t6.80\t\n"
+  })
+}
+
+test "speeds are scaled to the wind before a good one is chosen" with scenarios {
+  with_tool(() => {
+    log = legs(["6.30,12.24,59.0", "5.90,11.27,58.4", "6.48,9.42,83.4", "6.20,8.43,80.4"])
+    result = run_command("targets - --format pol", input: log)
+    expect result.exit_code == 0 and result.stdout == "TWA\\TWS\t10\n90\t6.00\n120\t6.20\n"
+  })
+}
+
+test "a sample that's just a knot from a wind belongs only to the stronger one" with scenarios {
+  with_tool(() => {
+    // Dead runs in 7, 9 and 11 knots.
+    log = legs(["4.00,3.00,180.0", "4.50,4.50,180.0", "5.50,5.50,180.0"])
+    result = run_command("targets - --winds 6,10,12 --format pol", input: log)
+    expect result.exit_code == 0 and result.stdout == "TWA\\TWS\t10\t12\n180\t4.50\t5.50\n"
+    expect result.stderr.contains("\nnot near a target wind          20\n")
+  })
+}
+
+// The words of each line in the first table, below its title and its headings.
+fn first_table(text: Str) -> List<List<Str>> {
+  text.cut_text("\n\n").0
+    .lines()[2..]
+    .filter(line => not line.starts_with("*"))
+    .map(line => line.words().list())
+}
+
+// The card's second table, as a polar file would have it.
+fn as_polar_file(printed: Str) -> Text {
+  table = printed.split_text("\n\n").list()[1].replace("Angle", `TWA\TWS`).replace("°", "")
+  table.lines()
+    .map(line => {
+      line.words().filter(word => word is not ("kn" | "P" | "S")).join("\t").replace("–", "") + "\n"
+    })
+    .join("")
+}
+
+test "the card, the polar file and the diagram agree, whatever the options" with scenarios {
+  with_tool(() => {
+    option = each("", "--min-samples 5", "--percentile 50", "--tolerance 150")
+    write_file("day.csv", simulator.practice_log(4 * 3600, 1))
+    arguments = "day.csv --winds 6,9,12,14 {option}"
+    drawn = run_command("draw {arguments}")
+    listed = run_command("targets {arguments}")
+    exported = run_command("targets {arguments} --format pol")
+    expect exported.stdout == as_polar_file(listed.stdout)
+
+    without_awa = first_table(listed.stdout).map(row => row[..4] + row[5..8] + row[9..])
+    expect without_awa.size == 8 and without_awa == first_table(drawn.stderr)
+    expect listed.stderr.starts_with("Log rows\n") and listed.stderr.ends_with(" 14,400\n")
+    expect exported.stderr == listed.stderr and drawn.stderr.ends_with(listed.stderr)
+  })
+}
