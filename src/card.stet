@@ -13,6 +13,8 @@ pub fn card(targets: Targets) -> Text {
   "{title}\n{best_table(targets)}\n{target_table(targets)}\n{notes}"
 }
 
+pub fn is_card_title(line: [u8]) -> Bool { line == title.bytes }
+
 fn best_table(targets: Targets) -> Text {
   var rows: List<List<Text>> = [
     ["Wind", "Tack", "Upwind", "AWA", "Speed", "VMG", "Downwind", "AWA", "Speed", "VMG"],

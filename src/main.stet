@@ -2,12 +2,12 @@
 import cli
 import io
 import system
-import ./card { card }
+import ./card { card, is_card_title }
 import ./curve { Percentile, Recipe, SampleCount }
 import ./diagram { diagram }
-import ./log { Logbook, is_log }
+import ./log { Logbook, has_log, is_log }
 import ./polar { BandWidth, Grouping, Polar, Settings, usual_band_width }
-import ./polar_file { polar_file }
+import ./polar_file { is_polar_file_header, polar_file }
 import ./report { account_table, report }
 import ./simulator
 import ./steady { Tolerance }
@@ -19,7 +19,7 @@ import ./targets { Targets }
 claim never uses files except [files.read, io.save_or_print]
 
 claim before io.save_or_print(out, _) {
-  if out is some(path) { last refuse_to_overwrite_log(path) returned _ }
+  if out is some(path) { last refuse_to_overwrite_log(path, _) returned _ }
 }
 
 // Draws a boat's polar diagram from its instrument logs.
@@ -41,6 +41,7 @@ data DrawOptions {
 } where band is none or winds is none, "--band and --winds can't be used together"
 
 data TargetOptions {
+  out: cli.File?,  // where to save the targets, in place of printing them
   format: Format = :card,  // a card for the crew, or a polar file for the navigator
   winds: TargetWinds = TargetWinds.usual(),  // the true winds to give targets for
   min_samples: SampleCount = 20,  // the fewest steady samples that a 5° sector needs
@@ -59,8 +60,18 @@ type Hours = Int where 1 <= it <= 1000
 
 Command is cli.Cli
 DrawOptions is cli.Cli { out as "-o --out", winds as "--winds KNOTS" }
-TargetOptions is cli.Cli { format as "--format", winds as "--winds KNOTS" }
+
+TargetOptions is cli.Cli {
+  out as "-o --out", format as "--format", winds as "--winds KNOTS"
+}
+
 SampleOptions is cli.Cli
+
+// What a command saves. It replaces only a file of the same kind.
+table Product | description: Str {
+  diagram     | "a diagram"
+  targets     | "a card or a polar file"
+}
 
 type Failure = no_curves | no_targets | bad_input(Text) | write_failed(Text)
 
@@ -117,7 +128,7 @@ fn draw(logs: Logs, options: DrawOptions) {
   io.print_error(report(polar).trim_end())
   if polar.bands.is_empty() { fail Failure.no_curves }
 
-  write(options.out?.path(), diagram(polar, settings, options.title))
+  save(options.out?.path(), :diagram, diagram(polar, settings, options.title))
 }
 
 fn list_targets(logs: Logs, options: TargetOptions) {
@@ -133,22 +144,23 @@ fn list_targets(logs: Logs, options: TargetOptions) {
     :pol => polar_file(targets)
   }
 
-  write(none, text)
+  save(options.out?.path(), :targets, text)
 }
 
-// A log may be in any format, even one that this program can't read, so only an earlier picture is
+// A log may be in any format, even one that this program can't read, so only an earlier result is
 // safe to replace. This goes by what the file holds, since a log may come by standard input, and
 // `-o *.csv` names one that isn't an input at all.
-fn refuse_to_overwrite_log(path: Path) {
+fn refuse_to_overwrite_log(path: Path, product: Product) {
   claim never uses files except [files.read]
   claim if succeeds {
     any io.stat(asked) returned found {
       asked == path
         and if found is some(stat) and stat.kind is :file and stat.size > 0 {
           any io.read(from, _) returned contents {
-            from == path
-              and contents.starts_with("<svg")
-              and contents.trim_end().ends_with("</svg>")
+            from == path and match product {
+              :diagram => contents.starts_with("<svg") and contents.trim_end().ends_with("</svg>")
+              :targets => holds_targets(contents)
+            }
           }
         }
     }
@@ -166,18 +178,36 @@ fn refuse_to_overwrite_log(path: Path) {
     fail Failure.bad_input("--out names a log, which would be overwritten")
   }
 
-  if not svg.is_document(contents) {
-    fail Failure.bad_input("--out names a file that isn't a diagram, and so may be a log")
+  is_replaceable = match product {
+    :diagram => svg.is_document(contents)
+    :targets => holds_targets(contents)
   }
+
+  if not is_replaceable {
+    fail Failure.bad_input(
+      "--out names a file that isn't {product.description}, and so may be a log"
+    )
+  }
+}
+
+fn holds_targets(contents: [u8]) -> Bool {
+  line = contents.cut('\n').0
+  first_line = line.strip_suffix("\r") else line
+  (is_card_title(first_line) or is_polar_file_header(first_line))
+    and not has_log(contents.utf8_lossy())
 }
 
 fn print_sample(options: SampleOptions) {
   write(none, simulator.practice_log(options.hours * 3600, options.seed))
 }
 
+fn save(path: Path?, product: Product, text: Str) {
+  if path is some(file) { refuse_to_overwrite_log(file, product) }
+  write(path, text)
+}
+
 // Prints the text if there's no path.
 fn write(path: Path?, text: Str) {
-  if path is some(file) { refuse_to_overwrite_log(file) }
   io.save_or_print(path, add => add(text)) catch e { fail Failure.write_failed(e.unquoted()) }
 }
 

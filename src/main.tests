@@ -467,3 +467,63 @@ test "the card, the polar file and the diagram agree, whatever the options" with
     expect exported.stderr == listed.stderr and drawn.stderr.ends_with(listed.stderr)
   })
 }
+
+const card_title = "Targets by true wind, with speeds in knots"
+
+test "targets are saved in place of nothing, an empty file, a card or a polar file" with scenarios {
+  with_tool(() => {
+    command = "targets tacks.csv --format {each("card", "pol")}"
+    printed = run_command(command).stdout
+    expect run_command("{command} -o saved").stdout == "" and read_file("saved") == printed
+    for earlier in [
+      "",
+      printed[..],
+      card_title,
+      "{card_title}\r\nWind\r\n",
+      "TWA\\TWS\t6\t8\r\n45\t\t5.00\r\n",
+    ] {
+      write_file("saved", earlier)
+      expect run_command("{command} -o saved").exit_code == 0 and read_file("saved") == printed
+    }
+
+    expect run_command("{command} -o nowhere/saved").exit_code == 3
+  })
+}
+
+test "earlier targets are replaced by whole new ones, or not at all" with scenarios {
+  with_tool(() => {
+    earlier = run_command("targets tacks.csv").stdout
+    write_file("saved", earlier)
+    expect run_command("targets short.csv -o saved").exit_code == 1
+    expect read_file("saved") == earlier
+    check_all_or_nothing("targets tacks.csv --format pol -o saved")
+  })
+}
+
+test "targets replace nothing else, however it begins" with scenarios {
+  with_tool(() => {
+    contents = each(
+      "{short_log}",
+      "$IIMWV,30.0,R,12.0,N,A*3D\r\n",
+      "<svg></svg>\n",
+      "\n{card_title}\n",
+      "{card_title},time,bsp (m/s),aws,awa\n",
+      "TWA\\TWS\n",
+      "TWA\\TWS\t6\ttime\tbsp (m/s)\taws\tawa\n",
+      "{card_title}\n{short_log}",
+      "TWA\\TWS\t6\n45\t4.40\n{short_log}",
+    )
+    write_file("saved", contents)
+    result = run_command("targets tacks.csv -o saved")
+    expect result.exit_code == 2 and result.stdout == "" and read_file("saved") == contents
+    expect result.stderr.contains("\npolar: --out names a ")
+  })
+}
+
+test "a diagram replaces neither a card nor a polar file" with scenarios {
+  with_tool(() => {
+    earlier = run_command("targets tacks.csv --format {each("card", "pol")}").stdout
+    write_file("saved", earlier)
+    expect run_command("draw tacks.csv -o saved").exit_code == 2 and read_file("saved") == earlier
+  })
+}

@@ -14,6 +14,12 @@ pub fn polar_file(targets: Targets) -> Text {
   text
 }
 
+// The corner alone isn't enough, since a log's other columns may have any names.
+pub fn is_polar_file_header(first_line: [u8]) -> Bool {
+  winds = first_line.strip_prefix("{corner}\t") else return false
+  winds.split('\t').all(wind => wind.parse_digits(10) is not none)
+}
+
 fn line(heading: Str, cells: [Text]) -> Text { "{heading}\t{cells.join("\t")}\n" }
 
 fn wind_cell(band: Band) -> Text {
