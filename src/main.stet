@@ -132,6 +132,29 @@ fn draw(logs: Logs, options: DrawOptions) {
 }
 
 fn list_targets(logs: Logs, options: TargetOptions) {
+  // The analysis is the one that `draw` makes of these winds, and both forms are made from it.
+  claim before Polar.of(logbook, settings) {
+    last read_logs(logs) returned read
+      and identical(read, logbook)
+      and settings.grouping == :winds(options.winds)
+      and settings.tolerance == options.tolerance
+      and settings.recipe.min_samples == options.min_samples
+      and settings.recipe.percentile == options.percentile
+  }
+
+  claim before account_table(polar) { last Polar.of returned made and identical(made, polar) }
+  claim before Targets.of(bands) { last Polar.of returned made and made.bands == bands }
+  claim before card(targets) { last Targets.of returned made and identical(made, targets) }
+  claim before polar_file(targets) { last Targets.of returned made and identical(made, targets) }
+  claim before write(_, text) {
+    match options.format {
+      :card => last card returned made and made == text
+      :pol => last polar_file returned made and made == text
+    }
+  }
+
+  claim if succeeds { write returned _ }
+
   recipe = Recipe { min_samples: options.min_samples, percentile: options.percentile }
   settings = Settings { grouping: :winds(options.winds), tolerance: options.tolerance, recipe }
   polar = Polar.of(read_logs(logs), settings)
@@ -191,6 +214,11 @@ fn refuse_to_overwrite_log(path: Path, product: Product) {
 }
 
 fn holds_targets(contents: [u8]) -> Bool {
+  claim if result {
+    contents.starts_with("Targets by true wind, with speeds in knots")
+      or contents.starts_with("TWA\\TWS\t")
+  }
+
   line = contents.cut('\n').0
   first_line = line.strip_suffix("\r") else line
   (is_card_title(first_line) or is_polar_file_header(first_line))
@@ -219,6 +247,14 @@ fn main() -> u8 {
   claim before draw(logs, options) {
     any cli.read<Command>(_, _, _, _, _) returned command {
       command is :draw(given_logs, given_options)
+        and identical(given_logs, logs)
+        and identical(given_options, options)
+    }
+  }
+
+  claim before list_targets(logs, options) {
+    any cli.read<Command>(_, _, _, _, _) returned command {
+      command is :targets(given_logs, given_options)
         and identical(given_logs, logs)
         and identical(given_options, options)
     }

@@ -5,7 +5,7 @@ import ./log { Logbook }
 import ./settled { is_clear_of_turns }
 import ./steady { Sample, Tolerance, steady_samples }
 import ./tally { Tally }
-import ./target_winds { TargetWind, TargetWinds, is_near, samples_for }
+import ./target_winds { TargetWind, TargetWinds, is_near, samples_for, stated_for }
 import ./units { Side, knot }
 
 // In knots.
@@ -56,8 +56,9 @@ pub fn Polar.of(logbook: Logbook, settings: Settings) -> Polar {
   claim any steady_samples(readings, tolerance, _) returned samples {
     readings == logbook.readings
       and tolerance == settings.tolerance
-      and (if settings.grouping is :bands(width) {
-        are_drawn_from(result.bands, samples, width, settings.recipe)
+      and (match settings.grouping {
+        :bands(width) => are_drawn_from(result.bands, samples, width, settings.recipe)
+        :winds(winds) => are_drawn_for(result.bands, samples, winds.knots, settings.recipe)
       })
       and every sample in samples {
         is_clear_of_turns(logbook.readings, sample, settings.tolerance)
@@ -82,7 +83,7 @@ pub fn Polar.of(logbook: Logbook, settings: Settings) -> Polar {
 }
 
 // A curve can't borrow samples from another band, or from the other side.
-spec fn taken_in(samples: [Sample], low: Int, high: Int, side: Side) -> [Sample] {
+pub spec fn taken_in(samples: [Sample], low: Int, high: Int, side: Side) -> [Sample] {
   samples.filter(sample => sample.side == side and low * 1000 <= sample.wind_speed < high * 1000)
 }
 
@@ -105,7 +106,10 @@ spec fn is_measured(samples: [Sample], low: Int, high: Int, min_samples: Int) ->
 // curves.
 spec fn are_drawn_from(bands: [Band], samples: [Sample], width: BandWidth, recipe: Recipe) -> Bool {
   (every band in bands {
-    band.low % width == 0 and band.high == band.low + width and band.is_drawn_from(samples, recipe)
+    band.wind is none
+      and band.low % width == 0
+      and band.high == band.low + width
+      and band.is_drawn_from(samples, recipe)
   })
     and (every at in 1..bands.size { bands[at - 1].high <= bands[at].low })
     and (every low in 0..=200 {
@@ -126,7 +130,8 @@ fn bands_of(samples: [Sample], width: BandWidth, recipe: Recipe) -> List<Band> {
       <= samples.count(sample => sample.wind_speed < low * 1000)
     invariant low >= 0 and low % width == 0
     invariant every band in bands {
-      band.low % width == 0
+      band.wind is none
+        and band.low % width == 0
         and band.high == band.low + width
         and band.high <= low
         and band.is_drawn_from(samples, recipe)
@@ -147,9 +152,47 @@ fn bands_of(samples: [Sample], width: BandWidth, recipe: Recipe) -> List<Band> {
   bands
 }
 
+pub spec fn Band.is_drawn_for(self, samples: [Sample], wind: TargetWind, recipe: Recipe) -> Bool {
+  opaque
+
+  @low == wind - 1 and @high == wind + 1 and @is_drawn_from(stated_for(samples, wind), recipe)
+}
+
+// Whether there's one band for each target wind that was measured, in order, with the right curves.
+spec fn are_drawn_for(
+  bands: [Band],
+  samples: [Sample],
+  winds: [TargetWind],
+  recipe: Recipe,
+) -> Bool {
+  (every band in bands {
+    band.wind is some(wind) and winds.has(wind) and band.is_drawn_for(samples, wind, recipe)
+  })
+    and (every at in 1..bands.size { bands[at - 1].high <= bands[at].low })
+    and (every wind in winds {
+      if is_measured(stated_for(samples, wind), wind - 1, wind + 1, recipe.min_samples) {
+        any band in bands { band.wind == wind }
+      }
+    })
+}
+
 fn bands_around(samples: [Sample], winds: TargetWinds, recipe: Recipe) -> List<Band> {
+  claim are_drawn_for(result, samples, winds.knots, recipe)
+  claim result.sum(band => band.port.used + band.starboard.used)
+    <= samples.count(sample => winds.knots.any(wind => is_near(sample, wind)))
+
   var bands = List<Band>()
-  for wind in winds.knots {
+  for at, wind in winds.knots {
+    invariant are_drawn_for(bands, samples, winds.knots[..at], recipe)
+    invariant every band in bands { at > 0 and band.high <= winds.knots[at - 1] + 1 }
+    invariant bands.sum(band => band.port.used + band.starboard.used)
+      <= samples.count(sample => winds.knots[..at].any(done => is_near(sample, done)))
+
+    // No sample is used twice, since none is near two winds.
+    prove every done in winds.knots[..at] { done + 2 <= wind }
+    prove samples.count(sample => winds.knots[..at + 1].any(done => is_near(sample, done)))
+      == samples.count(sample => winds.knots[..at].any(done => is_near(sample, done)))
+        + samples.count(sample => is_near(sample, wind))
     band = band_around(samples, wind, recipe)
     if band.port.used + band.starboard.used > 0 { bands.push(band) }
   }
@@ -158,11 +201,19 @@ fn bands_around(samples: [Sample], winds: TargetWinds, recipe: Recipe) -> List<B
 }
 
 fn band_around(samples: [Sample], wind: TargetWind, recipe: Recipe) -> Band {
+  claim result.wind == wind and result.low == wind - 1 and result.high == wind + 1
+  claim result.is_drawn_for(samples, wind, recipe)
+  claim if is_measured(stated_for(samples, wind), wind - 1, wind + 1, recipe.min_samples) {
+    result.port.used + result.starboard.used > 0
+  }
+
+  claim result.port.used + result.starboard.used <= samples.count(sample => is_near(sample, wind))
+
   Band { ..band_of(samples_for(samples, wind), wind - 1, wind + 1, recipe), wind }
 }
 
 fn band_of(samples: [Sample], low: Int, high: Int, recipe: Recipe) -> Band {
-  claim result.low == low and result.high == high
+  claim result.low == low and result.high == high and result.wind is none
   claim result.is_drawn_from(samples, recipe)
   claim if is_measured(samples, low, high, recipe.min_samples) {
     result.port.used + result.starboard.used > 0

@@ -38,7 +38,26 @@ pub fn is_near(sample: Sample, wind: TargetWind) -> Bool {
 }
 
 // The samples that belong to a wind, each with the speed that it vouches for in that wind.
+pub spec fn stated_for(samples: [Sample], wind: TargetWind) -> [Sample] {
+  samples
+    .filter(sample => -1000 <= sample.wind_speed - wind * 1000 < 1000)
+    .map(sample => restated(sample, wind))
+}
+
+pub spec fn restated(sample: Sample, wind: TargetWind) -> Sample {
+  claim result.boat_speed <= sample.boat_speed
+  claim result.boat_speed * sample.wind_speed <= sample.boat_speed * (wind * 1000)
+
+  if sample.wind_speed > wind * 1000 {
+    Sample { ..sample, boat_speed: sample.boat_speed * (wind * 1000) / sample.wind_speed }
+  } else {
+    sample
+  }
+}
+
 pub fn samples_for(samples: [Sample], wind: TargetWind) -> List<Sample> {
+  claim result == stated_for(samples, wind)
+
   samples.filter(sample => is_near(sample, wind)).map(sample => scaled_down(sample, wind))
 }
 

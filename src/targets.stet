@@ -1,11 +1,29 @@
 // The speeds to aim for. They're read off each target wind's two curves, at every fifth degree.
-import ./polar { Band }
+part proofs/targets
+
+import ./curve { Recipe, has_shown, support }
+import ./polar { Band, taken_in }
+import ./steady { Sample }
+import ./target_winds { TargetWind, restated, stated_for }
 import ./units { Angle, Side, Speed }
 
 // `only_side` is none if both sides were measured.
 pub data Target { speed: Speed, only_side: Side? }
 
 pub fn target_at(band: Band, angle: Angle) -> Target? {
+  claim (result is none)
+    == (band.port.speed_at(angle) is none and band.starboard.speed_at(angle) is none)
+  claim if result is some(target) and target.only_side is some(side) {
+    band.curve(side).speed_at(angle) == target.speed
+      and (band.port.speed_at(angle) is none or band.starboard.speed_at(angle) is none)
+  }
+
+  claim if result is some(target) and target.only_side is none {
+    band.port.speed_at(angle) is some(port)
+      and band.starboard.speed_at(angle) is some(starboard)
+      and 0 <= port + starboard - 2 * target.speed <= 1
+  }
+
   match (band.port.speed_at(angle), band.starboard.speed_at(angle)) {
     (some(port), some(starboard)) => Target { speed: (port + starboard) / 2, only_side: none }
     (some(speed), none) => Target { speed, only_side: :port }
@@ -14,12 +32,77 @@ pub fn target_at(band: Band, angle: Angle) -> Target? {
   }
 }
 
+// The rule for a target, in terms of the samples as they were sailed. `Polar.of` proves what this
+// requires.
+pub proof fn target_was_sailed(
+  band: Band,
+  samples: [Sample],
+  wind: TargetWind,
+  recipe: Recipe,
+  angle: Angle,
+) {
+  require band.is_drawn_for(samples, wind, recipe)
+
+  // Each tack that it speaks for has enough samples of its own, at that angle and in that wind.
+  claim if target_at(band, angle) is some(target) {
+    every side: Side {
+      if target.speaks_for(side) {
+        samples.count(sample => sample.side == side and was_sailed_at(sample, wind, angle, 0))
+          >= recipe.min_samples
+      }
+    }
+  }
+
+  // The boat has gone as fast in that wind, in that angle's sector or one beside it.
+  claim if target_at(band, angle) is some(target) {
+    any sample in samples {
+      target.speaks_for(sample.side)
+        and was_sailed_at(sample, wind, angle, 1)
+        and vouches_for(sample, wind, target.speed)
+    }
+  }
+
+  curve_was_sailed(band, samples, wind, recipe, :port, angle)
+  curve_was_sailed(band, samples, wind, recipe, :starboard, angle)
+}
+
+spec fn Target.speaks_for(self, side: Side) -> Bool { @only_side is none or @only_side == side }
+
+// Whether the sample is within a knot of the wind, and within so many sectors of the angle's.
+spec fn was_sailed_at(sample: Sample, wind: Int, angle: Int, sectors: Int) -> Bool {
+  -1000 <= sample.wind_speed - wind * 1000 < 1000
+    and -sectors <= (sample.angle + 2) / 5 - (angle + 2) / 5 <= sectors
+}
+
+// Whether the boat went this fast, and not just because it had more wind.
+spec fn vouches_for(sample: Sample, wind: Int, speed: Int) -> Bool {
+  speed <= sample.boat_speed and speed * sample.wind_speed <= sample.boat_speed * (wind * 1000)
+}
+
 // The winds and the angles that have any target. A wind can have a curve and yet no target, since a
-// lone sector's dot may lie between two multiples of 5°.
+// very short one may lie between two multiples of 5°.
 pub type Targets { pub readonly bands: List<Band>, pub readonly angles: List<Angle> }
 
+spec fn has_target(band: Band, angle: Angle) -> Bool {
+  angle % 5 == 0 and target_at(band, angle) is not none
+}
+
 pub fn Targets.of(bands: [Band]) -> Targets {
+  claim result.bands == bands.filter(band => any angle in 0..=180 { has_target(band, angle) })
+  claim every angle in 0..=180 {
+    result.angles.has(angle) == any band in bands { has_target(band, angle) }
+  }
+
   angles: List<Angle> = List.filled_by(37, step => 5 * step)
+  prove every angle in 0..=180 {
+    if angle % 5 == 0 { angles[angle / 5] == angle }
+  }
+
+  prove every band in bands {
+    angles.any(angle => target_at(band, angle) is not none)
+      == any angle in 0..=180 { has_target(band, angle) }
+  }
+
   Targets {
     bands: bands.filter(band => angles.any(angle => target_at(band, angle) is not none)),
     angles: angles.filter(angle => bands.any(band => target_at(band, angle) is not none)),
