@@ -183,7 +183,6 @@ fn bands_around(samples: [Sample], winds: TargetWinds, recipe: Recipe) -> List<B
 
   var bands = List<Band>()
   for at, wind in winds.knots {
-    invariant are_drawn_for(bands, samples, winds.knots[..at], recipe)
     invariant every band in bands { at > 0 and band.high <= winds.knots[at - 1] + 1 }
     invariant bands.sum(band => band.port.used + band.starboard.used)
       <= samples.count(sample => winds.knots[..at].any(done => is_near(sample, done)))

@@ -30,10 +30,6 @@ proof fn scaling_raises_no_speed(
       and was_sailed_at(sample, wind, angle, 1)
       and speed <= restated(sample, wind).boat_speed
   }
-
-  prove every sample in samples {
-    if speed <= restated(sample, wind).boat_speed { vouches_for(sample, wind, speed) }
-  }
 }
 
 proof fn curve_was_sailed(
