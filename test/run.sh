@@ -28,6 +28,9 @@ expect_text out usage
 "$PROGRAM" sample --hours 1000 > season.csv
 expect_exit 0 "$PROGRAM" draw season.csv -o season.svg
 expect_text season.svg 'Log rows: 3,600,000'
+expect_exit 0 "$PROGRAM" targets season.csv --winds "$(seq -s , 2 2 60)" --format pol -o season.pol
+expect_text season.pol 'TWA\TWS'
+expect_text err '3,600,000'
 
 # A log isn't overwritten through a link, even if it's compressed.
 "$PROGRAM" sample --hours 1 > day.csv
@@ -35,6 +38,7 @@ printf '\037\213\010\377' > packed.gz
 cp packed.gz kept.gz
 ln -s packed.gz link.svg
 expect_exit 2 "$PROGRAM" draw day.csv -o link.svg
+expect_exit 2 "$PROGRAM" targets day.csv -o link.svg
 cmp packed.gz kept.gz
 
 # A device holds nothing that could be lost.
