@@ -3,7 +3,7 @@
 ## Open questions
 SPEC.md is a short brief, so these were decided without the owner.
 
-- **Should a lone sector give a target?** Only if its dot is exactly on a multiple of 5°, since a target is read off the curves and nothing is filled in. So a wind that was only sailed at 47° is drawn by `draw --winds`, and its rows count as used, but it's left off the card, best angle and all.
+- **Should a dot or a very short curve give a target?** Only if it touches a multiple of 5°, since a target is read off the curves and nothing is filled in. So a wind that was only sailed at 47° is drawn by `draw --winds`, and its rows count as used, but it's left off the card, best angle and all. If that leaves nothing, `targets` exits with 1 and no message, since the ticket allows only the account.
 - **Should `targets -o` replace a card or a polar file that has had a log added to it?** It doesn't, if any line is a header that this program can read. Its first line would allow it, but no command may overwrite a log.
 
 ## Rules that must always hold
