@@ -268,7 +268,7 @@ fn main() -> u8 {
   } catch failure {
     return match failure {
       :no_curves => report_error(1, "no angle has enough steady samples, so nothing was drawn")
-      :no_targets => 1  // The account of rows is all that may be written.
+      :no_targets => report_error(1, "no target has enough steady samples")
       :bad_input(message) => report_error(2, message)
       :write_failed(message) => report_error(3, message)
     }

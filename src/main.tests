@@ -361,7 +361,7 @@ test "the card for two winds" with scenarios {
   })
 }
 
-test "two thin tacks make no target, so only the account is written" with scenarios {
+test "two thin tacks make no target, and a line after the account says so" with scenarios {
   with_tool(() => {
     log = legs([light_beat, port_beat, starboard_beat], rows: 39)
     expect run_command("targets - --winds 10", input: log) == CommandResult {
@@ -373,6 +373,7 @@ test "two thin tacks make no target, so only the account is written" with scenar
         not near a target wind          19
         too few samples at that angle   38
         total                          117
+        polar: no target has enough steady samples
 
         """,
     }
@@ -385,7 +386,10 @@ test "nor does a dot between two multiples of 5°, though it's drawn" with scena
     (listed, drawn) =
       (run_command("targets -", input: log), run_command("draw - --winds 10", input: log))
     expect listed.exit_code == 1 and listed.stdout == "" and drawn.exit_code == 0
-    expect listed.stderr.starts_with("Log rows\n") and drawn.stderr.ends_with(listed.stderr)
+    expect listed.stderr.strip_suffix("polar: no target has enough steady samples\n")
+        is some(account)
+      and account.starts_with("Log rows\n")
+      and drawn.stderr.ends_with(account)
   })
 }
 
