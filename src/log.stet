@@ -1,6 +1,6 @@
 // Reads instrument logs, which are CSV with a header. A bad row costs only itself.
 import csv
-import time
+import ./notation { DecimalMark, number_of, time_of }
 import ./tally { Reason, Tally }
 import ./units { knot, nearest }
 import ./wind { LoggedSpeed, Reading, VaneAngle }
@@ -233,10 +233,12 @@ fn row_of(layout: Layout, line: Str) -> Row {
   cells = cells_of(line, layout.separator) else fail Reason.malformed
   if cells.size != layout.width { fail Reason.malformed }
 
-  (moment, instant) = time_of(cells[layout.time], layout) else fail Reason.bad_time
-  boat_speed = number_of(cells[layout.boat_speed], layout) else fail Reason.missing_value
-  apparent_speed = number_of(cells[layout.apparent_speed], layout) else fail Reason.missing_value
-  apparent_angle = number_of(cells[layout.apparent_angle], layout) else fail Reason.missing_value
+  // A log that isn't separated by commas may use them as decimal marks.
+  mark: DecimalMark = if layout.separator == ',' { :point } else { :point_or_comma }
+  (moment, instant) = time_of(cells[layout.time], mark) else fail Reason.bad_time
+  boat_speed = number_of(cells[layout.boat_speed], mark) else fail Reason.missing_value
+  apparent_speed = number_of(cells[layout.apparent_speed], mark) else fail Reason.missing_value
+  apparent_angle = number_of(cells[layout.apparent_angle], mark) else fail Reason.missing_value
   reading = Reading {
     time: moment,
     boat_speed: speed_of(boat_speed) else fail Reason.out_of_range,
@@ -245,44 +247,6 @@ fn row_of(layout: Layout, line: Str) -> Row {
   }
 
   Row { reading, instant }
-}
-
-// A log that isn't separated by commas may use them as decimal marks.
-fn number_of(cell: Str, layout: Layout) -> F64? {
-  if layout.separator == ',' {
-    cell.trim().to_float()
-  } else {
-    cell.trim().replace(",", ".").to_float()
-  }
-}
-
-// A smaller number of seconds is taken to count from some start of the logger's own.
-const least_unix_seconds = 1_000_000_000.0
-
-// The reading's time, and the row's instant. Only the time between readings matters, so one without
-// a date can be given any. A date without a zone is in UTC.
-fn time_of(cell: Str, layout: Layout) -> (Moment, Moment?)? {
-  if number_of(cell, layout) is some(seconds) {
-    moment = try Moment.checked_from_ms(try (seconds * 1000.0).round().to_int())
-    if seconds < least_unix_seconds { return (moment, none) }
-
-    // A timestamp is read to the microsecond, so this has to be too, for the two to match.
-    instant = try Moment.checked_from_micros(try (seconds * 1_000_000.0).round().to_int())
-    return (moment, instant)
-  }
-
-  text = with_padded_hour(cell.trim())
-  if (time.parse(text) else time.parse("{text}Z")) is some(instant) { return (instant, instant) }
-  (try time.parse("1970-01-01T{text}Z"), none)
-}
-
-// Spreadsheets write 9:13:20. The hour comes first, or else after a date and one more character.
-fn with_padded_hour(text: Str) -> Text {
-  for at in [0, "2026-09-21T".size] {
-    if text.find(':') == at + 1 and text[at].is_digit() { return "{text[..at]}0{text[at..]}" }
-  }
-
-  text
 }
 
 fn speed_of(knots: F64) -> LoggedSpeed? { LoggedSpeed.of(try (knots * F64(knot)).round().to_int()) }
