@@ -1,6 +1,7 @@
 // Reads instrument logs, which are CSV with a header. A bad row costs only itself.
 import csv
 import ./notation { DecimalMark, number_of, time_of }
+import ./skip { Skip }
 import ./tally { Reason, Tally }
 import ./units { knot, nearest }
 import ./wind { LoggedSpeed, Reading, VaneAngle }
@@ -49,11 +50,16 @@ type Layout {
 // A row has an instant only if its time has a date, since other times may be from any day.
 data Row { reading: Reading, instant: Moment? }
 
+fn Row.is_in(self, skip: Skip) -> Bool { skip.covers(@reading.time, @instant) }
+
 // The readings of all the logs so far, in the order that they were read.
 pub type Logbook {
   pub readonly rows: Size,
   pub readonly readings: List<Reading>,
   pub readonly rejected: Tally,
+  pub readonly skips: List<Skip>,
+  pub readonly idle_skips: List<Skip>,  // those that cover none of the readings
+  pub readonly skipped: Set<Reading>,   // the readings that any of them covers
   seen: Set<Reading>,
   instants: Set<Moment>,
   kept: ProofOnly<List<Row>>,
@@ -70,11 +76,14 @@ pub type Logbook {
     }
   }
 
-pub fn Logbook.new() -> Logbook {
+pub fn Logbook.new(take skips: List<Skip> = []) -> Logbook {
   Logbook {
     rows: 0,
     readings: [],
     rejected: Tally.new(),
+    skips,
+    idle_skips: skips,
+    skipped: Set(),
     seen: Set(),
     instants: Set(),
     kept: proof_only([]),
@@ -137,6 +146,10 @@ fn Logbook.add_row(edit self, layout: Layout, line: Str) {
   } else {
     @readings.push(row.reading)
     @kept = proof_only(@kept + [row])
+    if @skips.any(skip => row.is_in(skip)) {
+      @skipped.add(row.reading)
+      @idle_skips.retain(skip => not row.is_in(skip))
+    }
   }
 }
 

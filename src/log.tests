@@ -217,6 +217,30 @@ test "a dated instant counts once, however it's written and the logs overlap" (
   expect logbook.rows == given.size
 }
 
+fn skip_of(text: Str) -> Skip { Skip.read(text) else panic("the stretch is valid") }
+
+test "a stretch marks its rows in every log, and counts though another has them too" {
+  var logbook = Logbook.new(["2/3", "3/3", "4/6", "2/3"].map(text => skip_of(text)))
+  logbook.add_log("{header}1,5.5,12,-30\n2,5.5,12,-30\n3,5.5,12,-30\n7,5.5,12,-30\n")
+  logbook.add_log("{header}0:00:02,4,9,50\n")
+  expect logbook.readings.map(reading => logbook.skipped.has(reading))
+    == [false, true, true, false, true]
+  expect logbook.idle_skips == [skip_of("4/6")]
+}
+
+test "a row that's rejected for an earlier reason isn't skipped" {
+  (row, reason) = each(
+    ("5,5.5,12", Reason.malformed),
+    ("5,,12,-30", Reason.missing_value),
+    ("5,99,12,-30", Reason.out_of_range),
+    ("1970-01-01T00:00:05Z,5.5,12,-30\n5,6,12,-30", Reason.repeated),
+  )
+  var logbook = Logbook.new([skip_of("5/5")])
+  logbook.add_log(header + row)
+  expect logbook.rejected.by_reason() == [(reason, 1)]
+  expect logbook.skipped.is_empty() and logbook.idle_skips == logbook.skips
+}
+
 test "a log needs a header with all four columns" {
   expect logbook_of(" \n") fails :empty
   expect logbook_of("time,\"bsp") fails :malformed
