@@ -53,7 +53,7 @@ pub type Polar {
 
 pub fn Polar.of(logbook: Logbook, settings: Settings) -> Polar {
   claim result.rows == logbook.rows
-  claim any steady_samples(readings, tolerance, _) returned samples {
+  claim any steady_samples(readings, _, tolerance, _) returned samples {
     readings == logbook.readings
       and tolerance == settings.tolerance
       and (match settings.grouping {
@@ -66,7 +66,7 @@ pub fn Polar.of(logbook: Logbook, settings: Settings) -> Polar {
   }
 
   var rejected = logbook.rejected
-  samples = steady_samples(logbook.readings, settings.tolerance, edit rejected)
+  samples = steady_samples(logbook.readings, logbook.skipped, settings.tolerance, edit rejected)
   (bands, off_target) = match settings.grouping {
     :bands(width) => (bands_of(samples, width, settings.recipe), 0)
     :winds(winds) => (

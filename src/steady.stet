@@ -47,8 +47,11 @@ type Stretch { readings: [Reading], running: List<Totals> }
   claim @running.size == @readings.size + 1
   claim every n in 0..=@readings.size { adds_up(@readings[..n], @running[n]) }
 
+// A skipped reading gives no sample, and goes into none. But its neighbors are judged as if it
+// weren't skipped, so it makes no gap, and hides no turn.
 pub fn steady_samples(
   readings: [Reading],
+  skipped: Set<Reading>,
   tolerance: Tolerance,
   edit rejected: Tally,
 ) -> List<Sample> {
@@ -66,7 +69,7 @@ pub fn steady_samples(
       end += 1
     }
 
-    samples.append(samples_of_stretch(readings[start..end], tolerance, edit rejected))
+    samples.append(samples_of_stretch(readings[start..end], skipped, tolerance, edit rejected))
     start = end
   }
 
@@ -78,6 +81,7 @@ fn follows(earlier: Reading, later: Reading) -> Bool { 0s < later.time - earlier
 
 fn samples_of_stretch(
   readings: [Reading],
+  skipped: Set<Reading>,
   tolerance: Tolerance,
   edit rejected: Tally,
 ) -> List<Sample> {
@@ -85,11 +89,14 @@ fn samples_of_stretch(
   claim result.size + rejected.total() == readings.size + (old rejected).total()
   claim every sample in result { is_settled_average(readings, sample, tolerance) }
 
+  candidates = candidates_in(readings, skipped, tolerance, edit rejected)
+  wanted = candidates.filter(reading => not skipped.has(reading))
+  if wanted.size < candidates.size { rejected.reject(:skipped, candidates.size - wanted.size) }
+
   // At the top of a surge, the seconds before mirror those after, so the reading there looks
   // steady. What gives it away is that those around it don't.
-  candidates = candidates_in(readings, tolerance, edit rejected)
-  steady = candidates.filter(reading => are_most(candidates, readings, reading.time))
-  if steady.size < candidates.size { rejected.reject(:unsettled, candidates.size - steady.size) }
+  steady = wanted.filter(reading => are_most(candidates, readings, reading.time))
+  if steady.size < wanted.size { rejected.reject(:unsettled, wanted.size - steady.size) }
 
   // The rejected readings are gone before any sample is averaged, so none can shape a curve.
   prove are_settled(readings, steady, tolerance)
@@ -111,7 +118,12 @@ fn samples_of_stretch(
 }
 
 // The readings that look steady, when each is judged by itself.
-fn candidates_in(readings: [Reading], tolerance: Tolerance, edit rejected: Tally) -> List<Reading> {
+fn candidates_in(
+  readings: [Reading],
+  skipped: Set<Reading>,
+  tolerance: Tolerance,
+  edit rejected: Tally,
+) -> List<Reading> {
   proved require is_in_order(readings)
   claim result.size + rejected.total() == readings.size + (old rejected).total()
   claim are_settled(readings, result, tolerance)
@@ -123,7 +135,7 @@ fn candidates_in(readings: [Reading], tolerance: Tolerance, edit rejected: Tally
     invariant every kept in candidates { readings[..at].has(kept) }
 
     stretch.check(at, turns, tolerance) catch reason {
-      rejected.reject(reason)
+      rejected.reject(if skipped.has(reading) { :skipped } else { reason })
       continue
     }
 

@@ -19,9 +19,13 @@ fn sail(truth_at: fn(Int) -> Truth) -> List<Reading> {
   List.filled_by(120, second => reading_of(second * 1000, truth_at(second)))
 }
 
-fn judge(readings: [Reading], tolerance: Tolerance = 100) -> (List<Sample>, Tally) {
+fn judge(
+  readings: [Reading],
+  tolerance: Tolerance = 100,
+  skipped: [Reading] = [],
+) -> (List<Sample>, Tally) {
   var rejected = Tally.new()
-  samples = steady_samples(readings, tolerance, edit rejected)
+  samples = steady_samples(readings, Set.of(skipped), tolerance, edit rejected)
   (samples, rejected)
 }
 
@@ -145,6 +149,45 @@ test "the top of a surge isn't steady sailing" {
   (samples, _) =
     judge(sail(second => Truth { boat: 6.0 + 2.0 * F64(18 * second).to_radians().cos() }))
   expect samples.map(sample => sample.boat_speed) == []
+}
+
+type Second = Int where 0 <= it < 120
+
+// The engine changes every value, but by too little for any row to be rejected for it.
+test "skipping costs only the rows named, and none of their values is in a sample" (
+  runs: List<(Second, Seconds)>,
+) {
+  is_motoring =
+    List.filled_by(120, at => runs.any(((first, length)) => first <= at < first + length))
+  readings = sail(second => if is_motoring[second] {
+    Truth { boat: 6.2, wind: 11.0, angle: 50.0 }
+  } else {
+    Truth {}
+  })
+
+  skipped = readings.filter(reading => reading.boat_speed == 6200)
+  (samples, rejected) = judge(readings, skipped: skipped)
+  real = judge(sail(_ => Truth {})).0[0]
+  expect samples == List.filled(is_motoring[15..115].count(it => not it), real)
+  expect rejected.count(:skipped) == skipped.size
+}
+
+test "a skipped tack still needs its time to settle, unless that's skipped too" {
+  readings = sail(second => Truth {
+    boat: if 60 <= second < 75 { 6.2 } else { 6.0 },
+    angle: if second < 60 { 45.0 } else { -45.0 },
+  })
+
+  (end, settling_rows) = each((65, 15), (79, 1), (80, 0))
+  (samples, rejected) = judge(readings, skipped: readings[45..end])
+  expect rejected.count(:near_turn) == settling_rows and rejected.count(:skipped) == end - 45
+  expect samples.size == 65 and samples.all(sample => sample.boat_speed == 6000)
+}
+
+test "the speed that's carried from the engine isn't taken for sailing" {
+  readings = sail(second => Truth { boat: 8.0 - 0.5 * F64((second - 59).clamp(0, 4)) })
+  samples = judge(readings, skipped: readings[..60]).0
+  expect samples.size > 45 and samples.all(sample => sample.boat_speed == 6000)
 }
 
 type Course = Int where -6 <= it <= 6
@@ -335,7 +378,7 @@ test "any readings at all are each counted once" (
 }
 
 // The model of NOTES.md's rules. It looks at every pair of rows, and keeps no running sums.
-data Row { ms: Int, boat: Int, wind: Int, ahead: Int, abeam: Int }
+data Row { ms: Int, boat: Int, wind: Int, ahead: Int, abeam: Int, is_skipped: Bool }
 data Mean { boat: Int, wind: Int, degrees: F64 }
 type Verdict = steady(Sample) | rejected(Reason)
 
@@ -410,12 +453,14 @@ fn model_verdicts(rows: [Row], percent: Int) -> List<Verdict> {
   }
 
   steady = faultless.filter(row => {
-    rows_between(faultless, row.ms - 5000, row.ms + 5000).size
-      > rows_between(faulty, row.ms - 5000, row.ms + 5000).size
+    not row.is_skipped
+      and rows_between(faultless, row.ms - 5000, row.ms + 5000).size
+        > rows_between(faulty, row.ms - 5000, row.ms + 5000).size
   })
 
   List.filled_by(rows.size, at => {
-    if faults[at] is some(reason) { return Verdict.rejected(reason) }
+    if rows[at].is_skipped { return Verdict.rejected(:skipped) }
+    if faults[at] is some(reason) { return :rejected(reason) }
     if not steady.has(rows[at]) { return :rejected(:unsettled) }
     mean = mean_of(rows_between(steady, rows[at].ms - 5000, rows[at].ms + 5000))
     if mean.degrees.abs() < 24.5 { return :rejected(:head_to_wind) }
@@ -428,7 +473,11 @@ fn model_verdicts(rows: [Row], percent: Int) -> List<Verdict> {
   })
 }
 
-fn expect_model(readings: [Reading], tolerance: Tolerance) -> List<Verdict> {
+fn expect_model(
+  readings: [Reading],
+  tolerance: Tolerance,
+  skipped: [Reading] = [],
+) -> List<Verdict> {
   var stretches = List<List<Row>>()
   for at, reading in readings {
     if at == 0 or reading.time.ms() - readings[at - 1].time.ms() is not 1..=5000 {
@@ -442,11 +491,12 @@ fn expect_model(readings: [Reading], tolerance: Tolerance) -> List<Verdict> {
       wind: wind.speed(),
       ahead: wind.ahead,
       abeam: wind.abeam,
+      is_skipped: skipped.has(reading),
     })
   }
 
   verdicts = stretches.flat_map(rows => model_verdicts(rows, tolerance))
-  (samples, rejected) = judge(readings, tolerance)
+  (samples, rejected) = judge(readings, tolerance, skipped)
   expect samples.map(sample => Verdict.steady(sample)) == verdicts.filter(it => it is :steady(_))
   for reason in Reason.all {
     expect (reason, rejected.count(reason))
@@ -493,5 +543,21 @@ test "and at the usual tolerance, on outings that meet every reason" {
   expect verdicts.count(verdict => verdict is :steady(_)) > 1000
   for reason in Reason.all[Int(Reason.near_gap)..Int(Reason.off_target)] {
     expect verdicts.has(:rejected(reason))
+  }
+}
+
+test "and with stretches skipped, which change no other row's reason" (
+  seed: Int,
+  runs: List<(u8, Seconds)>,
+) {
+  readings = rough_outing(seed)
+  skipped = runs.flat_map(((first, length)) => copy readings[first..].first_items(length))
+  (plain, verdicts) = (expect_model(readings, 100), expect_model(readings, 100, skipped))
+
+  // Being head to wind goes by a row's sample, which has lost its skipped neighbors.
+  for at, verdict in verdicts {
+    if verdict is :rejected(reason) and reason is not (:skipped | :head_to_wind) {
+      expect plain[at] == verdict
+    }
   }
 }
