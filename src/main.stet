@@ -10,6 +10,7 @@ import ./polar { BandWidth, Grouping, Polar, Settings, usual_band_width }
 import ./polar_file { is_polar_file_header, polar_file }
 import ./report { account_table, report }
 import ./simulator
+import ./skip { Skip }
 import ./steady { Tolerance }
 import ./svg
 import ./target_winds { TargetWinds }
@@ -38,6 +39,7 @@ data DrawOptions {
   min_samples: SampleCount = 20,     // the fewest steady samples that a 5° sector needs
   percentile: Percentile = 90,       // which of a sector's speeds counts as good
   tolerance: Tolerance = 100,        // how much change counts as steady, in percent of the usual
+  skips: List<Skip>,                 // leave out the rows in a stretch, as in 14:05:00/14:20:00
 } where band is none or winds is none, "--band and --winds can't be used together"
 
 data TargetOptions {
@@ -47,6 +49,7 @@ data TargetOptions {
   min_samples: SampleCount = 20,  // the fewest steady samples that a 5° sector needs
   percentile: Percentile = 90,  // which of a sector's speeds counts as good
   tolerance: Tolerance = 100,  // how much change counts as steady, in percent of the usual
+  skips: List<Skip>,  // leave out the rows in a stretch, as in 14:05:00/14:20:00
 }
 
 type Format = card | pol
@@ -59,10 +62,13 @@ data SampleOptions {
 type Hours = Int where 1 <= it <= 1000
 
 Command is cli.Cli
-DrawOptions is cli.Cli { out as "-o --out", winds as "--winds KNOTS" }
+
+DrawOptions is cli.Cli {
+  out as "-o --out", winds as "--winds KNOTS", skips as "--skip FROM/TO"
+}
 
 TargetOptions is cli.Cli {
-  out as "-o --out", format as "--format", winds as "--winds KNOTS"
+  out as "-o --out", format as "--format", winds as "--winds KNOTS", skips as "--skip FROM/TO"
 }
 
 SampleOptions is cli.Cli
@@ -75,12 +81,12 @@ table Product | description: Str {
 
 type Failure = no_curves | no_targets | bad_input(Text) | write_failed(Text)
 
-fn read_logs(logs: Logs) -> Logbook {
+fn read_logs(logs: Logs, skips: List<Skip>) -> Logbook {
   claim if succeeds {
     Logbook.add_log.calls.size == logs.size and Logbook.add_log never failed
   }
 
-  var logbook = Logbook.new()
+  var logbook = Logbook.new(skips)
   for log in logs {
     bytes = io.reader_or_stdin(log.path()).read_all() catch e {
       fail Failure.bad_input(e.unquoted())
@@ -91,13 +97,18 @@ fn read_logs(logs: Logs) -> Logbook {
     }
   }
 
+  if logbook.idle_skips.first() is some(skip) {
+    rows = if skip.is_dated { "with a date" } else { "without a date" }
+    fail Failure.bad_input("--skip {skip} skips nothing: no usable row {rows} is in that stretch")
+  }
+
   logbook
 }
 
 fn draw(logs: Logs, options: DrawOptions) {
   // The analysis is of these logs, with these options, and it's what is reported and drawn.
   claim before Polar.of(logbook, settings) {
-    last read_logs(logs) returned read
+    last read_logs(logs, options.skips) returned read
       and identical(read, logbook)
       and match settings.grouping {
         :bands(width) => options.winds is none and width == (options.band else 4)
@@ -124,7 +135,7 @@ fn draw(logs: Logs, options: DrawOptions) {
   }
 
   settings = Settings { grouping, tolerance: options.tolerance, recipe }
-  polar = Polar.of(read_logs(logs), settings)
+  polar = Polar.of(read_logs(logs, options.skips), settings)
   io.print_error(report(polar).trim_end())
   if polar.bands.is_empty() { fail Failure.no_curves }
 
@@ -134,7 +145,7 @@ fn draw(logs: Logs, options: DrawOptions) {
 fn list_targets(logs: Logs, options: TargetOptions) {
   // The analysis is the one that `draw` makes of these winds, and both forms are made from it.
   claim before Polar.of(logbook, settings) {
-    last read_logs(logs) returned read
+    last read_logs(logs, options.skips) returned read
       and identical(read, logbook)
       and settings.grouping == :winds(options.winds)
       and settings.tolerance == options.tolerance
@@ -157,7 +168,7 @@ fn list_targets(logs: Logs, options: TargetOptions) {
 
   recipe = Recipe { min_samples: options.min_samples, percentile: options.percentile }
   settings = Settings { grouping: :winds(options.winds), tolerance: options.tolerance, recipe }
-  polar = Polar.of(read_logs(logs), settings)
+  polar = Polar.of(read_logs(logs, options.skips), settings)
   io.print_error(account_table(polar).trim_end())
   targets = Targets.of(polar.bands)
   if targets.bands.is_empty() { fail Failure.no_targets }

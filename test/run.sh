@@ -32,6 +32,12 @@ expect_exit 0 "$PROGRAM" targets season.csv --winds "$(seq -s , 2 2 60)" --forma
 expect_text season.pol 'TWA\TWS'
 expect_text err '3,600,000'
 
+# The same, less the first half of every hour.
+skips=$(awk 'BEGIN { for (t = 1790000000; t < 1793600000; t += 3600) printf "--skip %d/%d ", t, t + 1799 }')
+expect_exit 0 "$PROGRAM" draw season.csv $skips
+expect_text out '>skipped<'
+expect_text out 'Log rows: 3,600,000'
+
 # A log isn't overwritten through a link, even if it's compressed.
 "$PROGRAM" sample --hours 1 > day.csv
 printf '\037\213\010\377' > packed.gz
