@@ -75,8 +75,30 @@ pub type Logbook {
       @instants.has(instant) and every earlier in @kept[..at] { earlier.instant != instant }
     }
   }
+  // The skipped readings are just those that were logged in a stretch.
+  claim every row in @kept {
+    @skipped.has(row.reading) == any skip in @skips { was_logged_in(row, skip) }
+  }
+  claim every reading in @skipped { @seen.has(reading) }
+  // The idle stretches are just those that skip nothing.
+  claim every skip in @skips { @idle_skips.has(skip) == not @has_row_in(skip) }
+  claim every skip in @idle_skips { @skips.has(skip) }
+
+// This shares nothing with `Skip.covers`, so that a slip there can't change it too.
+spec fn was_logged_in(row: Row, skip: Skip) -> Bool {
+  match row.instant {
+    some(instant) => skip.is_dated and skip.from <= instant <= skip.to
+    none => not skip.is_dated and skip.from <= row.reading.time <= skip.to
+  }
+}
+
+pub spec fn Logbook.has_row_in(self, skip: Skip) -> Bool {
+  any row in @kept { was_logged_in(row, skip) }
+}
 
 pub fn Logbook.new(take skips: List<Skip> = []) -> Logbook {
+  claim result.skips == skips
+
   Logbook {
     rows: 0,
     readings: [],
@@ -121,6 +143,7 @@ fn filled_lines(text: Str) -> List<Str> {
 pub fn Logbook.add_log(edit self, text: Str) {
   claim if succeeds { @rows == old @rows + rows_in(text) }
   claim if fails { identical(self, old self) }
+  claim @skips == old @skips
 
   lines = filled_lines(text)
   header = lines.first() else fail HeaderError.empty
@@ -131,6 +154,7 @@ pub fn Logbook.add_log(edit self, text: Str) {
 
 fn Logbook.add_row(edit self, layout: Layout, line: Str) {
   claim @rows == old @rows + 1
+  claim @skips == old @skips
 
   @rows += 1
   row = row_of(layout, line) catch reason {

@@ -86,6 +86,11 @@ fn read_logs(logs: Logs, skips: List<Skip>) -> Logbook {
     Logbook.add_log.calls.size == logs.size and Logbook.add_log never failed
   }
 
+  // A stretch that skips nothing is never accepted.
+  claim if succeeds {
+    result.skips == skips and every skip in skips { result.has_row_in(skip) }
+  }
+
   var logbook = Logbook.new(skips)
   for log in logs {
     bytes = io.reader_or_stdin(log.path()).read_all() catch e {

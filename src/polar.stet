@@ -53,15 +53,16 @@ pub type Polar {
 
 pub fn Polar.of(logbook: Logbook, settings: Settings) -> Polar {
   claim result.rows == logbook.rows
-  claim any steady_samples(readings, _, tolerance, _) returned samples {
+  claim any steady_samples(readings, skipped, tolerance, _) returned samples {
     readings == logbook.readings
+      and identical(skipped, logbook.skipped)
       and tolerance == settings.tolerance
       and (match settings.grouping {
         :bands(width) => are_drawn_from(result.bands, samples, width, settings.recipe)
         :winds(winds) => are_drawn_for(result.bands, samples, winds.knots, settings.recipe)
       })
       and every sample in samples {
-        is_clear_of_turns(logbook.readings, sample, settings.tolerance)
+        is_clear_of_turns(logbook.readings, logbook.skipped, sample, settings.tolerance)
       }
   }
 

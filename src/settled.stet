@@ -1,5 +1,6 @@
-// The rule that turns never shape a curve, as steady.stet has to prove it. It's written out from
-// NOTES.md, and shares none of that module's limits, so that a slip there can't change it too.
+// The rule that turns and skipped rows never shape a curve, as steady.stet has to prove it. It's
+// written out from NOTES.md, and shares none of that module's limits, so that a slip there can't
+// change it too.
 import ./steady { Sample }
 import ./units { nearest }
 import ./wind { Reading, Wind }
@@ -89,23 +90,35 @@ pub spec fn are_settled(stretch: [Reading], chosen: [Reading], tolerance: Int) -
   }
 }
 
-// Whether the sample is the average of at most 10 seconds of readings, which are all settled.
-pub spec fn is_settled_average(stretch: [Reading], sample: Sample, tolerance: Int) -> Bool {
+// Whether the sample is the average of at most 10 seconds of readings, which are all settled,
+// and none of which is skipped.
+pub spec fn is_settled_average(
+  stretch: [Reading],
+  skipped: Set<Reading>,
+  sample: Sample,
+  tolerance: Int,
+) -> Bool {
   any chosen: List<Reading> {
     is_average_of(chosen, sample)
       and micros_between(chosen[0].time, chosen[chosen.size - 1].time) <= 10_000_000
       and are_settled(stretch, chosen, tolerance)
+      and every reading in chosen { not skipped.has(reading) }
   }
 }
 
 // Whether that's so in one of the stretches between the gaps.
-pub spec fn is_clear_of_turns(readings: [Reading], sample: Sample, tolerance: Int) -> Bool {
+pub spec fn is_clear_of_turns(
+  readings: [Reading],
+  skipped: Set<Reading>,
+  sample: Sample,
+  tolerance: Int,
+) -> Bool {
   any start in 0..readings.size {
     any end in start + 1..=readings.size {
       is_gap(readings, start)
         and is_gap(readings, end)
         and (every at in start + 1..end { not is_gap(readings, at) })
-        and is_settled_average(readings[start..end], sample, tolerance)
+        and is_settled_average(readings[start..end], skipped, sample, tolerance)
     }
   }
 }

@@ -56,7 +56,7 @@ pub fn steady_samples(
   edit rejected: Tally,
 ) -> List<Sample> {
   claim result.size + rejected.total() == readings.size + (old rejected).total()
-  claim every sample in result { is_clear_of_turns(readings, sample, tolerance) }
+  claim every sample in result { is_clear_of_turns(readings, skipped, sample, tolerance) }
 
   var samples = List<Sample>(), start = 0
   while start < readings.size {
@@ -87,10 +87,11 @@ fn samples_of_stretch(
 ) -> List<Sample> {
   proved require is_in_order(readings)
   claim result.size + rejected.total() == readings.size + (old rejected).total()
-  claim every sample in result { is_settled_average(readings, sample, tolerance) }
+  claim every sample in result { is_settled_average(readings, skipped, sample, tolerance) }
 
   candidates = candidates_in(readings, skipped, tolerance, edit rejected)
   wanted = candidates.filter(reading => not skipped.has(reading))
+  prove are_settled(readings, wanted, tolerance)
   if wanted.size < candidates.size { rejected.reject(:skipped, candidates.size - wanted.size) }
 
   // At the top of a surge, the seconds before mirror those after, so the reading there looks
@@ -100,6 +101,7 @@ fn samples_of_stretch(
 
   // The rejected readings are gone before any sample is averaged, so none can shape a curve.
   prove are_settled(readings, steady, tolerance)
+  prove every reading in steady { not skipped.has(reading) }
   stretch = Stretch.new(steady)
   var samples = List<Sample>()
   for reading in steady {
@@ -107,6 +109,7 @@ fn samples_of_stretch(
     sample = stretch.average(start, end).sample()
     prove is_average_of(steady[start..end], sample)
     prove are_settled(readings, steady[start..end], tolerance)
+    prove every neighbor in steady[start..end] { not skipped.has(neighbor) }
     if sample.angle < closest_sailing_angle {
       rejected.reject(:head_to_wind)
     } else {
