@@ -1,9 +1,7 @@
 # Notes
 
 ## Open questions
-SPEC.md is a short brief, so these were decided without the owner.
-
-- **Should sailing count right up to a skipped stretch, if the boat was turning or unsettled there?** It doesn't. The ticket has sailing count up to the last row before a stretch and from the first row after, but rule 5 outranks that. So skipped rows are still looked at when their neighbors are judged, and a tack in the last seconds of a stretch still costs the 15 seconds after it. The same goes for a change of speed or wind, and for a real gap, which may hide a turn. Those neighbors are rejected without `--skip` too.
+None.
 
 ## Rules that must always hold
 1. A curve is never drawn through angles with too few steady samples.
@@ -29,6 +27,7 @@ SPEC.md is a short brief, so these were decided without the owner.
 - A row is a repeat if it has the time of the last row kept, or the time and all three values of any earlier row in any log.
 - A row with a date is also a repeat if an earlier readable, possible row with a date, in any log, has the same instant, whatever its values. That earlier row needn't have been kept. Instants are compared to the microsecond.
 - `--skip` takes only rows that are readable, possible and not repeats, so a stretch that has no others skips nothing, and is refused. If several skip nothing, the first is quoted. A skipped row still makes a later one a repeat.
+- Skipped rows are still looked at when their neighbors are judged. So a turn, a change of speed or wind, or a real gap at a stretch's edge still costs the rows beside it.
 - The ends of a stretch are read just as a log's times are. A comma in a number is a decimal mark, and a number of seconds without a date is rounded to the millisecond.
 - Rows aren't sorted. A silence of over 5 seconds, or a clock that goes back, is a gap. The 15 seconds after a gap and the 5 before it are rejected, and so are those at the ends of a log, unless the next log carries straight on.
 - A row is judged by comparing the average of the 5 seconds before it with that of the 5 seconds after. `--tolerance` scales these limits:
