@@ -666,3 +666,34 @@ test "a stretch that's unreadable, half dated or backward is refused" with scena
     expect result.stderr.starts_with("polar: --skip must be two times in order")
   })
 }
+
+test "a boat that drops off the plane is told to sail as deep as it planes" with scenarios {
+  with_tool(() => {
+    // Every 5° from 120° to 180°.
+    log = legs([
+      "12.00,12.99,66.9", "12.00,12.02,70.1", "12.00,11.02,73.5", "12.00,10.01,77.1",
+      "12.00,8.98,80.9", "8.00,8.58,112.7", "8.00,7.95,119.8", "8.00,7.37,127.7", "8.00,6.85,136.5",
+      "8.00,6.42,146.2", "8.00,6.08,156.8", "8.00,5.87,168.2", "8.00,5.80,180.0",
+    ])
+    result = run_command("targets -", input: log)
+    expect result.exit_code == 0
+    expect first_table(result.stdout)[1].join(" ") == "14 kn Starboard – – – – 140° 82° 12.00 9.19"
+
+    rows = List.filled_by(13, at => "{120 + 5 * at}\t{if at < 5 { "12.00" } else { "8.00" }}\n")
+    expect as_polar_file(result.stdout) == "TWA\\TWS\t14\n{rows.join("")}"
+  })
+}
+
+test "a change of half the speed isn't smoothed over, and one of just a fifth is" with scenarios {
+  with_tool(() => {
+    log = legs([
+      "3.00,12.38,27.0", "6.00,14.90,25.0", "6.10,14.76,28.0", "6.20,14.58,31.0", "10.00,9.76,88.6",
+      "10.00,8.89,93.7", "8.00,8.58,112.7", "8.00,7.95,119.8",
+    ])
+    result = run_command("targets - --format pol", input: log)
+    expect result.exit_code == 0
+    expect result.stdout
+      == "TWA\\TWS\t10\t14\n35\t3.00\t\n40\t6.00\t\n45\t6.10\t\n50\t6.20\t\n"
+        + "135\t\t10.00\n140\t\t9.22\n145\t\t8.45\n150\t\t7.68\n"
+  })
+}
