@@ -65,6 +65,46 @@ test "smoothing doesn't reach across a gap" {
   expect curve.speed_at(110) == 4000 and curve.speed_at(120) == 9000
 }
 
+type Percent = Int where 70 <= it <= 140
+type Lean = Int where -2 <= it <= 2
+
+// A sector's speed is a percentage of the last one's, and its mark leans away from its center.
+data Step { percent: Percent, lean: Lean, is_crowded: Bool }
+
+type Steps = List<Step> where 2 <= it.size <= 7
+
+fn stepped(start: Start, steps: Steps) -> List<Sample> {
+  var samples = List<Sample>(), speed = 8000
+  for at, step in steps {
+    speed = speed * step.percent / 100
+    angle = ((start / 5 + at) * 5 + step.lean).clamp(0, 180)
+    samples.grow_by(if step.is_crowded { 50 } else { 1 }, sample_at(angle, speed))
+  }
+
+  samples
+}
+
+fn differ_by_over_a_fifth(a: Mark, b: Mark) -> Bool {
+  min(a.speed, b.speed) * 100 < max(a.speed, b.speed) * 80
+}
+
+test "each side of a sharp change is what it would be if the other had never been sailed" (
+  start: Start,
+  steps: Steps,
+) {
+  (samples, recipe) = (stepped(start, steps), Recipe { min_samples: 1 })
+  curve = Curve.fit(samples, recipe)
+  for at in 1..curve.marks.size {
+    (low, high) = (curve.marks[at - 1], curve.marks[at])
+    if not differ_by_over_a_fifth(low, high) { continue }
+
+    closer = Curve.fit(samples.filter(sample => sample.angle <= low.angle), recipe)
+    deeper = Curve.fit(samples.filter(sample => sample.angle >= high.angle), recipe)
+    for angle in 0..=low.angle { expect curve.speed_at(angle) == closer.speed_at(angle) }
+    for angle in high.angle..=180 { expect curve.speed_at(angle) == deeper.speed_at(angle) }
+  }
+}
+
 test "an angle's wind is the mean of its sector's samples" {
   samples = [(40, 9000), (41, 10_000), (90, 11_900)].map(((angle, wind_speed)) => {
     Sample { ..sample_at(angle, 5000), wind_speed }
