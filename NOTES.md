@@ -1,7 +1,9 @@
 # Notes
 
 ## Open questions
-None.
+SPEC.md is a short brief, so these were decided without the owner.
+
+- **What gives way if an even change across a sharp one would break the limits on a curve's speed?** The evenness does. A side can be smoothed to above or below its last mark, and the line from there is then cut off at the limits. A sector beyond a second sharp change doesn't count toward those limits, or it would break rule 14.
 
 ## Rules that must always hold
 1. A curve is never drawn through angles with too few steady samples.
@@ -17,6 +19,7 @@ None.
 11. The card, the polar file and `draw --winds` come from the same curves, and count every row once.
 12. No speed or wind logged in a skipped stretch goes into a curve or a target.
 13. A stretch that skips nothing is never accepted silently.
+14. A speed on one side of a sharp change never shapes the curve beyond the first mark on its other side.
 
 ## Other rules
 - Each line is one row, so a quoted cell can't hold a line break. A line with only spaces and tabs isn't a row. A row with more or fewer cells than the header is malformed, and so is one with a quoted cell that's never closed.

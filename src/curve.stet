@@ -1,5 +1,6 @@
 // The curve for one wind band and one side of the boat. The samples are sorted into sectors of 5°.
-// A sector with enough of them gets a mark, and the curve is fitted to each unbroken run of marks.
+// A sector with enough of them gets a mark, and the curve is fitted to each run of marks. A run
+// ends at a sector with no mark, or at a sharp change of speed, which a straight line bridges.
 part curve_rules, proofs/curve
 
 import ./steady { Sample }
@@ -46,11 +47,10 @@ pub fn Curve.fit(samples: [Sample], recipe: Recipe) -> Curve {
     if support(samples, angle) >= recipe.min_samples { marks[(angle + 2) / 5] is not none }
   }
 
-  fits = List.filled_by(181, angle => fit_at(marks, angle))
   Curve {
     marks: marks.filter_map(mark => mark),
     used,
-    speeds: List.filled_by(181, angle => capped_speed(fits, angle)),
+    speeds: speeds_along(marks),
     winds: List.filled_by(sector_count, sector => mean_wind(samples, sector)),
   }
 }
@@ -110,10 +110,83 @@ fn percentile_of(values: [Int], percent: Percentile) -> Int {
   sorted[rank]
 }
 
+// The curve's speed at each whole degree.
+fn speeds_along(marks: [Mark?]) -> List<Speed?> {
+  smoothed = smooth_each_run(marks)
+  List.filled_by(181, angle => smoothed[angle] else bridging_speed(marks, smoothed, angle))
+}
+
+// Each run is smoothed with the other marks taken away, so that none of them can shape it.
+fn smooth_each_run(marks: [Mark?]) -> List<Speed?> {
+  var run = run_around(marks, 0)
+  var along_run = smooth_run(run), speeds = List<Speed?>()
+  for angle in 0..181 {
+    around = run_around(marks, sector_of(angle))
+    if around != run {
+      run = around
+      along_run = smooth_run(run)
+    }
+
+    speeds.push(along_run[angle])
+  }
+
+  speeds
+}
+
+// The marks, with none in place of each that's outside this sector's run.
+fn run_around(marks: [Mark?], sector: Sector) -> List<Mark?> {
+  var first = Int(sector), last = Int(sector)
+  while run_goes_on(marks, first - 1) { first -= 1 }
+  while run_goes_on(marks, last) { last += 1 }
+  List.filled_by(sector_count, at => if first <= at <= last { marks[at] } else { none })
+}
+
+// Whether this sector and the next are in one run.
+fn run_goes_on(marks: [Mark?], sector: Int) -> Bool {
+  mark_at(marks, sector) is some(own)
+    and mark_at(marks, sector + 1) is some(next)
+    and not is_sharp_change(own, next)
+}
+
+// A boat that drops off the plane has no speeds in between, so smoothing would only make some up.
+fn is_sharp_change(a: Mark, b: Mark) -> Bool {
+  (a.speed - b.speed).abs() * 5 > max(a.speed, b.speed)
+}
+
+// Between the two marks of a sharp change, the speed goes evenly from one run's end to the other's.
+fn bridging_speed(marks: [Mark?], smoothed: [Speed?], angle: Angle) -> Speed? {
+  sector = sector_of(angle)
+  own = try marks[sector]
+  direction = if angle < own.angle { -1 } else { 1 }
+  across = try mark_at(marks, sector + direction)
+  from = smoothed[own.angle] else panic("a run has a speed at each of its marks")
+  to = smoothed[across.angle] else panic("a run has a speed at each of its marks")
+  share = F64(angle - own.angle) / F64(across.angle - own.angle)
+
+  // If there's a second sharp change behind this mark, what's beyond it mustn't move the limits.
+  behind = mark_at(marks, sector - direction) else own
+  limits = Limits.of(own, across, if is_sharp_change(own, behind) { own } else { behind })
+  limits.nearest(F64(from) + F64(to - from) * share)
+}
+
+fn smooth_run(run: [Mark?]) -> List<Speed?> {
+  fits = List.filled_by(181, angle => fit_at(run, angle))
+  List.filled_by(181, angle => capped_speed(fits, angle))
+}
+
 // A smooth line can overshoot the marks, so it comes with a ceiling: the fastest mark in this
-// sector and the two beside it. Near a sharp step it can fall far short of them too, so its floor
+// sector and the two beside it. On a steep slope it can fall far short of them too, so its floor
 // is a tenth below the slowest. That leaves room for ordinary smoothing.
-data Fit { speed: F64, floor: Speed, ceiling: Speed } where floor <= ceiling
+data Limits { floor: Speed, ceiling: Speed } where floor <= ceiling
+
+fn Limits.of(a: Mark, b: Mark, c: Mark) -> Limits {
+  slowest = min(a.speed, min(b.speed, c.speed))
+  Limits { floor: slowest - slowest / 10, ceiling: max(a.speed, max(b.speed, c.speed)) }
+}
+
+fn Limits.nearest(self, speed: F64) -> Speed { speed.round().to_int_clamped(@floor, @ceiling) }
+
+data Fit { speed: F64, limits: Limits }
 
 // A curve runs from the first mark of a run to the last, and no further.
 fn fit_at(marks: [Mark?], angle: Angle) -> Fit? {
@@ -121,14 +194,16 @@ fn fit_at(marks: [Mark?], angle: Angle) -> Fit? {
   proved require is_by_sector(marks)
   claim (result is not none) == is_spanned(marks.filter_map(mark => mark), angle)
   claim if result is some(fit) {
-    every speed in fit.floor..=fit.ceiling {
+    every speed in fit.limits.floor..=fit.limits.ceiling {
       keeps_close(marks.filter_map(mark => mark), angle, speed)
     }
   }
 
   claim if result is some(fit) {
     marks[(angle + 2) / 5] is not none and any sector, mark in marks {
-      mark is some(found) and found.speed == fit.ceiling and -1 <= sector - (angle + 2) / 5 <= 1
+      mark is some(found)
+        and found.speed == fit.limits.ceiling
+        and -1 <= sector - (angle + 2) / 5 <= 1
     }
   }
 
@@ -139,12 +214,9 @@ fn fit_at(marks: [Mark?], angle: Angle) -> Fit? {
   if angle < own.angle and below is none { return none }
   if angle > own.angle and above is none { return none }
 
-  (low, high) = ((below else own).speed, (above else own).speed)
-  slowest = min(own.speed, min(low, high))
   Fit {
-    speed: smooth(run_around(marks, sector), angle),
-    floor: slowest - slowest / 10,
-    ceiling: max(own.speed, max(low, high)),
+    speed: smooth(marks.filter_map(mark => mark), angle),
+    limits: Limits.of(below else own, own, above else own),
   }
 }
 
@@ -153,29 +225,24 @@ fn fit_at(marks: [Mark?], angle: Angle) -> Fit? {
 fn capped_speed(fits: [Fit?], angle: Angle) -> Speed? {
   require fits.size == 181
   claim (result is none) == (fits[angle] is none)
-  claim if result is some(speed) and fits[angle] is some(fit) { fit.floor <= speed <= fit.ceiling }
+  claim if result is some(speed) and fits[angle] is some(fit) {
+    fit.limits.floor <= speed <= fit.limits.ceiling
+  }
 
   own = try fits[angle]
   var easing = 0.0
   for direction in [-1, 1] {
     var at = Int(angle)
     while fits.get(at) is some(some(fit)) {
-      easing = max(easing, (fit.speed - F64(fit.ceiling)) * nearness(at, angle))
+      easing = max(easing, (fit.speed - F64(fit.limits.ceiling)) * nearness(at, angle))
       at += direction
     }
   }
 
-  (own.speed - easing).round().to_int_clamped(own.floor, own.ceiling)
+  own.limits.nearest(own.speed - easing)
 }
 
 fn mark_at(marks: [Mark?], sector: Int) -> Mark? { try marks.get(sector) }
-
-fn run_around(marks: [Mark?], sector: Sector) -> List<Mark> {
-  var first = Int(sector), last = Int(sector)
-  while mark_at(marks, first - 1) is not none { first -= 1 }
-  while mark_at(marks, last + 1) is not none { last += 1 }
-  marks[first..last + 1].filter_map(mark => mark)
-}
 
 // Fits a straight line to the marks, in which the nearest count the most, and returns its speed at
 // this angle. A weighted average would be simpler, but would lift the slow end of a curve, and so

@@ -54,10 +54,31 @@ test "a slow patch pulls the curve down to it, without a corner" {
   }
 }
 
-test "a sharp step doesn't swing the curve far below its slow end" {
-  (slow, fast) = each((1000, 7000), (6000, 12_000))
-  curve = curve_over([(150, 180)], angle => if angle < 165 { slow } else { fast })
-  expect curve.speed_at(150) == slow * 9 / 10
+test "a sharp step is bridged evenly, and the curve on each side of it stays level" {
+  (closer, deeper) = each((1000, 7000), (6000, 12_000), (10_000, 7995), (7995, 10_000))
+  curve = curve_over([(150, 180)], angle => if angle < 165 { closer } else { deeper })
+  for angle in 150..=180 {
+    expect curve.speed_at(angle) == closer + (deeper - closer) * (angle - 160).clamp(0, 5) / 5
+  }
+}
+
+test "a steep slope doesn't swing the curve far below its slow end" {
+  speeds = [4096, 4096, 5120, 6400, 8000, 10_000, 12_500]
+  var samples = List<Sample>()
+  for at, speed in speeds {
+    samples.grow_by(if at == 0 { 1 } else { 100 }, sample_at(150 + 5 * at, speed))
+  }
+
+  expect Curve.fit(samples, Recipe { min_samples: 1 }).speed_at(150) == 4096 - 409
+}
+
+test "a bridge keeps under its ceiling, which a speed beyond another sharp change doesn't lift" {
+  // The thin sector at 142° is smoothed to well above its own speed.
+  planing = [130, 135].flat_map(angle => List.filled(400, sample_at(angle, 15_000)))
+  rest = [sample_at(142, 12_000), sample_at(147, 9500), sample_at(150, each(5000, 9500, 14_000))]
+  curve = Curve.fit(planing + rest, Recipe { min_samples: 1 })
+  expect curve.speed_at(142) is some(speed) and speed > 13_000
+  expect curve.speed_at(143) == 12_000
 }
 
 test "smoothing doesn't reach across a gap" {
@@ -102,6 +123,27 @@ test "each side of a sharp change is what it would be if the other had never bee
     deeper = Curve.fit(samples.filter(sample => sample.angle >= high.angle), recipe)
     for angle in 0..=low.angle { expect curve.speed_at(angle) == closer.speed_at(angle) }
     for angle in high.angle..=180 { expect curve.speed_at(angle) == deeper.speed_at(angle) }
+  }
+}
+
+test "a sharp change is bridged evenly, as far as its own two speeds allow" (
+  start: Start,
+  steps: Steps,
+) {
+  curve = Curve.fit(stepped(start, steps), Recipe { min_samples: 1 })
+  for at in 1..curve.marks.size {
+    (low, high) = (curve.marks[at - 1], curve.marks[at])
+    if not differ_by_over_a_fifth(low, high) { continue }
+
+    width = high.angle - low.angle
+    speeds =
+      List.filled_by(width + 1, step => curve.speed_at(low.angle + step) else panic("it's joined"))
+    for step, speed in speeds {
+      even = (speeds[0] * (width - step) + speeds[width] * step) / width
+      if min(low.speed, high.speed) * 9 / 10 < even < max(low.speed, high.speed) {
+        expect even <= speed <= even + 1
+      }
+    }
   }
 }
 
