@@ -697,3 +697,42 @@ test "a change of half the speed isn't smoothed over, and one of just a fifth is
         + "135\t\t10.00\n140\t\t9.22\n145\t\t8.45\n150\t\t7.68\n"
   })
 }
+
+// A header, and 40 rows that repeat their cells.
+fn export(header: Str, first_second: Int, after_time: Str) -> Text {
+  "{header}\n" + List.filled_by(40, at => "{first_second + at}{after_time}\n").join("")
+}
+
+fn metric_log() -> Text {
+  export("time,bsp (km/h),aws (km/h),awa", 200, ",11.11,21.59,59")
+}
+
+test "each of the logs in a file is read by its own header" with scenarios {
+  with_tool(() => {
+    week = legs([sailed_reach])
+      + export("\u{feff}time;aws;bsp;awa", 200, ";10.24;6.50;86.6")
+      + export("time,aws,bsp,awa", 400, ",11.17,5.00,37.2")
+    expect run_command("targets - --format pol", input: week) == CommandResult {
+      exit_code: 0,
+      stdout: "TWA\\TWS\t8\t10\t12\n60\t5.00\t\t\n90\t\t6.00\t\n120\t\t\t6.50\n",
+      stderr: """
+        Log rows
+        used                            60
+        header of another log            2
+        near a gap or an end of a log   60
+        total                          122
+
+        """,
+    }
+  })
+}
+
+test "a log in km/h is refused, though it follows one in knots" with scenarios {
+  with_tool(() => {
+    write_file("week.csv", legs([sailed_reach]) + metric_log())
+    expect run_command("{each("draw", "targets --format pol")} week.csv") == CommandResult {
+      exit_code: 2,
+      stderr: "polar: week.csv: speeds must be in knots, and the boat speed has another unit\n",
+    }
+  })
+}
