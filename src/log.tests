@@ -342,6 +342,73 @@ test "a unit further down is just a bad row" {
   expect logbook.rejected.by_reason() == [(:bad_time, 1)]
 }
 
+table Dialect  | headings: Str                                     | under: Str {
+  short        | "time,bsp,aws,awa"                                | ""
+  long         | "Time Stamp,boat_speed,Apparent-Wind-Speed,A W A" | ""
+  quoted       | `"UTC", "STW" ,"AWS","AWA"`                       | ""
+  with_units   | "datetime (s),bsp [kn],aws (Kts),awa (°)"         | ""
+  two_speeds   | "time,bsp (m/s),stw,aws,awa"                      | ""
+  knots_under  | "time,bsp,aws,awa"                                | "utc,kn,kn,deg"
+  metric       | "time (ms),bsp (km/h),aws (km/h),awa (rad)"       | ""
+  metric_under | "time,bsp,aws,awa"                                | "s,kn,m/s,deg"
+  two_names    | "time,sog,wind,apparent wind angle"               | ""
+  unclosed     | `time,bsp,aws,awa,"note`                          | ""
+}
+
+type Few = Int where 0 <= it <= 3
+
+data Export {
+  dialect: Dialect,
+  swapped: (Few, Few),
+  separator: Few,
+  has_byte_order_mark: Bool,
+  has_cr_lf: Bool,
+  seconds: List<Few>,
+}
+
+fn Export.text(self) -> Text {
+  width = @dialect.headings.split(',').count()
+  rows = @seconds.map(second => List.filled_by(width, at => "{second + at}").join(","))
+  top: List<Text> = [@dialect.headings, @dialect.under]
+  var text: Text = if @has_byte_order_mark { "\u{feff}" } else { "" }
+  for line in top + rows {
+    var cells = line.split(',').list()
+    if cells.size == width { cells.swap(@swapped.0, @swapped.1) }
+    text.add(cells.join([",", ";", "\t", "|"][@separator]))
+    text.add(if @has_cr_lf { "\r\n" } else { "\n" })
+  }
+
+  text
+}
+
+fn logbook_of_all(files: [Text]) -> Logbook {
+  var logbook = Logbook.new()
+  for file in files { logbook.add_log(file) }
+  logbook
+}
+
+fn Logbook.account(self) -> List<Text> {
+  @rejected.by_reason().map(((reason, rows)) => "{reason.label}: {rows}")
+}
+
+test "joined logs are read, or refused, just as they are in separate files" (
+  first: Export,
+  second: Export,
+  third: Export?,
+) {
+  var files: List<Text> = [first.text(), second.text()]
+  if third is some(export) { files.push(export.text()) }
+  separate = logbook_of_all(files) catch e {
+    expect refusal(files.join("")) == e.message()
+    return
+  }
+
+  joined = logbook_of(files.join(""))
+  expect joined.readings == separate.readings
+  expect joined.rows == separate.rows + files.size - 1
+  expect joined.account() == ["header of another log: {files.size - 1}"] + separate.account()
+}
+
 const padding = ascii_set(" \t\r")
 
 test "any text after the header is counted, line by line" (lines: List<Text>) {
