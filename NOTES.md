@@ -4,6 +4,7 @@
 SPEC.md is a short brief, so these were decided without the owner.
 
 - **What gives way if an even change across a sharp one would break the limits on a curve's speed?** The evenness does. A side can be smoothed to above or below its last mark, and the line from there is then cut off at the limits. A sector beyond a second sharp change doesn't count toward those limits, or it would break rule 14.
+- **What if a log with no line break at its end is joined to another?** Its last row and the next header are then one line, which begins a new log, as the ticket says. That log has lost the name of its first column, so it's refused, or its rows are malformed. This falls short of rule 15, but nothing says where to cut such a line.
 
 ## Rules that must always hold
 1. A curve is never drawn through angles with too few steady samples.
@@ -20,9 +21,11 @@ SPEC.md is a short brief, so these were decided without the owner.
 12. No speed or wind logged in a skipped stretch goes into a curve or a target.
 13. A stretch that skips nothing is never accepted silently.
 14. A speed on one side of a sharp change never shapes the curve beyond the first mark on its other side.
+15. Logs that are joined give the same curves and targets as they do separately, or are refused likewise, if each header names at least two columns.
 
 ## Other rules
 - Each line is one row, so a quoted cell can't hold a line break. A line with only spaces and tabs isn't a row. A row with more or fewer cells than the header is malformed, and so is one with a quoted cell that's never closed.
+- A row is readable if its time and its three values can be read, even if they're impossible, and then it never begins another log. A line that names two columns before a quote that's never closed does begin one, which is refused.
 - A column's name may be in any case, with spaces, hyphens or underscores. Where commas don't separate the cells, they may be decimal marks.
 - Spaces just inside a unit's brackets don't matter, and empty brackets are another unit. A speed that's only there in another unit is reported before any column that's missing.
 - In the first row under a header, a unit counts only in the two columns that the speeds are read from. It refuses the log even if that row has too many or too few cells, the header says knots, or a later column has the same speed in knots. Any other row of units is rejected like any bad row.

@@ -1,4 +1,5 @@
-// Reads instrument logs, which are CSV with a header. A bad row costs only itself.
+// Reads instrument logs, which are CSV with a header. A file may hold several, one after another.
+// A bad row costs only itself.
 import csv
 import ./notation { DecimalMark, number_of, time_of }
 import ./skip { Skip }
@@ -147,9 +148,19 @@ pub fn Logbook.add_log(edit self, text: Str) {
 
   lines = filled_lines(text)
   header = lines.first() else fail HeaderError.empty
-  layout = layout_of(header)
-  if lines.get(1) is some(first_row) { refuse_other_units(layout, first_row) }
-  for line in lines[1..] { @add_row(layout, line) }
+  var layout = layout_of(header)
+
+  // Every header is read before any row is added, so that a refused file adds nothing.
+  later = later_layouts(layout, lines[1..])
+  for at, line in lines[1..] {
+    if later.get(at) is some(next) {
+      layout = next
+      @rows += 1
+      @rejected.reject(:later_header)
+    } else {
+      @add_row(layout, line)
+    }
+  }
 }
 
 fn Logbook.add_row(edit self, layout: Layout, line: Str) {
@@ -188,6 +199,54 @@ pub fn is_log(text: Str) -> Bool {
 pub fn has_log(text: Str) -> Bool { text.split('\n').any(line => is_log(line)) }
 
 const separators: [csv.Separator; 4] = [',', ';', '\t', '|']
+
+// The layout of each log after the first, by its header's position in `lines`, which follow the
+// first header. This fails if any of the logs is refused, as it would be in a file of its own.
+fn later_layouts(first: Layout, lines: [Str]) -> Map<Int, Layout> {
+  var layouts = Map<Int, Layout>(), layout = first, first_row = 0
+  for at, line in lines {
+    header = line.trim_prefix("\u{feff}")
+    if names_two_columns(header) and not is_readable(layout, line) {
+      layout = layout_of(header)
+      layouts[at] = layout
+      first_row = at + 1
+    } else if at == first_row {
+      refuse_other_units(layout, line)
+    }
+  }
+
+  layouts
+}
+
+// A quote that's never closed doesn't hide the names before it, or the rows under such a header
+// would be read by the last one.
+fn names_two_columns(line: Str) -> Bool {
+  may_name_two_columns(line) and separators.any(separator => {
+    columns_found(line, separator) >= 2 or columns_found("{line}\"", separator) >= 2
+  })
+}
+
+const column_names: List<Text> =
+  Column.all.flat_map(column => column.names.words().map(name => copy name))
+
+const shortest_name = column_names.map(name => name.size).min() else panic("there are names")
+
+// A quick look, which saves parsing every row with every separator. However a name is spaced or
+// quoted, its letters come one after another.
+fn may_name_two_columns(line: Str) -> Bool {
+  if line.bytes.count(byte => byte.is_letter()) < 2 * shortest_name { return false }
+
+  letters = line.bytes.filter(byte => byte.is_letter()).lower_ascii()
+  column_names.count(name => letters.contains(name)) >= 2
+}
+
+fn is_readable(layout: Layout, line: Str) -> Bool {
+  _ = row_of(layout, line) catch reason {
+    return reason is not (:malformed | :bad_time | :missing_value)
+  }
+
+  true
+}
 
 fn layout_of(header: Str) -> Layout {
   // The right separator is the one that reveals the columns, since other names may hold any of

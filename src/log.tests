@@ -114,7 +114,10 @@ test "a bad row is rejected for its reason, and the next row is still read" {
     ("9:13:20 PM,5.5,12,30", Reason.bad_time),
     ("2026-09-21é:13:20,5.5,12,30", Reason.bad_time),
     ("1e30,5.5,12,30", Reason.bad_time),
-    ("time,bsp,aws,awa", Reason.bad_time),
+    ("time,bsp,aws,awa", Reason.later_header),
+    ("time,sog,wind,angle", Reason.bad_time),
+    ("time,utc,bsp x,was awash", Reason.bad_time),
+    ("1,5.5,12,30,\"check time, bsp, aws", Reason.malformed),
     ("1,,12,30", Reason.missing_value),
     ("1,5.5,NaN,30", Reason.missing_value),
     ("1,5.5,12,inf", Reason.missing_value),
@@ -409,11 +412,37 @@ test "joined logs are read, or refused, just as they are in separate files" (
   expect joined.account() == ["header of another log: {files.size - 1}"] + separate.account()
 }
 
+test "a readable row isn't a header, whatever its notes say" {
+  (cells, is_kept) = each(("7,5.5,12,-30", true), ("7,99,12,-30", false))
+  logbook = logbook_of("time,bsp,aws,awa,page,alarm\n{cells},bsp,aws")
+  expect logbook.rejected.count(:later_header) == 0 and logbook.readings.is_empty() != is_kept
+}
+
+test "two names are enough to begin another log" {
+  expect logbook_of("{header}aws,awa") fails :missing(:time)
+}
+
+test "a header straight under another isn't taken for its row of units" {
+  logbook = logbook_of("{header}time,bsp (m/s),stw,aws,awa\n7,2.8,5.5,12,-30")
+  expect logbook.readings == [reading_at(7000)]
+}
+
+test "a header that's joined to the end of a row is still noticed" {
+  expect logbook_of("{header}7,5.5,12,-30time,aws,bsp,awa\n8,12,5.5,-30") fails :missing(:time)
+}
+
 const padding = ascii_set(" \t\r")
 
 test "any text after the header is counted, line by line" (lines: List<Text>) {
   body = lines.join("\n")
-  logbook = logbook_of(header + body)
+  logbook = logbook_of(header + body) catch e {
+    // Only the header of another log can stop the count, and only if it's refused by itself.
+    headers = body.lines().filter(line => names_two_columns(line.trim_prefix("\u{feff}")))
+    expect headers.first_where(line => not is_log(line)) is some(line)
+      and refusal(line) == e.message()
+    return
+  }
+
   counted = logbook.readings.size + logbook.rejected.by_reason().sum(((_, rows)) => rows)
   expect counted == body.split('\n').filter(line => not line.trim_chars(padding).is_empty()).size
 }

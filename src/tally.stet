@@ -3,6 +3,7 @@
 
 // In the order that they're tried. A row is counted under the first that applies.
 pub table Reason | label: Str {
+  later_header   | "header of another log"
   malformed      | "malformed row"
   bad_time       | "unreadable time"
   missing_value  | "missing or unreadable value"
