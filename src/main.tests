@@ -736,3 +736,26 @@ test "a log in km/h is refused, though it follows one in knots" with scenarios {
     }
   })
 }
+
+test "a minute of zeros from the wind sensor makes no target" with scenarios {
+  with_tool(() => {
+    log = log_of(160, at => match at {
+      50..=79 => "{at},6.00,0,0"
+      80..=109 => "{at},6.00,0.0,58.5"
+      else => "{at},{sailed_reach}"
+    })
+
+    expect run_command("targets - --format pol", input: log) == CommandResult {
+      exit_code: 0,
+      stdout: "TWA\\TWS\t10\n90\t6.00\n",
+      stderr: """
+        Log rows
+        used                            60
+        no wind reading                 60
+        near a gap or an end of a log   40
+        total                          160
+
+        """,
+    }
+  })
+}
