@@ -66,6 +66,8 @@ pub type Logbook {
   kept: ProofOnly<List<Row>>,
 }
   claim @readings.size + @rejected.total() == @rows
+  // A dead wind sensor logs 0, which would pass for a run at the wind's own speed.
+  claim every reading in @readings { reading.apparent_speed > 0 }
   // No reading is kept twice, however the logs overlap.
   claim every at, reading in @readings { not @readings[..at].has(reading) }
   claim every reading in @readings { @seen.has(reading) }
