@@ -22,6 +22,7 @@ SPEC.md is a short brief, so these were decided without the owner.
 13. A stretch that skips nothing is never accepted silently.
 14. A speed on one side of a sharp change never shapes the curve beyond the first mark on its other side.
 15. Logs that are joined give the same curves and targets as they do separately, or are refused likewise, if each header names at least two columns.
+16. A row with no wind reading never goes into a curve or a target.
 
 ## Other rules
 - Each line is one row, so a quoted cell can't hold a line break. A line with only spaces and tabs isn't a row. A row with more or fewer cells than the header is malformed, and so is one with a quoted cell that's never closed.
@@ -30,6 +31,7 @@ SPEC.md is a short brief, so these were decided without the owner.
 - Spaces just inside a unit's brackets don't matter, and empty brackets are another unit. A speed that's only there in another unit is reported before any column that's missing.
 - In the first row under a header, a unit counts only in the two columns that the speeds are read from. It refuses the log even if that row has too many or too few cells, the header says knots, or a later column has the same speed in knots. Any other row of units is rejected like any bad row.
 - A speed below 0 or above 90 knots is impossible, and is taken for an instrument's error code.
+- A row whose apparent wind speed is 0, to the nearest thousandth of a knot, has "no wind reading". That's tried just after "impossible value", so a missing or impossible angle comes first. In every other rule, the row counts as an impossible one.
 - A row is a repeat if it has the time of the last row kept, or the time and all three values of any earlier row in any log.
 - A row with a date is also a repeat if an earlier readable, possible row with a date, in any log, has the same instant, whatever its values. That earlier row needn't have been kept. Instants are compared to the microsecond.
 - `--skip` takes only rows that are readable, possible and not repeats, so a stretch that has no others skips nothing, and is refused. If several skip nothing, the first is quoted. A skipped row still makes a later one a repeat.

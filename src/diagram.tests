@@ -23,7 +23,9 @@ test "any steady legs at all give a picture with only real numbers in it" (
 
   var logbook = Logbook.new()
   logbook.add_log(log)
-  expect logbook.readings.size == logbook.rows
+  windless = 6 * legs.first_items(4).count(leg => leg.apparent_speed == 0)
+  expect logbook.rejected.count(:no_wind) == windless
+  expect logbook.readings.size == logbook.rows - windless
 
   settings = Settings {
     grouping: :bands(band_width),

@@ -344,6 +344,7 @@ fn row_of(layout: Layout, line: Str) -> Row {
     apparent_angle: angle_of(apparent_angle) else fail Reason.out_of_range,
   }
 
+  if reading.apparent_speed == 0 { fail Reason.no_wind }
   Row { reading, instant }
 }
 

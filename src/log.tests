@@ -126,10 +126,20 @@ test "a bad row is rejected for its reason, and the next row is still read" {
     ("1,1e300,12,30", Reason.out_of_range),
     ("1,5.5,12,360.1", Reason.out_of_range),
     ("1,5.5,12,-180.1", Reason.out_of_range),
+    ("1,5.5,0,", Reason.missing_value),
+    ("1,99,0,30", Reason.out_of_range),
+    ("1,5.5,0,999", Reason.out_of_range),
+    ("1,5.5,0,0", Reason.no_wind),
+    ("1,0,-0.0,180", Reason.no_wind),
+    ("7,5.5,0.0004,-30", Reason.no_wind),
   )
   logbook = logbook_of("{header}{row}\n7,5.5,12,-30\n")
   expect logbook.rejected.by_reason() == [(reason, 1)]
   expect logbook.readings == [reading_at(7000)]
+}
+
+test "the faintest wind is still a reading" {
+  expect logbook_of("{header}1,5.5,0.001,180").readings[0].apparent_speed == 1
 }
 
 test "a log that's given twice adds nothing, and nor does a second row at the same time" {
@@ -158,11 +168,12 @@ table Instant | micros: Int           | date: Str    | hour: Int | rest: Str {
 
 type Spelling = number | utc | no_zone | other_zone | time_of_day
 
-table Logged | boat_speed: Str {
-  precise    | "5.52"
-  rounded    | "5.5"
-  impossible | "99"
-  missing    | ""
+table Logged | speeds: Str {
+  precise    | "5.52,12"
+  rounded    | "5.5,12"
+  impossible | "99,12"
+  missing    | ",12"
+  no_wind    | "5.5,0"
 }
 
 data Entry { instant: Instant, spelling: Spelling, logged: Logged }
@@ -177,7 +188,7 @@ fn Entry.line(self) -> Text {
     :time_of_day => "{hour.zero_pad(2)}:{rest}"
   }
 
-  "{cell},{@logged.boat_speed},12,-30\n"
+  "{cell},{@logged.speeds},-30\n"
 }
 
 fn Entry.has_date(self) -> Bool {
@@ -236,6 +247,7 @@ test "a row that's rejected for an earlier reason isn't skipped" {
     ("5,5.5,12", Reason.malformed),
     ("5,,12,-30", Reason.missing_value),
     ("5,99,12,-30", Reason.out_of_range),
+    ("5,5.5,0,-30", Reason.no_wind),
     ("1970-01-01T00:00:05Z,5.5,12,-30\n5,6,12,-30", Reason.repeated),
   )
   var logbook = Logbook.new([skip_of("5/5")])
@@ -281,7 +293,7 @@ fn Label.heading(self, name: Str) -> Text {
 
 fn Label.fits(self, name: Str) -> Bool { @unit.map(unit => unit.fits.words().has(name)) else true }
 
-// One value has several columns, and each holds its own position, so the reading shows which won.
+// One value has several columns, and each holds its own number, so the reading shows which won.
 test "a value is read from the first column whose unit fits, and never from another" (
   first: Label,
   others: List<Label>,
@@ -290,7 +302,7 @@ test "a value is read from the first column whose unit fits, and never from anot
   labels = [first] + others.first_items(8)
   headings = labels.map(label => label.heading(names[at]))
     + names.filter(name => name != names[at]).map(name => copy name)
-  cells = List.filled_by(headings.size, position => "{position}")
+  cells = List.filled_by(headings.size, position => "{position + 1}")
   text = "{headings.join(separator)}\n{cells.join(separator)}"
   if labels.find_where(label => label.fits(names[at])) is some(position) {
     reading = logbook_of(text).readings[0]
@@ -300,7 +312,7 @@ test "a value is read from the first column whose unit fits, and never from anot
       reading.apparent_speed,
       reading.apparent_angle * 10,
     ]
-    expect values[at] == position * 1000
+    expect values[at] == (position + 1) * 1000
   } else {
     expect refusal(text).contains("speeds must be in knots") == (names[at] is "bsp" | "aws")
   }
@@ -413,7 +425,7 @@ test "joined logs are read, or refused, just as they are in separate files" (
 }
 
 test "a readable row isn't a header, whatever its notes say" {
-  (cells, is_kept) = each(("7,5.5,12,-30", true), ("7,99,12,-30", false))
+  (cells, is_kept) = each(("7,5.5,12,-30", true), ("7,99,12,-30", false), ("7,5.5,0,-30", false))
   logbook = logbook_of("time,bsp,aws,awa,page,alarm\n{cells},bsp,aws")
   expect logbook.rejected.count(:later_header) == 0 and logbook.readings.is_empty() != is_kept
 }

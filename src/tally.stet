@@ -8,6 +8,7 @@ pub table Reason | label: Str {
   bad_time       | "unreadable time"
   missing_value  | "missing or unreadable value"
   out_of_range   | "impossible value"
+  no_wind        | "no wind reading"
   repeated       | "repeat of an earlier row"
   skipped        | "skipped"
   near_gap       | "near a gap or an end of a log"
