@@ -759,3 +759,26 @@ test "a minute of zeros from the wind sensor makes no target" with scenarios {
     }
   })
 }
+
+test "a card with a log in km/h after it isn't replaced" with scenarios {
+  with_tool(() => {
+    write_file("mon.csv", legs([sailed_reach]))
+    contents = run_command("targets mon.csv").stdout + metric_log()
+    write_file("card.txt", contents)
+    result = run_command("targets mon.csv -o card.txt")
+    expect result.exit_code == 2 and result.stdout == "" and read_file("card.txt") == contents
+    expect result.stderr.contains("\npolar: --out names a file that isn't a card or a polar file")
+  })
+}
+
+test "nor are two diagrams with a log between them" with scenarios {
+  with_tool(() => {
+    write_file("mon.csv", legs([sailed_reach]))
+    picture = "<svg xmlns=\"http://www.w3.org/2000/svg\">\n<circle r=\"5\"/>\n</svg>\n"
+    contents = picture + export("time,bsp,aws,awa", 200, ",6.50,10.24,86.6") + picture
+    write_file("both.svg", contents)
+    result = run_command("draw mon.csv -o both.svg")
+    expect result.exit_code == 2 and result.stdout == "" and read_file("both.svg") == contents
+    expect result.stderr.contains("\npolar: --out names a file that isn't a diagram")
+  })
+}
