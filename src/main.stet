@@ -197,7 +197,7 @@ fn refuse_to_overwrite_log(path: Path, product: Product) {
         and if found is some(stat) and stat.kind is :file and stat.size > 0 {
           any io.read(from, _) returned contents {
             from == path and match product {
-              :diagram => contents.starts_with("<svg") and contents.trim_end().ends_with("</svg>")
+              :diagram => is_one_picture(contents)
               :targets => holds_targets(contents)
             }
           }
@@ -226,6 +226,15 @@ fn refuse_to_overwrite_log(path: Path, product: Product) {
     fail Failure.bad_input(
       "--out names a file that isn't {product.description}, and so may be a log"
     )
+  }
+}
+
+// Whether a file begins with a picture, and has only white space after the end of any picture.
+spec fn is_one_picture(contents: [u8]) -> Bool {
+  contents.starts_with("<svg") and contents.contains("</svg>") and every at in 0..contents.size {
+    if appears_at(contents, "</svg>", at) {
+      every after in at + "</svg>".size..contents.size { contents[after].is_space() }
+    }
   }
 }
 

@@ -782,3 +782,53 @@ test "nor are two diagrams with a log between them" with scenarios {
     expect result.stderr.contains("\npolar: --out names a file that isn't a diagram")
   })
 }
+
+// A log's header may be in any units, with any names, or lost altogether.
+table LogPiece | cells: Str {
+  header       | "time,bsp,aws,awa"
+  metric       | "time,bsp (km/h),aws (km/h),awa"
+  unknown      | "Wind,Angle,Speed"
+  angle_first  | "Angle,Speed,Wind"
+  units        | "s,kn,kn,deg"
+  seconds      | "45,6.00,11.49,58.5"
+  odd_second   | "46,6.00,11.49,58.50"
+  late_second  | "200,6.00,11.49,58.50"
+  whole        | "45,6,11,58"
+  to_port      | "45,6.00,11.49,-58.50"
+  clock        | "14:00:05,6.00,11.49,58.50"
+  labeled      | "10 kn,Port,45°,6.00"
+  with_degrees | "45°,6.00,11.49,14:00:05"
+  nmea         | "$IIMWV,30.0,R,12.0,N,A*3D"
+  starred      | "*,45,6.00,11.49"
+  utf_16       | "4\u{0}5\u{0},\u{0}6\u{0}"
+}
+
+table Output | command: Str {
+  diagram    | "draw tacks.csv"
+  card       | "targets tacks.csv"
+  polar_file | "targets tacks.csv --format pol"
+}
+
+type Separator = Int where 0 <= it <= 3
+
+test "a result is replaced, but not once any line of a log has been added to it" (
+  output: Output,
+  piece: LogPiece,
+  separator: Separator,
+  is_followed: Bool,
+  has_cr_lf: Bool,
+) with scenarios {
+  with_tool(() => {
+    ending = if has_cr_lf { "\r\n" } else { "\n" }
+    printed = run_command(output.command).stdout
+    earlier = printed.replace("\n", ending)
+    write_file("saved", earlier)
+    expect run_command("{output.command} -o saved").exit_code == 0 and read_file("saved") == printed
+
+    line = piece.cells.replace(",", [",", ";", "\t", " "][separator])
+    contents = "{earlier}{line}{ending}{if is_followed { earlier[..] } else { "" }}"
+    write_file("saved", contents)
+    expect run_command("{output.command} -o saved").exit_code == 2
+      and read_file("saved") == contents
+  })
+}
