@@ -58,5 +58,5 @@ SPEC.md is a short brief, so these were decided without the owner.
 - The best upwind angle is sought up to 70°, and the best downwind angle from 110°. One at either of those limits is hollow, and one at 180° isn't, unless it stands alone. A tie goes to the angle nearer the bow.
 - In the comparison of the sides, beating is up to 60°, running is from 130°, and reaching is between them.
 - If there's nothing to draw, the rows are still accounted for, and no file is written. If there's no target, the account is followed by "polar: no target has enough steady samples".
-- `draw --out` replaces a file only if it's empty, or begins with `<svg` and ends with `</svg>`, whichever program drew it. Any other file may be a log, even if this program can't read it, so it's refused with exit code 2.
-- For `targets --out`, a card's first line is exactly its title, and a polar file's is `TWA\TWS` and one or more whole numbers, each after a tab. The line may end in CR LF, and either form may replace the other. Neither is replaced if any of its lines is a log's header that this program can read.
+- `draw --out` replaces a file only if it's empty, or begins with `<svg` and has only white space after its first `</svg>`, whichever program drew it. Any other file may be a log, even if this program can't read it, so it's refused with exit code 2.
+- For `targets --out`, a card's first line is exactly its title, and a polar file's is `TWA\TWS` and one or more whole numbers, each after a tab. The line may end in CR LF, and either form may replace the other. Every other line has to be blank, or have the form of some line of either. So a speed has two decimal places, and a target's angle is a multiple of 5° up to 180°. The lines' order, their number of winds and a card's spacing don't matter.

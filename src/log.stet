@@ -197,9 +197,6 @@ pub fn is_log(text: Str) -> Bool {
   true
 }
 
-// Whether a log begins on any line, as it does if it was added to the end of another file.
-pub fn has_log(text: Str) -> Bool { text.split('\n').any(line => is_log(line)) }
-
 const separators: [csv.Separator; 4] = [',', ';', '\t', '|']
 
 // The layout of each log after the first, by its header's position in `lines`, which follow the

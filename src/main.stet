@@ -2,12 +2,12 @@
 import cli
 import io
 import system
-import ./card { card, is_card_title }
+import ./card { card, is_card_line, is_card_title }
 import ./curve { Percentile, Recipe, SampleCount }
 import ./diagram { diagram }
-import ./log { Logbook, has_log, is_log }
+import ./log { Logbook, is_log }
 import ./polar { BandWidth, Grouping, Polar, Settings, usual_band_width }
-import ./polar_file { is_polar_file_header, polar_file }
+import ./polar_file { is_polar_file_header, is_polar_file_line, polar_file }
 import ./report { account_table, report }
 import ./simulator
 import ./skip { Skip }
@@ -247,7 +247,11 @@ fn holds_targets(contents: [u8]) -> Bool {
   line = contents.cut('\n').0
   first_line = line.strip_suffix("\r") else line
   (is_card_title(first_line) or is_polar_file_header(first_line))
-    and not has_log(contents.utf8_lossy())
+    and contents.utf8_lossy().lines().all(it => may_be_in_targets(it))
+}
+
+fn may_be_in_targets(line: Str) -> Bool {
+  line.trim().is_empty() or is_card_line(line) or is_polar_file_line(line)
 }
 
 fn print_sample(options: SampleOptions) {

@@ -1,5 +1,9 @@
 // These tests run the real main on a simulated machine.
 import server/scenarios { CommandResult, check_all_or_nothing, read_file, run_command, write_file }
+import ./curve { Curve }
+import ./samples { Offset, Start, band_for, bunched, curve_over }
+import ./target_winds { TargetWind }
+import ./units { Speed }
 
 const short_log = "time,bsp,aws,awa\n1,5.5,12,30\n2,5.5,,30\n"
 
@@ -483,7 +487,8 @@ test "targets are saved in place of nothing, an empty file, a card or a polar fi
       "",
       printed[..],
       card_title,
-      "{card_title}\r\nWind\r\n",
+      "{card_title}\r\n \t\r\nAngle  6 kn\r\n",
+      "{card_title}\nTWA\\TWS\t6\n45\t4.40\n{printed}",
       "TWA\\TWS\t6\t8\r\n45\t\t5.00\r\n",
     ] {
       write_file("saved", earlier)
@@ -511,6 +516,11 @@ test "targets replace nothing else, however it begins" with scenarios {
       "$IIMWV,30.0,R,12.0,N,A*3D\r\n",
       "<svg></svg>\n",
       "\n{card_title}\n",
+      "{card_title}\r\nWind\r\n",
+      "{card_title}\n45°  6.00\r1,5.5,12,30\r",
+      "{card_title}\n45°  6.00  P\n",
+      "TWA\\TWS\t6\n52\t4.4\n",
+      "TWA\\TWS\t6\n45\t\n",
       "{card_title},time,bsp (m/s),aws,awa\n",
       "TWA\\TWS\n",
       "TWA\\TWS\t6\ttime\tbsp (m/s)\taws\tawa\n",
@@ -831,4 +841,28 @@ test "a result is replaced, but not once any line of a log has been added to it"
     expect run_command("{output.command} -o saved").exit_code == 2
       and read_file("saved") == contents
   })
+}
+
+test "a diagram is replaced, whatever its title says" with scenarios {
+  with_tool(() => {
+    command = "draw tacks.csv --title '</svg>\n{short_log}' -o polar.svg"
+    expect run_command(command).exit_code == 0 and run_command(command).exit_code == 0
+  })
+}
+
+test "any card or polar file can be replaced, with either line ending" (
+  wind: TargetWind,
+  start: Start,
+  port: List<(Offset, Speed)>,
+  starboard: List<(Offset, Speed)>,
+) {
+  curves =
+    [port, starboard].map(points => Curve.fit(bunched(start, points), Recipe { min_samples: 1 }))
+
+  // A run at the wind's own speed has no AWA.
+  run = curve_over([(180, 180)], _ => 2000)
+  targets = Targets.of([band_for(2, run, run), band_for(wind, curves[0], curves[1])])
+  for text in [card(targets), polar_file(targets)] {
+    expect holds_targets(text) and holds_targets(text.replace("\n", "\r\n"))
+  }
 }

@@ -1,4 +1,5 @@
 // The targets as a table for a navigator's software.
+import ./figures { is_speed, is_target_angle, is_whole_number }
 import ./polar { Band }
 import ./targets { Targets, target_at }
 import ./units { Angle, knots }
@@ -17,7 +18,17 @@ pub fn polar_file(targets: Targets) -> Text {
 // The corner alone isn't enough, since a log's other columns may have any names.
 pub fn is_polar_file_header(first_line: [u8]) -> Bool {
   winds = first_line.strip_prefix("{corner}\t") else return false
-  winds.split('\t').all(wind => wind.parse_digits(10) is not none)
+  winds.split('\t').all(wind => is_whole_number(wind))
+}
+
+// Whether a polar file could have a line of this form. A log's row may be numbers and tabs too, so
+// not just any number will do.
+pub fn is_polar_file_line(text: Str) -> Bool {
+  (angle, some(cells)) = text.cut('\t') else return false
+  is_polar_file_header(text)
+    or (is_target_angle(angle)
+      and not cells.is_blank()
+      and cells.split('\t').all(cell => cell.is_empty() or is_speed(cell)))
 }
 
 fn line(heading: Str, cells: [Text]) -> Text { "{heading}\t{cells.join("\t")}\n" }
