@@ -866,3 +866,20 @@ test "any card or polar file can be replaced, with either line ending" (
     expect holds_targets(text) and holds_targets(text.replace("\n", "\r\n"))
   }
 }
+
+test "a clock time may have a decimal comma, in a log and in --skip" with scenarios {
+  with_tool(() => {
+    for (name, minute, rest) in [
+      ("a.csv", "9:00", ",5;6,00;11,49;58,5"),
+      ("b.csv", "2026-09-21 14:00", ",5+02:00;5,00;13,80;30,2"),
+    ] {
+      rows = List.filled_by(50, at => "{minute}:{at.zero_pad(2)}{rest}\n")
+      write_file(name, "time;bsp;aws;awa\n{rows.join("")}")
+    }
+
+    skip = each("", "--skip 9:00:20,5/9:00:29,5")
+    result = run_command("targets a.csv b.csv {skip} --format pol")
+    expect result.exit_code == 0 and result.stdout == "TWA\\TWS\t10\n45\t5.00\n90\t6.00\n"
+    expect result.stderr.contains("\nskipped                         10\n") == (skip != "")
+  })
+}
