@@ -27,7 +27,7 @@ SPEC.md is a short brief, so these were decided without the owner.
 ## Other rules
 - Each line is one row, so a quoted cell can't hold a line break. A line with only spaces and tabs isn't a row. A row with more or fewer cells than the header is malformed, and so is one with a quoted cell that's never closed.
 - A row is readable if its time and its three values can be read, even if they're impossible, and then it never begins another log. A line that names two columns before a quote that's never closed does begin one, which is refused.
-- A column's name may be in any case, with spaces, hyphens or underscores. Where commas don't separate the cells, they may be decimal marks.
+- A column's name may be in any case, with spaces, hyphens or underscores. Where commas don't separate the cells, they may be decimal marks, in a clock time's seconds too.
 - Spaces just inside a unit's brackets don't matter, and empty brackets are another unit. A speed that's only there in another unit is reported before any column that's missing.
 - In the first row under a header, a unit counts only in the two columns that the speeds are read from. It refuses the log even if that row has too many or too few cells, the header says knots, or a later column has the same speed in knots. Any other row of units is rejected like any bad row.
 - A speed below 0 or above 90 knots is impossible, and is taken for an instrument's error code.
@@ -36,7 +36,7 @@ SPEC.md is a short brief, so these were decided without the owner.
 - A row with a date is also a repeat if an earlier readable, possible row with a date, in any log, has the same instant, whatever its values. That earlier row needn't have been kept. Instants are compared to the microsecond.
 - `--skip` takes only rows that are readable, possible and not repeats, so a stretch that has no others skips nothing, and is refused. If several skip nothing, the first is quoted. A skipped row still makes a later one a repeat.
 - Skipped rows are still looked at when their neighbors are judged. So a turn, a change of speed or wind, or a real gap at a stretch's edge still costs the rows beside it.
-- The ends of a stretch are read just as a log's times are. A comma in a number is a decimal mark, and a number of seconds without a date is rounded to the millisecond.
+- The ends of a stretch are read just as a log's times are. A comma in a number or in a clock time's seconds is a decimal mark, and a number of seconds without a date is rounded to the millisecond.
 - Rows aren't sorted. A silence of over 5 seconds, or a clock that goes back, is a gap. The 15 seconds after a gap and the 5 before it are rejected, and so are those at the ends of a log, unless the next log carries straight on.
 - A row is judged by comparing the average of the 5 seconds before it with that of the 5 seconds after. `--tolerance` scales these limits:
   - It's turning if the true wind angle differs by over 10°. So a sharp wind shift counts as a turn, and one slower than about 1.7° a second is left to the next rule. It's also turning, at any tolerance, if the wind crosses the bow, or crosses the stern and differs by over 10°. The 5 seconds before a turn and the 15 after are rejected too.

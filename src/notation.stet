@@ -25,7 +25,8 @@ pub fn time_of(cell: Str, mark: DecimalMark) -> (Moment, Moment?)? {
     return (moment, instant)
   }
 
-  text = with_padded_hour(cell.trim())
+  var text = with_padded_hour(cell.trim())
+  if mark is :point_or_comma { text = text.replace(",", ".") }
   if (time.parse(text) else time.parse("{text}Z")) is some(instant) { return (instant, instant) }
   (try time.parse("1970-01-01T{text}Z"), none)
 }
