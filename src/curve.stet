@@ -47,10 +47,12 @@ pub fn Curve.fit(samples: [Sample], recipe: Recipe) -> Curve {
     if support(samples, angle) >= recipe.min_samples { marks[(angle + 2) / 5] is not none }
   }
 
+  speeds = speeds_along(marks)
+  proof keeps_to_listed(speeds, marks)
   Curve {
     marks: marks.filter_map(mark => mark),
     used,
-    speeds: speeds_along(marks),
+    speeds,
     winds: List.filled_by(sector_count, sector => mean_wind(samples, sector)),
   }
 }
@@ -112,15 +114,34 @@ fn percentile_of(values: [Int], percent: Percentile) -> Int {
 
 // The curve's speed at each whole degree.
 fn speeds_along(marks: [Mark?]) -> List<Speed?> {
+  proved require is_by_sector(marks)
+  claim keeps_to(result, marks)
+
   smoothed = smooth_each_run(marks)
   List.filled_by(181, angle => smoothed[angle] else bridging_speed(marks, smoothed, angle))
 }
 
 // Each run is smoothed with the other marks taken away, so that none of them can shape it.
 fn smooth_each_run(marks: [Mark?]) -> List<Speed?> {
+  proved require is_by_sector(marks)
+  claim result.size == 181
+  claim every angle in 0..181 {
+    result[angle] == smooth_run(run_around(marks, sector_of(angle)))[angle]
+  }
+
+  claim every angle in 0..181 { is_smoothed(marks, angle, result[angle]) }
+
   var run = run_around(marks, 0)
   var along_run = smooth_run(run), speeds = List<Speed?>()
   for angle in 0..181 {
+    invariant speeds.size == angle and is_by_sector(run) and along_run == smooth_run(run)
+    invariant keeps_to(along_run, run)
+    invariant every done in 0..angle {
+      speeds[done] == smooth_run(run_around(marks, sector_of(done)))[done]
+    }
+
+    invariant every done in 0..angle { is_smoothed(marks, done, speeds[done]) }
+
     around = run_around(marks, sector_of(angle))
     if around != run {
       run = around
@@ -135,6 +156,12 @@ fn smooth_each_run(marks: [Mark?]) -> List<Speed?> {
 
 // The marks, with none in place of each that's outside this sector's run.
 fn run_around(marks: [Mark?], sector: Sector) -> List<Mark?> {
+  proved require is_by_sector(marks)
+  claim is_by_sector(result)
+  claim every at in 0..sector_count {
+    result[at] == if are_in_one_run(marks, sector, at) { marks[at] } else { none }
+  }
+
   var first = Int(sector), last = Int(sector)
   while run_goes_on(marks, first - 1) { first -= 1 }
   while run_goes_on(marks, last) { last += 1 }
@@ -155,6 +182,10 @@ fn is_sharp_change(a: Mark, b: Mark) -> Bool {
 
 // Between the two marks of a sharp change, the speed goes evenly from one run's end to the other's.
 fn bridging_speed(marks: [Mark?], smoothed: [Speed?], angle: Angle) -> Speed? {
+  proved require is_by_sector(marks) and marks[sector_of(angle)]?.angle != angle
+  claim (result is not none) == reaches(marks, angle)
+  claim if result is some(speed) { is_within_limits(marks, angle, speed) }
+
   sector = sector_of(angle)
   own = try marks[sector]
   direction = if angle < own.angle { -1 } else { 1 }
@@ -170,6 +201,9 @@ fn bridging_speed(marks: [Mark?], smoothed: [Speed?], angle: Angle) -> Speed? {
 }
 
 fn smooth_run(run: [Mark?]) -> List<Speed?> {
+  proved require is_by_sector(run)
+  claim keeps_to(result, run)
+
   fits = List.filled_by(181, angle => fit_at(run, angle))
   List.filled_by(181, angle => capped_speed(fits, angle))
 }
@@ -192,19 +226,10 @@ data Fit { speed: F64, limits: Limits }
 fn fit_at(marks: [Mark?], angle: Angle) -> Fit? {
   require marks.size == sector_count
   proved require is_by_sector(marks)
-  claim (result is not none) == is_spanned(marks.filter_map(mark => mark), angle)
+  claim (result is not none) == reaches(marks, angle)
   claim if result is some(fit) {
-    every speed in fit.limits.floor..=fit.limits.ceiling {
-      keeps_close(marks.filter_map(mark => mark), angle, speed)
-    }
-  }
-
-  claim if result is some(fit) {
-    marks[(angle + 2) / 5] is not none and any sector, mark in marks {
-      mark is some(found)
-        and found.speed == fit.limits.ceiling
-        and -1 <= sector - (angle + 2) / 5 <= 1
-    }
+    is_within_limits(marks, angle, fit.limits.floor)
+      and is_within_limits(marks, angle, fit.limits.ceiling)
   }
 
   sector = sector_of(angle)

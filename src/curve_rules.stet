@@ -88,3 +88,14 @@ pub spec fn Curve.is_drawn_from(self, samples: [Sample], recipe: Recipe) -> Bool
     and @follows(samples, recipe)
     and @used == samples.count(sample => support(samples, sample.angle) >= recipe.min_samples)
 }
+
+// Whether there's neither a missing mark nor a sharp change from one sector to the other.
+spec fn are_in_one_run(marks: [Mark?], from: Int, to: Int) -> Bool {
+  every sector in min(from, to)..max(from, to) { is_gentle_after(marks, sector) }
+}
+
+spec fn is_gentle_after(marks: [Mark?], sector: Int) -> Bool {
+  marks.get(sector) is some(some(low))
+    and marks.get(sector + 1) is some(some(high))
+    and 5 * min(low.speed, high.speed) >= 4 * max(low.speed, high.speed)
+}
