@@ -121,6 +121,19 @@ fn speeds_along(marks: [Mark?]) -> List<Speed?> {
   List.filled_by(181, angle => smoothed[angle] else bridging_speed(marks, smoothed, angle))
 }
 
+// Up to its last mark, the curve on each side of a sharp change is just what it would be if the
+// other side had never been sailed. So no speed over there can shape it.
+pub proof fn each_side_stands_alone(marks: [Mark?], alone: [Mark?], sector: Sector, angle: Angle) {
+  require is_by_sector(marks) and is_by_sector(alone) and not is_gentle_after(marks, sector)
+  require is_side_of(marks, sector, angle, alone)
+  claim speeds_along(marks)[angle] == speeds_along(alone)[angle]
+
+  own = sector_of(angle)
+  same_run(marks, alone, sector, angle, own)
+  if own > 0 { same_run(marks, alone, sector, angle, own - 1) }
+  if own < 36 { same_run(marks, alone, sector, angle, own + 1) }
+}
+
 // Each run is smoothed with the other marks taken away, so that none of them can shape it.
 fn smooth_each_run(marks: [Mark?]) -> List<Speed?> {
   proved require is_by_sector(marks)

@@ -99,3 +99,13 @@ spec fn is_gentle_after(marks: [Mark?], sector: Int) -> Bool {
     and marks.get(sector + 1) is some(some(high))
     and 5 * min(low.speed, high.speed) >= 4 * max(low.speed, high.speed)
 }
+
+// Whether `alone` is the marks on one side of the change from this sector to the next, and the
+// angle is on that side too, at or beyond its first mark.
+spec fn is_side_of(marks: [Mark?], sector: Int, angle: Int, alone: [Mark?]) -> Bool {
+  some(some(low)) = marks.get(sector) else return false
+  some(some(high)) = marks.get(sector + 1) else return false
+  (angle <= low.angle or angle >= high.angle) and every at, mark in marks {
+    alone.get(at) == some(if (at <= sector) == (angle <= low.angle) { mark } else { none })
+  }
+}
