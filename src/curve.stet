@@ -148,11 +148,6 @@ fn smooth_each_run(marks: [Mark?]) -> List<Speed?> {
   var along_run = smooth_run(run), speeds = List<Speed?>()
   for angle in 0..181 {
     invariant speeds.size == angle and is_by_sector(run) and along_run == smooth_run(run)
-    invariant keeps_to(along_run, run)
-    invariant every done in 0..angle {
-      speeds[done] == smooth_run(run_around(marks, sector_of(done)))[done]
-    }
-
     invariant every done in 0..angle { is_smoothed(marks, done, speeds[done]) }
 
     around = run_around(marks, sector_of(angle))
