@@ -32,6 +32,13 @@ expect_exit 0 "$PROGRAM" targets season.csv --winds "$(seq -s , 2 2 60)" --forma
 expect_text season.pol 'TWA\TWS'
 expect_text err '3,600,000'
 
+# The same as a thousand joined logs, saved in place of the first result.
+awk -F, 'NR > 1 { if (NR % 3600 == 2) print "awa;aws;bsp;time"; print $4 ";" $3 ";" $2 ";" $1 }' season.csv > joined.csv
+cp season.pol joined.pol
+expect_exit 0 "$PROGRAM" targets joined.csv --winds "$(seq -s , 2 2 60)" --format pol -o joined.pol
+expect_text err 'header of another log'
+cmp season.pol joined.pol
+
 # The same, less the first half of every hour.
 skips=$(awk 'BEGIN { for (t = 1790000000; t < 1793600000; t += 3600) printf "--skip %d/%d ", t, t + 1799 }')
 expect_exit 0 "$PROGRAM" draw season.csv $skips
