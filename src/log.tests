@@ -343,7 +343,9 @@ test "a speed with another unit under the header is refused, however that's writ
 }
 
 test "a row of units needn't be as wide as the header" {
-  expect logbook_of(header + each("s,m/s", "s,m/s,kn,deg,")) fails :not_in_knots(:boat_speed)
+  expect logbook_of(header + each("s,m/s", ",km/h", "s,m/s,kn,deg,")) fails :not_in_knots(
+    :boat_speed
+  )
 }
 
 test "knots under the header, or another unit for a column that isn't read, cost just that row" {
@@ -448,7 +450,13 @@ const padding = ascii_set(" \t\r")
 test "any text after the header is counted, line by line" (lines: List<Text>) {
   body = lines.join("\n")
   logbook = logbook_of(header + body) catch e {
-    // Only the header of another log can stop the count, and only if it's refused by itself.
+    // Only a first row of other units can stop the count, or a header that's refused by itself.
+    first_row = cells_of(filled_lines(header + body)[1], ',') else []
+    if [1, 2].any(at => first_row.get(at) is some(cell) and is_other_unit(cell))
+        and e is :not_in_knots(_) {
+      return
+    }
+
     headers = body.lines().filter(line => names_two_columns(line.trim_prefix("\u{feff}")))
     expect headers.first_where(line => not is_log(line)) is some(line)
       and refusal(line) == e.message()
