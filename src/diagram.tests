@@ -1,8 +1,8 @@
 import random
 import ./best { Goal, best_angle }
 import ./curve { Percentile, Recipe }
-import ./log { Logbook }
 import ./polar { Band, BandWidth }
+import ./sailing { Truth, logbook_of }
 import ./sheet { Sheet }
 import ./target_winds { TargetWinds }
 import ./units { Side, knots }
@@ -21,8 +21,7 @@ test "any steady legs at all give a picture with only real numbers in it" (
     for second in 0..=25 by 5 { log.add("{number * 100 + second},{cells}\n") }
   }
 
-  var logbook = Logbook.new()
-  logbook.add_log(log)
+  logbook = logbook_of(log)
   windless = 6 * legs.first_items(4).count(leg => leg.apparent_speed == 0)
   expect logbook.rejected.count(:no_wind) == windless
   expect logbook.readings.size == logbook.rows - windless
@@ -58,17 +57,16 @@ fn outing(seed: Int) -> List<Run> {
 }
 
 // The wind is half a knot above the run's, so that rounding can't move it to another band.
-fn logbook_of(runs: [Run]) -> Logbook {
-  var log = "time,bsp,aws,awa\n", logbook = Logbook.new()
+fn unrounded_log(runs: [Run]) -> Text {
+  var log = "time,bsp,aws,awa\n"
   for number, run in runs {
-    (wind, radians) = (F64(run.wind) + 0.5, F64(run.angle).to_radians())
-    (ahead, abeam) = (wind * radians.cos() + run.knots, wind * radians.sin())
-    cells = "{run.knots},{ahead.hypot(abeam)},{abeam.atan2(ahead).to_degrees()}"
+    truth = Truth { boat: run.knots, wind: F64(run.wind) + 0.5, angle: F64(run.angle) }
+    (speed, angle) = truth.apparent_wind()
+    cells = "{run.knots},{speed},{angle}"
     for row in 0..run.samples + 4 { log.add("{number * 100 + row * 5},{cells}\n") }
   }
 
-  logbook.add_log(log)
-  logbook
+  log
 }
 
 fn signed(side: Side, angle: Int) -> Int {
@@ -169,7 +167,7 @@ test "so does a picture of target winds" (seed: Int, min_samples: Few, percentil
 }
 
 fn expect_picture(runs: [Run], settings: Settings) {
-  polar = Polar.of(logbook_of(runs), settings)
+  polar = Polar.of(logbook_of(unrounded_log(runs)), settings)
   if polar.bands.is_empty() { return }
 
   sheet = Sheet.read(diagram(polar, settings, "Polar"))
@@ -198,7 +196,7 @@ test "nothing is drawn where too little was sailed, or faster than the boat went
 ) {
   runs = outing(seed)
   settings = Settings { recipe: Recipe { min_samples } }
-  polar = Polar.of(logbook_of(runs), settings)
+  polar = Polar.of(logbook_of(unrounded_log(runs)), settings)
   if polar.bands.is_empty() { return }
 
   sheet = Sheet.read(diagram(polar, settings, "Polar"))

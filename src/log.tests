@@ -1,10 +1,6 @@
-const header = "time,bsp,aws,awa\n"
+import ./sailing { logbook_of }
 
-fn logbook_of(text: Str) -> Logbook {
-  var logbook = Logbook.new()
-  logbook.add_log(text)
-  logbook
-}
+const header = "time,bsp,aws,awa\n"
 
 fn reading_at(ms: Int) -> Reading {
   Reading {

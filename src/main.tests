@@ -1,36 +1,17 @@
 // These tests run the real main on a simulated machine.
 import server/scenarios { CommandResult, check_all_or_nothing, read_file, run_command, write_file }
 import ./curve { Curve }
+import ./sailing { Truth, cells, log_of, log_of_legs }
 import ./samples { Offset, Start, band_for, bunched, curve_over }
 import ./target_winds { TargetWind }
 import ./units { Speed }
 
 const short_log = "time,bsp,aws,awa\n1,5.5,12,30\n2,5.5,,30\n"
 
-// A minute on each tack, in 10 knots of true wind at 45°. The boat makes 5 knots on starboard, and
-// 4.5 on port.
+// A minute on each tack, in 10 knots of true wind.
 fn two_tacks() -> Text {
-  rows =
-    List.filled_by(120, at => if at < 60 { "{at},5,13.99,30.36" } else { "{at},4.5,13.56,-31.43" })
-  "time,bsp,aws,awa\n{rows.join("\n")}\n"
-}
-
-fn log_of(rows: Size, row_at: fn(Int) -> Text) -> Text {
-  "time,bsp,aws,awa\n{List.filled_by(rows, row_at).join("\n")}\n"
-}
-
-// A row a second at 6 knots, in 10 knots of true wind at the given angle.
-fn steered(seconds: Size, angle_at: fn(Int) -> F64) -> Text {
-  log_of(seconds, at => {
-    radians = angle_at(at).to_radians()
-    (ahead, abeam) = (10.0 * radians.cos() + 6.0, 10.0 * radians.sin())
-    "{at},6.00,{ahead.hypot(abeam).to_fixed(2)},{abeam.atan2(ahead).to_degrees().to_fixed(1)}"
-  })
-}
-
-// Each leg repeats its cells once a second, and a gap follows it. 40 rows leave 20 steady samples.
-fn legs(cells: [Str], rows: Size = 40) -> Text {
-  log_of(cells.size * rows, at => "{at / rows * 100 + at % rows},{cells[at / rows]}")
+  (starboard, port) = (Truth { boat: 5.0, angle: 45.0 }, Truth { boat: 4.5, angle: -45.0 })
+  log_of(120, at => "{at},{cells(if at < 60 { starboard } else { port })}")
 }
 
 fn with_tool(scene: fn()) {
@@ -74,9 +55,10 @@ test "the report on two tacks" with scenarios {
 test "an angle that a slow tack only passed through isn't the best" with scenarios {
   with_tool(() => {
     // A minute at 45° and a minute of tacking, by turns.
-    log = steered(540, at => {
+    log = log_of(540, at => {
       side = if at / 120 % 2 == 0 { 1.0 } else { -1.0 }
-      side * (45.0 - 1.5 * F64(max(at % 120 - 60, 0)))
+      angle = side * (45.0 - 1.5 * F64(max(at % 120 - 60, 0)))
+      "{at},{cells(Truth { angle })}"
     })
 
     result = run_command("draw - --min-samples 5", input: log)
@@ -88,14 +70,16 @@ test "an angle that a slow tack only passed through isn't the best" with scenari
 
 test "a long, slow luff leaves nothing to draw" with scenarios {
   with_tool(() => {
-    result = run_command("draw - --min-samples 1", input: steered(80, at => 170.0 - 1.5 * F64(at)))
+    log = log_of(80, at => "{at},{cells(Truth { angle: 170.0 - 1.5 * F64(at) })}")
+    result = run_command("draw - --min-samples 1", input: log)
     expect result.exit_code == 1 and result.stderr.contains("\nturning slowly                 60\n")
   })
 }
 
 test "a sweep at half a degree a second is steady sailing" with scenarios {
   with_tool(() => {
-    result = run_command("draw - --min-samples 1", input: steered(137, at => 170.2 - 0.5 * F64(at)))
+    log = log_of(137, at => "{at},{cells(Truth { angle: 170.2 - 0.5 * F64(at) })}")
+    result = run_command("draw - --min-samples 1", input: log)
     expect result.exit_code == 0
       and result.stderr.contains("\nused                           117\n")
   })
@@ -121,6 +105,7 @@ test "with too little data, the rows of every log are still accounted for" with 
 
 test "two exports of one outing count once, though they round differently" with scenarios {
   with_tool(() => {
+    // Both are of 6 knots at 45°, in a true wind of 10.
     write_file("a.csv", log_of(30, at => "2026-09-21T14:13:{20 + at}Z,6.00,14.86,28.4"))
     write_file("b.csv", log_of(30, at => "{1_790_000_000 + at},6.0,14.9,28"))
     expect run_command("draw a.csv b.csv") == CommandResult {
@@ -141,8 +126,14 @@ test "two exports of one outing count once, though they round differently" with 
 
 test "two logs with the same times of day both count" with scenarios {
   with_tool(() => {
-    write_file("monday.csv", log_of(30, at => "14:00:{at.zero_pad(2)},6.00,14.86,28.4"))
-    write_file("tuesday.csv", log_of(30, at => "14:00:{at.zero_pad(2)},6.20,15.04,28.0"))
+    write_file(
+      "monday.csv",
+      log_of(30, at => "14:00:{at.zero_pad(2)},{cells(Truth { boat: 6.0 })}"),
+    )
+    write_file(
+      "tuesday.csv",
+      log_of(30, at => "14:00:{at.zero_pad(2)},{cells(Truth { boat: 6.2 })}"),
+    )
     result = run_command("draw monday.csv tuesday.csv")
     expect result.exit_code == 0 and result.stderr.contains("6.20")
   })
@@ -152,7 +143,7 @@ test "the rows before 10:00 count, though their hour has one digit" with scenari
   with_tool(() => {
     log = log_of(40, at => {
       clock = if at < 20 { "9:59:{40 + at}" } else { "10:00:{(at - 20).zero_pad(2)}" }
-      "{clock},6.00,14.86,28.4"
+      "{clock},{cells(Truth { boat: 6.0 })}"
     })
 
     result = run_command("draw -", input: log)
@@ -187,8 +178,8 @@ test "a log that can't be read stops the run, and is named" with scenarios {
 
 test "a header may have units, and the speed that's read is the one in knots" with scenarios {
   with_tool(() => {
-    log = "Time (s),BSP (m/s),Boat Speed [Kts],AWS(kn),AWA (°)\n"
-      + List.filled_by(40, at => "{at},3.09,6.00,14.86,28.4\n").join("")
+    header = "Time (s),BSP (m/s),Boat Speed [Kts],AWS(kn),AWA (°)"
+    log = log_of(40, at => "{at},3.09,{cells(Truth { boat: 6.0 })}", header)
     result = run_command("draw -", input: log)
     expect result.exit_code == 0 and result.stderr.contains("4.24")
   })
@@ -209,7 +200,7 @@ test "so is one that gives that unit under its header" with scenarios {
     write_file("metric.csv", log_of(41, at => if at == 0 {
       "s,M/S,kn,deg"
     } else {
-      "{at - 1},6.20,14.66,27.6"
+      "{at - 1},{cells(beat)}"
     }))
 
     expect run_command("{each("draw", "targets")} metric.csv") == CommandResult {
@@ -312,8 +303,8 @@ test "the diagram lists the best angles and the account of rows" with scenarios 
 
 test "--winds draws and reports the speeds for a stated wind" with scenarios {
   with_tool(() => {
-    // The boat makes 6.3 knots in 10.5.
-    result = run_command("draw - --winds 10 -o out.svg", input: legs(["6.30,15.60,28.4"]))
+    log = log_of_legs([Truth { boat: 6.3, wind: 10.5 }])
+    result = run_command("draw - --winds 10 -o out.svg", input: log)
     expect result.exit_code == 0 and result.stdout == ""
     expect result.stderr.contains("\n10 kn  Starboard    *45°   6.00  4.24")
     expect read_file("out.svg") is some(picture) and picture.contains(">10 kn, starboard tack<")
@@ -328,14 +319,18 @@ test "--winds can't go with --band, even the usual one" with scenarios {
   })
 }
 
-// Beats in 6 knots on port, and in 10 on each tack.
-const light_beat = "4.40,9.08,-28.2"
-const port_beat = "5.80,14.30,-28.3"
-const starboard_beat = "6.20,14.66,27.6"
+const light_beat = Truth { boat: 4.4, wind: 5.6, angle: -50.0 }
+const port_beat = Truth { boat: 5.8, wind: 9.6, angle: -45.0 }
+const starboard_beat = Truth { boat: 6.2, wind: 9.6, angle: 45.0 }
 
 test "the card for two winds" with scenarios {
   with_tool(() => {
-    log = legs([light_beat, port_beat, starboard_beat, "5.50,5.56,120.4"])
+    log = log_of_legs([
+      light_beat,
+      port_beat,
+      starboard_beat,
+      Truth { boat: 5.5, wind: 9.6, angle: 150.0 },
+    ])
     result = run_command("targets -", input: log)
     expect result.exit_code == 0
     expect result.stdout == """
@@ -367,7 +362,7 @@ test "the card for two winds" with scenarios {
 
 test "two thin tacks make no target, and a line after the account says so" with scenarios {
   with_tool(() => {
-    log = legs([light_beat, port_beat, starboard_beat], rows: 39)
+    log = log_of_legs([light_beat, port_beat, starboard_beat], rows: 39)
     expect run_command("targets - --winds 10", input: log) == CommandResult {
       exit_code: 1,
       stderr: """
@@ -386,7 +381,7 @@ test "two thin tacks make no target, and a line after the account says so" with 
 
 test "nor does a dot between two multiples of 5°, though it's drawn" with scenarios {
   with_tool(() => {
-    log = steered(40, _ => 47.0)
+    log = log_of_legs([Truth { angle: 47.0 }])
     (listed, drawn) =
       (run_command("targets -", input: log), run_command("draw - --winds 10", input: log))
     expect listed.exit_code == 1 and listed.stdout == "" and drawn.exit_code == 0
@@ -407,14 +402,14 @@ test "winds that are too close are refused" with scenarios {
 
 test "a polar file has an empty cell for each missing target" with scenarios {
   with_tool(() => {
-    log = legs([
+    log = log_of_legs([
       light_beat,
       port_beat,
       starboard_beat,
-      "6.50,11.78,54.5",
-      "7.00,11.58,55.9",
-      "6.80,10.23,65.0",
-      "6.60,18.85,30.7",
+      Truth { boat: 6.5, wind: 9.6, angle: 88.0 },
+      Truth { boat: 7.0, wind: 9.6, angle: 93.0 },
+      Truth { boat: 6.8, wind: 9.6, angle: 105.0 },
+      Truth { boat: 6.6, wind: 13.6, angle: 45.0 },
     ])
     result = run_command("targets - --format pol", input: log)
     expect result.exit_code == 0
@@ -425,7 +420,12 @@ test "a polar file has an empty cell for each missing target" with scenarios {
 
 test "speeds are scaled to the wind before a good one is chosen" with scenarios {
   with_tool(() => {
-    log = legs(["6.30,12.24,59.0", "5.90,11.27,58.4", "6.48,9.42,83.4", "6.20,8.43,80.4"])
+    log = log_of_legs([
+      Truth { boat: 6.3, wind: 10.5, angle: 90.0 },
+      Truth { boat: 5.9, wind: 9.6, angle: 90.0 },
+      Truth { boat: 6.48, wind: 10.8, angle: 120.0 },
+      Truth { boat: 6.2, wind: 9.6, angle: 120.0 },
+    ])
     result = run_command("targets - --format pol", input: log)
     expect result.exit_code == 0 and result.stdout == "TWA\\TWS\t10\n90\t6.00\n120\t6.20\n"
   })
@@ -433,8 +433,11 @@ test "speeds are scaled to the wind before a good one is chosen" with scenarios 
 
 test "a sample that's just a knot from a wind belongs only to the stronger one" with scenarios {
   with_tool(() => {
-    // Dead runs in 7, 9 and 11 knots.
-    log = legs(["4.00,3.00,180.0", "4.50,4.50,180.0", "5.50,5.50,180.0"])
+    log = log_of_legs([
+      Truth { boat: 4.0, wind: 7.0, angle: 180.0 },
+      Truth { boat: 4.5, wind: 9.0, angle: 180.0 },
+      Truth { boat: 5.5, wind: 11.0, angle: 180.0 },
+    ])
     result = run_command("targets - --winds 6,10,12 --format pol", input: log)
     expect result.exit_code == 0 and result.stdout == "TWA\\TWS\t10\t12\n180\t4.50\t5.50\n"
     expect result.stderr.contains("\nnot near a target wind          20\n")
@@ -542,13 +545,13 @@ test "a diagram replaces neither a card nor a polar file" with scenarios {
   })
 }
 
-const sailed_beat = "6.00,14.67,28.2"
-const sailed_reach = "6.00,11.49,58.5"
-const motoring = "6.50,15.77,18.1"  // at 30°, in the same 10 knots
+const beat = Truth { boat: 6.0, wind: 9.8, angle: 45.0 }
+const reach = Truth { boat: 6.0, wind: 9.8, angle: 90.0 }
+const motoring = Truth { boat: 6.5, wind: 9.8, angle: 30.0 }
 
 test "the time under engine is skipped, and makes no best angle" with scenarios {
   with_tool(() => {
-    write_file("day.csv", legs([sailed_beat, motoring], rows: 60))
+    write_file("day.csv", log_of_legs([beat, motoring], rows: 60))
     expect run_command("targets day.csv").stdout.contains("*30°")
     expect run_command("targets day.csv --skip 100/159") == CommandResult {
       exit_code: 0,
@@ -583,7 +586,7 @@ test "the time under engine is skipped, and makes no best angle" with scenarios 
 
 test "sailing counts up to a skipped stretch, and from the first row after it" with scenarios {
   with_tool(() => {
-    write_file("day.csv", legs([sailed_reach], rows: 60))
+    write_file("day.csv", log_of_legs([reach], rows: 60))
     skips = each("--skip 30/39", "--skip 0:00:30/39", "--skip 33/39 --skip 30/35 --skip 34/34")
     enough = run_command("targets day.csv {skips} --min-samples 30 --format pol")
     expect enough.exit_code == 0 and enough.stdout == "TWA\\TWS\t10\n90\t6.00\n"
@@ -595,7 +598,8 @@ test "sailing counts up to a skipped stretch, and from the first row after it" w
 test "a skipped speed isn't in even the fastest sample" with scenarios {
   with_tool(() => {
     log = log_of(60, at => {
-      "14:05:{at.zero_pad(2)},{if 30 <= at <= 39 { "6.20,11.60,57.7" } else { sailed_reach }}"
+      truth = Truth { ..reach, boat: if 30 <= at <= 39 { 6.2 } else { 6.0 } }
+      "14:05:{at.zero_pad(2)},{cells(truth)}"
     })
 
     result =
@@ -607,8 +611,8 @@ test "a skipped speed isn't in even the fastest sample" with scenarios {
 // A minute under engine from noon, and a minute of sailing from 12:02.
 fn dated_monday() -> Text {
   log_of(120, at => {
-    (minute, cells) = if at < 60 { ("00", motoring) } else { ("02", sailed_beat) }
-    "2026-09-21T12:{minute}:{(at % 60).zero_pad(2)}Z,{cells}"
+    (minute, truth) = if at < 60 { ("00", motoring) } else { ("02", beat) }
+    "2026-09-21T12:{minute}:{(at % 60).zero_pad(2)}Z,{cells(truth)}"
   })
 }
 
@@ -616,9 +620,9 @@ test "a stretch with dates takes only its own day's rows, in any zone" with scen
   with_tool(() => {
     write_file("mon.csv", dated_monday())
     write_file("tue.csv", log_of(120, at => if at < 60 {
-      "{1_790_078_400 + at},6.60,11.82,56.0"
+      "{1_790_078_400 + at},{cells(Truth { ..reach, boat: 6.6 })}"
     } else {
-      "{1_790_078_460 + at},7.50,5.00,101.4"
+      "{1_790_078_460 + at},{cells(Truth { boat: 7.5, wind: 9.8, angle: 150.0 })}"
     }))
 
     monday = "2026-09-21T14:00:00+02:00/2026-09-21T14:01:00+02:00"
@@ -630,7 +634,7 @@ test "a stretch with dates takes only its own day's rows, in any zone" with scen
 
 test "with every row skipped, nothing is drawn, and a repeat is still a repeat" with scenarios {
   with_tool(() => {
-    write_file("day.csv", legs([sailed_reach], rows: 60))
+    write_file("day.csv", log_of_legs([reach], rows: 60))
     alone = run_command("draw day.csv --skip 0/59 -o out.svg")
     expect alone.exit_code == 1 and alone.stderr.contains("\nskipped  60\n")
     expect read_file("out.svg") is none
@@ -679,12 +683,11 @@ test "a stretch that's unreadable, half dated or backward is refused" with scena
 
 test "a boat that drops off the plane is told to sail as deep as it planes" with scenarios {
   with_tool(() => {
-    // Every 5° from 120° to 180°.
-    log = legs([
-      "12.00,12.99,66.9", "12.00,12.02,70.1", "12.00,11.02,73.5", "12.00,10.01,77.1",
-      "12.00,8.98,80.9", "8.00,8.58,112.7", "8.00,7.95,119.8", "8.00,7.37,127.7", "8.00,6.85,136.5",
-      "8.00,6.42,146.2", "8.00,6.08,156.8", "8.00,5.87,168.2", "8.00,5.80,180.0",
-    ])
+    log = log_of_legs(List.filled_by(13, step => {
+      angle = 120.0 + 5.0 * F64(step)
+      Truth { boat: if angle <= 140.0 { 12.0 } else { 8.0 }, wind: 13.8, angle }
+    }))
+
     result = run_command("targets -", input: log)
     expect result.exit_code == 0
     expect first_table(result.stdout)[1].join(" ") == "14 kn Starboard – – – – 140° 82° 12.00 9.19"
@@ -696,9 +699,15 @@ test "a boat that drops off the plane is told to sail as deep as it planes" with
 
 test "a change of half the speed isn't smoothed over, and one of just a fifth is" with scenarios {
   with_tool(() => {
-    log = legs([
-      "3.00,12.38,27.0", "6.00,14.90,25.0", "6.10,14.76,28.0", "6.20,14.58,31.0", "10.00,9.76,88.6",
-      "10.00,8.89,93.7", "8.00,8.58,112.7", "8.00,7.95,119.8",
+    log = log_of_legs([
+      Truth { boat: 3.0, wind: 9.8, angle: 35.0 },
+      Truth { boat: 6.0, wind: 9.8, angle: 40.0 },
+      Truth { boat: 6.1, wind: 9.8, angle: 45.0 },
+      Truth { boat: 6.2, wind: 9.8, angle: 50.0 },
+      Truth { boat: 10.0, wind: 13.8, angle: 135.0 },
+      Truth { boat: 10.0, wind: 13.8, angle: 140.0 },
+      Truth { boat: 8.0, wind: 13.8, angle: 145.0 },
+      Truth { boat: 8.0, wind: 13.8, angle: 150.0 },
     ])
     result = run_command("targets - --format pol", input: log)
     expect result.exit_code == 0
@@ -708,20 +717,25 @@ test "a change of half the speed isn't smoothed over, and one of just a fifth is
   })
 }
 
-// A header, and 40 rows that repeat their cells.
-fn export(header: Str, first_second: Int, after_time: Str) -> Text {
-  "{header}\n" + List.filled_by(40, at => "{first_second + at}{after_time}\n").join("")
+// The reach, in km/h.
+fn metric_log() -> Text {
+  in_km_per_hour = Truth { ..reach, boat: 1.852 * reach.boat, wind: 1.852 * reach.wind }
+  log_of(40, at => "{200 + at},{cells(in_km_per_hour)}", "time,bsp (km/h),aws (km/h),awa")
 }
 
-fn metric_log() -> Text {
-  export("time,bsp (km/h),aws (km/h),awa", 200, ",11.11,21.59,59")
+// A leg from a logger that puts the wind's speed before the boat's.
+fn wind_first_log(first_second: Int, truth: Truth) -> Text {
+  var columns = cells(truth).split(',').map(cell => copy cell)
+  columns.swap(0, 1)
+  log_of(40, at => "{first_second + at},{columns.join(",")}", "time,aws,bsp,awa")
 }
 
 test "each of the logs in a file is read by its own header" with scenarios {
   with_tool(() => {
-    week = legs([sailed_reach])
-      + export("\u{feff}time;aws;bsp;awa", 200, ";10.24;6.50;86.6")
-      + export("time,aws,bsp,awa", 400, ",11.17,5.00,37.2")
+    week = log_of_legs([reach])
+      + "\u{feff}"
+      + wind_first_log(200, Truth { boat: 6.5, wind: 11.8, angle: 120.0 }).replace(",", ";")
+      + wind_first_log(400, Truth { boat: 5.0, wind: 7.8, angle: 60.0 })
     expect run_command("targets - --format pol", input: week) == CommandResult {
       exit_code: 0,
       stdout: "TWA\\TWS\t8\t10\t12\n60\t5.00\t\t\n90\t\t6.00\t\n120\t\t\t6.50\n",
@@ -739,7 +753,7 @@ test "each of the logs in a file is read by its own header" with scenarios {
 
 test "a log in km/h is refused, though it follows one in knots" with scenarios {
   with_tool(() => {
-    write_file("week.csv", legs([sailed_reach]) + metric_log())
+    write_file("week.csv", log_of_legs([reach]) + metric_log())
     expect run_command("{each("draw", "targets --format pol")} week.csv") == CommandResult {
       exit_code: 2,
       stderr: "polar: week.csv: speeds must be in knots, and the boat speed has another unit\n",
@@ -752,7 +766,7 @@ test "a minute of zeros from the wind sensor makes no target" with scenarios {
     log = log_of(160, at => match at {
       50..=79 => "{at},6.00,0,0"
       80..=109 => "{at},6.00,0.0,58.5"
-      else => "{at},{sailed_reach}"
+      else => "{at},{cells(reach)}"
     })
 
     expect run_command("targets - --format pol", input: log) == CommandResult {
@@ -772,7 +786,7 @@ test "a minute of zeros from the wind sensor makes no target" with scenarios {
 
 test "a card with a log in km/h after it isn't replaced" with scenarios {
   with_tool(() => {
-    write_file("mon.csv", legs([sailed_reach]))
+    write_file("mon.csv", log_of_legs([reach]))
     contents = run_command("targets mon.csv").stdout + metric_log()
     write_file("card.txt", contents)
     result = run_command("targets mon.csv -o card.txt")
@@ -783,9 +797,9 @@ test "a card with a log in km/h after it isn't replaced" with scenarios {
 
 test "nor are two diagrams with a log between them" with scenarios {
   with_tool(() => {
-    write_file("mon.csv", legs([sailed_reach]))
+    write_file("mon.csv", log_of_legs([reach]))
     picture = "<svg xmlns=\"http://www.w3.org/2000/svg\">\n<circle r=\"5\"/>\n</svg>\n"
-    contents = picture + export("time,bsp,aws,awa", 200, ",6.50,10.24,86.6") + picture
+    contents = picture + log_of_legs([beat]) + picture
     write_file("both.svg", contents)
     result = run_command("draw mon.csv -o both.svg")
     expect result.exit_code == 2 and result.stdout == "" and read_file("both.svg") == contents
@@ -869,12 +883,12 @@ test "any card or polar file can be replaced, with either line ending" (
 
 test "a clock time may have a decimal comma, in a log and in --skip" with scenarios {
   with_tool(() => {
-    for (name, minute, rest) in [
-      ("a.csv", "9:00", ",5;6,00;11,49;58,5"),
-      ("b.csv", "2026-09-21 14:00", ",5+02:00;5,00;13,80;30,2"),
+    for (name, minute, zone, truth) in [
+      ("a.csv", "9:00", "", reach),
+      ("b.csv", "2026-09-21 14:00", "+02:00", Truth { ..beat, boat: 5.0 }),
     ] {
-      rows = List.filled_by(50, at => "{minute}:{at.zero_pad(2)}{rest}\n")
-      write_file(name, "time;bsp;aws;awa\n{rows.join("")}")
+      log = log_of(50, at => "{minute}:{at.zero_pad(2)}.5{zone},{cells(truth)}")
+      write_file(name, log.replace(",", ";").replace(".", ","))
     }
 
     skip = each("", "--skip 9:00:20,5/9:00:29,5")

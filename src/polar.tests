@@ -1,8 +1,11 @@
 import ./best { best_angle }
+import ./sailing { Truth, log_of_legs, logbook_of }
 import ./sides { mean_lead }
 import ./simulator { ideal_speed, practice_log }
 import ./tally { Reason }
 import ./units { Speed, knots }
+
+const beam_reach = Truth { wind: 8.0, angle: 90.0 }
 
 fn sample_in(wind_speed: Speed, side: Side) -> Sample {
   Sample { side, angle: 90, boat_speed: 6000, wind_speed }
@@ -23,8 +26,7 @@ test "thin samples aren't pooled across bands or sides" {
 
 test "steady rows in a thin sector are rejected, and not called used" {
   (rows, used) = each((39, 0), (40, 20))
-  var logbook = Logbook.new()
-  logbook.add_log("time,bsp,aws,awa\n" + List.filled_by(rows, at => "{at},6,10,53").join("\n"))
+  logbook = logbook_of(log_of_legs([beam_reach], rows))
   polar = Polar.of(logbook, Settings {})
   expect polar.used == used and polar.rejected.count(:too_few) == rows - 20 - used
 }
@@ -48,15 +50,13 @@ test "each target wind has a band of its own, unless too little was sailed in it
 
 test "a thin sector that's near no target wind is rejected for its wind" {
   (winds, reason) = each(("8", Reason.too_few), ("6,10", Reason.off_target))
-  var logbook = Logbook.new()
-  logbook.add_log("time,bsp,aws,awa\n" + List.filled_by(39, at => "{at},6,10,53").join("\n"))
+  logbook = logbook_of(log_of_legs([beam_reach], 39))
   polar = Polar.of(logbook, Settings { grouping: :winds(winds_of(winds)) })
   expect polar.rejected.by_reason() == [(:near_gap, 20), (reason, 19)]
 }
 
 test "the simulated boat's real speeds are found again" {
-  var logbook = Logbook.new()
-  logbook.add_log(practice_log(12 * 3600, 1))
+  logbook = logbook_of(practice_log(12 * 3600, 1))
   polar = Polar.of(logbook, Settings {})
   band = polar.bands.first_where(band => band.low == 8) else panic("the breeze passes 8 knots")
 
@@ -73,8 +73,7 @@ test "the simulated boat's real speeds are found again" {
 }
 
 test "the simulated boat's best angle and its slow side are found again" {
-  var logbook = Logbook.new()
-  logbook.add_log(practice_log(48 * 3600, 2))
+  logbook = logbook_of(practice_log(48 * 3600, 2))
   polar = Polar.of(logbook, Settings {})
   band = polar.bands.first_where(band => band.low == 12) else panic("the breeze passes 12 knots")
 
@@ -90,8 +89,7 @@ test "the simulated boat's best angle and its slow side are found again" {
 }
 
 test "the simulated boat's upwind speed in a stated wind is found within 4%" {
-  var logbook = Logbook.new()
-  logbook.add_log(practice_log(48 * 3600, 2))
+  logbook = logbook_of(practice_log(48 * 3600, 2))
   polar = Polar.of(logbook, Settings { grouping: :winds(winds_of("6,10,14")) })
   for at, wind in [6.0, 10.0, 14.0] {
     expect polar.bands[at].starboard.speed_at(45) is some(speed)

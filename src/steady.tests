@@ -1,18 +1,5 @@
 import random
-
-// What's really happening at one moment, in knots and in degrees off the bow.
-data Truth { boat: F64 = 6.0, wind: F64 = 10.0, angle: F64 = 45.0 }
-
-fn reading_of(ms: Int, truth: Truth) -> Reading {
-  ahead = truth.wind * truth.angle.to_radians().cos() + truth.boat
-  abeam = truth.wind * truth.angle.to_radians().sin()
-  Reading {
-    time: Moment.from_ms(ms),
-    boat_speed: nearest(truth.boat * 1000.0),
-    apparent_speed: nearest(ahead.hypot(abeam) * 1000.0),
-    apparent_angle: nearest(abeam.atan2(ahead).to_degrees() * 100.0).floor_mod(36_000),
-  }
-}
+import ./sailing { Truth, reading_of }
 
 // Two minutes, at a reading a second.
 fn sail(truth_at: fn(Int) -> Truth) -> List<Reading> {
