@@ -158,7 +158,11 @@ test "the picture shows each curve, best angle and lead, and no others" (
   })
 }
 
-test "so does a picture of target winds" (seed: Int, min_samples: Few, percentile: Percentile) {
+test "a picture of target winds shows each curve, best angle and lead, and no others" (
+  seed: Int,
+  min_samples: Few,
+  percentile: Percentile,
+) {
   winds = TargetWinds.read("5,12,17") else panic("the winds are valid")
   expect_picture(outing(seed), Settings {
     grouping: :winds(winds),

@@ -25,7 +25,7 @@ fn with_tool(scene: fn()) {
   scenarios.run(main, autostart: false, files: files, scene)
 }
 
-test "the report on two tacks" with scenarios {
+test "the report on two tacks has their best angles, the lead and the account" with scenarios {
   with_tool(() => {
     result = run_command("draw tacks.csv")
     expect result.exit_code == 0
@@ -195,7 +195,7 @@ test "a log whose speed is only in another unit is refused, and told why" with s
   })
 }
 
-test "so is one that gives that unit under its header" with scenarios {
+test "a log that gives another unit under its header is refused" with scenarios {
   with_tool(() => {
     write_file("metric.csv", log_of(41, at => if at == 0 {
       "s,M/S,kn,deg"
@@ -250,7 +250,7 @@ test "a log is never overwritten" with scenarios {
   })
 }
 
-test "nor is one whose header has units" with scenarios {
+test "a log whose header has units isn't overwritten" with scenarios {
   with_tool(() => {
     log = "Time,BSP (kn),AWS (kn),AWA (deg)\n1,5.5,12,30\n"
     name = each("day.csv", "day.svg")
@@ -261,7 +261,7 @@ test "nor is one whose header has units" with scenarios {
   })
 }
 
-test "nor is a log that the program can't read, whatever it's called" with scenarios {
+test "a log that the program can't read isn't overwritten, whatever it's called" with scenarios {
   with_tool(() => {
     log = each(
       "Time,BSP (m/s),AWS (m/s),AWA (deg)\n1,5.5,12,30\n",
@@ -323,7 +323,7 @@ const light_beat = Truth { boat: 4.4, wind: 5.6, angle: -50.0 }
 const port_beat = Truth { boat: 5.8, wind: 9.6, angle: -45.0 }
 const starboard_beat = Truth { boat: 6.2, wind: 9.6, angle: 45.0 }
 
-test "the card for two winds" with scenarios {
+test "the card for two winds has each one's best angles and targets" with scenarios {
   with_tool(() => {
     log = log_of_legs([
       light_beat,
@@ -379,7 +379,7 @@ test "two thin tacks make no target, and a line after the account says so" with 
   })
 }
 
-test "nor does a dot between two multiples of 5°, though it's drawn" with scenarios {
+test "a dot between two multiples of 5° makes no target, though it's drawn" with scenarios {
   with_tool(() => {
     log = log_of_legs([Truth { angle: 47.0 }])
     (listed, drawn) =
@@ -795,7 +795,7 @@ test "a card with a log in km/h after it isn't replaced" with scenarios {
   })
 }
 
-test "nor are two diagrams with a log between them" with scenarios {
+test "two diagrams with a log between them aren't replaced" with scenarios {
   with_tool(() => {
     write_file("mon.csv", log_of_legs([reach]))
     picture = "<svg xmlns=\"http://www.w3.org/2000/svg\">\n<circle r=\"5\"/>\n</svg>\n"

@@ -10,7 +10,7 @@ test "a stretch includes both its ends, however its times are written" {
   expect not covers(stretch, each("59.999", "0:00:59.999999", "90.001", "0:01:30.000001", "-75"))
 }
 
-test "one with dates goes by the instant, whatever the zone" {
+test "a stretch with dates goes by the instant, whatever the zone" {
   stretch = each(
     "2026-09-21T14:13:20Z/2026-09-21T14:13:30Z",
     "2026-09-21T16:13:20+02:00/2026-09-21 9:13:30-05:00",

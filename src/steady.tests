@@ -56,7 +56,7 @@ test "a tack is still a turn at a high tolerance" {
   expect judge(readings, 600).0.map(sample => sample.angle).min() == 45
 }
 
-test "and so is a gybe" {
+test "a gybe is still a turn at a high tolerance" {
   readings = sail(second => Truth { angle: 150.0 + 6.0 * F64((second - 60).clamp(0, 10)) })
   expect judge(readings, 400).0.map(sample => sample.angle).max() == 150
 }
@@ -79,7 +79,7 @@ test "the 15 seconds after a small turn are in no average" {
   expect samples.size == 78 and samples.all(sample => sample.boat_speed == 6000)
 }
 
-test "nor are the first seconds of a slow turn, before it's noticed" {
+test "the first seconds of a slow turn, before it's noticed, are in no average" {
   (samples, _) = judge(sail(second => Truth {
     boat: if 60 < second <= 80 { 6.2 } else { 6.0 },
     angle: 45.0 + 2.0 * F64((second - 60).clamp(0, 20)),
@@ -88,7 +88,7 @@ test "nor are the first seconds of a slow turn, before it's noticed" {
   expect samples.size == 65 and samples.all(sample => sample.boat_speed == 6000)
 }
 
-test "nor are the seconds near a gap, which may hide a turn" {
+test "the seconds near a gap, which may hide a turn, are in no average" {
   (samples, _) = judge(sail(second => Truth { boat: if 15 <= second < 115 { 6.0 } else { 6.2 } }))
   expect samples.size == 100 and samples.all(sample => sample.boat_speed == 6000)
 }
@@ -125,7 +125,7 @@ test "a spike in the paddle wheel reaches no sample" {
   expect samples.all(sample => sample.boat_speed == 6000)
 }
 
-test "nor do spikes that balance each other, on both sides of a steady row" {
+test "spikes that balance each other, on both sides of a steady row, reach no sample" {
   (samples, rejected) =
     judge(sail(second => Truth { boat: if second % 6 == 0 { 10.0 } else { 6.0 } }))
   expect rejected.by_reason() == [(:near_gap, 20), (:spike, 17), (:unsettled, 2)]
@@ -218,7 +218,7 @@ data Turn { length: Percent, size: Percent, is_to_port: Bool }
 // longer one at 2° a second. These are at least a quarter larger, or twice that if rows are
 // missing, since the rows that are compared may then be half as far apart. The boat's speed is off
 // while it turns and for 10 seconds after, at most tolerances by too little to be rejected for it.
-test "nor of a small or slow turn, at any rate and tolerance, with rows missing" (
+test "no sample has any part of a small or slow turn, at any rate and tolerance, with rows missing" (
   turn: Turn,
   rate: Rate,
   tolerance: Tolerance,
@@ -282,7 +282,7 @@ type HalfTurn = Int where 30 <= it <= 60
 type TurnSeconds = Int where 1 <= it <= 12
 
 // Unlike the turns above, these don't grow with the tolerance.
-test "nor of an ordinary tack or gybe, at any rate and tolerance" (
+test "no sample has any part of an ordinary tack or gybe, at any rate and tolerance" (
   half: HalfTurn,
   seconds: TurnSeconds,
   from: Side,
@@ -525,7 +525,7 @@ test "every row gets the model's verdict, at any tolerance" (seed: Int, toleranc
   _ = expect_model(rough_outing(seed), tolerance)
 }
 
-test "and at the usual tolerance, on outings that meet every reason" {
+test "every row gets the model's verdict at the usual tolerance, on outings that meet every reason" {
   verdicts = List.filled_by(30, seed => expect_model(rough_outing(seed), 100)).flat_map(it => it)
   expect verdicts.count(verdict => verdict is :steady(_)) > 1000
   for reason in Reason.all[Int(Reason.near_gap)..Int(Reason.off_target)] {
@@ -533,7 +533,7 @@ test "and at the usual tolerance, on outings that meet every reason" {
   }
 }
 
-test "and with stretches skipped, which change no other row's reason" (
+test "every row gets the model's verdict with stretches skipped, which change no other row's reason" (
   seed: Int,
   runs: List<(u8, Seconds)>,
 ) {
