@@ -1,5 +1,6 @@
 import random
 import ./sailing { Truth, reading_of }
+import ./steady_model { Verdict, model_verdicts }
 
 // Two minutes, at a reading a second.
 fn sail(truth_at: fn(Int) -> Truth) -> List<Reading> {
@@ -15,6 +16,18 @@ fn judge(
   samples = steady_samples(readings, Set.of(skipped), tolerance, edit rejected)
   (samples, rejected)
 }
+
+table Rate | ms: Int {
+  quick    | 250
+  usual    | 1000
+  slow     | 2000
+  slowest  | 5000
+}
+
+type Percent = Int where 0 <= it <= 100
+type Seconds = Int where 1 <= it <= 8
+
+// Gaps.
 
 test "steady sailing loses only its first 15 seconds and its last 5, at any rate of logging" {
   step = each(100, 1000, 5000)
@@ -39,6 +52,13 @@ test "the ends of time are gaps like any other" {
   readings = List.filled_by(120, at => reading_of(first_ms + at * 1000, Truth {}))
   expect judge(readings).0.size >= 99
 }
+
+test "the seconds near a gap, which may hide a turn, are in no average" {
+  (samples, _) = judge(sail(second => Truth { boat: if 15 <= second < 115 { 6.0 } else { 6.2 } }))
+  expect samples.size == 100 and samples.all(sample => sample.boat_speed == 6000)
+}
+
+// Turns.
 
 test "a tack is rejected, with 5 seconds before it and 15 after" {
   (samples, rejected) =
@@ -88,16 +108,126 @@ test "the first seconds of a slow turn, before it's noticed, are in no average" 
   expect samples.size == 65 and samples.all(sample => sample.boat_speed == 6000)
 }
 
-test "the seconds near a gap, which may hide a turn, are in no average" {
-  (samples, _) = judge(sail(second => Truth { boat: if 15 <= second < 115 { 6.0 } else { 6.2 } }))
-  expect samples.size == 100 and samples.all(sample => sample.boat_speed == 6000)
-}
-
 test "wandering across dead astern isn't a turn" {
   (samples, _) =
     judge(sail(second => Truth { angle: if second % 2 == 0 { 177.0 } else { -177.0 } }))
   expect samples.size == 100 and samples.all(sample => sample.angle == 180)
 }
+
+type Course = Int where -6 <= it <= 6
+
+// The boat sails legs at multiples of 30°, with a turn of a few seconds between them, in which
+// its speed is off too. So anything else in a sample has leaked in from a turn.
+test "no sample has any part of a turn in it" (legs: List<(Course, Seconds)>) {
+  var readings = List<Reading>(), angle = 60.0
+  for (course, seconds) in legs.first_items(6) {
+    turn = (F64(course * 30) - angle + 180.0).floor_mod(360.0) - 180.0
+    for second in 1..=seconds + 40 {
+      is_turning = turn != 0.0 and second <= seconds
+      truth = Truth {
+        boat: if is_turning { 5.8 } else { 6.0 },
+        angle: angle + turn * F64(min(second, seconds)) / F64(seconds),
+      }
+
+      readings.push(reading_of(readings.size * 1000, truth))
+    }
+
+    angle += turn
+  }
+
+  expect judge(readings).0.all(sample => sample.angle % 30 == 0 and sample.boat_speed == 6000)
+}
+
+// `length` runs from an instant to a minute, and `size` from the least that counts up to 170°.
+data Turn { length: Percent, size: Percent, is_to_port: Bool }
+
+// Comparing averages over 5 seconds notices a sudden turn of 10°, one of 20° in 10 seconds, and a
+// longer one at 2° a second. These are at least a quarter larger, or twice that if rows are
+// missing, since the rows that are compared may then be half as far apart. The boat's speed is off
+// while it turns and for 10 seconds after, at most tolerances by too little to be rejected for it.
+test "no sample has any part of a small or slow turn, at any rate and tolerance, with rows missing" (
+  turn: Turn,
+  rate: Rate,
+  tolerance: Tolerance,
+  dropped: List<u8>,
+) {
+  margin = if dropped.is_empty() { 1.25 } else { 2.5 }
+  least_sudden = min(margin * F64(tolerance) / 10.0 + 0.1, 170.0)
+  longest = min(60.0, min(10.0 * (170.0 / least_sudden - 1.0), 5.0 * 170.0 / least_sudden))
+  seconds = max(longest * (F64(turn.length) / 100.0).powi(2), 0.001)
+  least = least_sudden * max(1.0 + seconds / 10.0, seconds / 5.0)
+  degrees = least + (170.0 - least) * (F64(turn.size) / 100.0).powi(2)
+  sign = if turn.is_to_port { -1.0 } else { 1.0 }
+  var readings = List<Reading>()
+  for ms in 0..150_000 by rate.ms {
+    if dropped.any(second => Int(second) == ms / 1000) { continue }
+    elapsed = F64(ms) / 1000.0 - 40.0
+    readings.push(reading_of(ms, Truth {
+      boat: if 0.0 < elapsed <= seconds + 10.0 { 6.1 } else { 6.0 },
+      angle: sign * (60.0 + degrees * (elapsed / seconds).clamp(0.0, 1.0)),
+    }))
+  }
+
+  samples = judge(readings, tolerance).0
+  expect samples.all(sample => sample.boat_speed == 6000)
+  if dropped.is_empty() { expect not samples.is_empty() }
+}
+
+type HalfTurn = Int where 30 <= it <= 60
+type TurnSeconds = Int where 1 <= it <= 12
+
+// Unlike the turns above, these don't grow with the tolerance.
+test "no sample has any part of an ordinary tack or gybe, at any rate and tolerance" (
+  half: HalfTurn,
+  seconds: TurnSeconds,
+  from: Side,
+  rate: Rate,
+  tolerance: Tolerance,
+) {
+  (middle, sailed) = each((0.0, Int(half)), (180.0, 180 - half))
+  first = F64(if from == :port { -half } else { half })
+  readings = List.filled_by(120_000 / rate.ms, at => {
+    done = (F64(at * rate.ms - 60_000) / F64(seconds * 1000)).clamp(0.0, 1.0)
+    reading_of(at * rate.ms, Truth { angle: middle + first * (1.0 - 2.0 * done) })
+  })
+
+  angles = judge(readings, tolerance).0.map(sample => Int(sample.angle))
+  expect angles.min() == sailed and angles.max() == sailed
+}
+
+type Sailed = Int where 30 <= it <= 180
+type ModestTolerance = Int where 20 <= it <= 200
+
+// The boat holds a course for a minute, turns for a minute, and holds another. It turns at 1° to 2°
+// a second at the usual tolerance, and may pass the bow or the stern on the way.
+test "a long, slow turn leaves no sample far from the courses that were held" (
+  sailed: Sailed,
+  from: Side,
+  is_to_port: Bool,
+  quickness: Percent,
+  rate: Rate,
+  tolerance: ModestTolerance,
+) {
+  scale = F64(tolerance) / 100.0
+  first = F64(if from == :port { -sailed } else { sailed })
+  turn = scale * (60.0 + 0.6 * F64(quickness)) * if is_to_port { -1.0 } else { 1.0 }
+  readings = List.filled_by(180_000 / rate.ms, at => {
+    done = (F64(at * rate.ms) / 60_000.0 - 1.0).clamp(0.0, 1.0)
+    reading_of(at * rate.ms, Truth { angle: first + turn * done })
+  })
+
+  samples = judge(readings, tolerance).0
+  expect samples.any(sample => sample.angle == sailed)
+  for sample in samples {
+    angle = F64(if sample.side == :port { -sample.angle } else { sample.angle })
+    strays = [first, first + turn].map(held => (angle - held + 180.0).floor_mod(360.0) - 180.0)
+
+    // A sample's angle is rounded to a degree.
+    expect strays.any(stray => stray.abs() <= 3.0 * scale + 0.5)
+  }
+}
+
+// Sailing that isn't steady, though the boat holds its course.
 
 test "drifting, a calm and a tow to windward aren't sailing" {
   (truth, reason) = each(
@@ -119,6 +249,36 @@ test "the edge of a gust is rejected" {
   expect rejected.by_reason() == [(:near_gap, 20), (:changing_wind, 6)]
 }
 
+test "the top of a surge isn't steady sailing" {
+  (samples, _) =
+    judge(sail(second => Truth { boat: 6.0 + 2.0 * F64(18 * second).to_radians().cos() }))
+  expect samples.map(sample => sample.boat_speed) == []
+}
+
+type Period = Int where 12 <= it <= 30
+
+// The swings are of 40% to 60% each way, so nothing holds still for more than a moment.
+test "a boat or a wind that never settles leaves no samples" (
+  is_wind: Bool,
+  period: Period,
+  phase: Percent,
+  size: Percent,
+) {
+  step = each(250, 1000, 2000)
+  readings = List.filled_by(120_000 / step, at => {
+    cycles = F64(at * step) / F64(period * 1000) + F64(phase) / 100.0
+    share = 1.0 + (0.4 + F64(size) / 500.0) * (360.0 * cycles).to_radians().cos()
+    reading_of(
+      at * step,
+      if is_wind { Truth { wind: 15.0 * share } } else { Truth { boat: 6.0 * share } },
+    )
+  })
+
+  expect judge(readings).0.size == 0
+}
+
+// Spikes.
+
 test "a spike in the paddle wheel reaches no sample" {
   (samples, rejected) = judge(sail(second => Truth { boat: if second == 60 { 9.0 } else { 6.0 } }))
   expect rejected.by_reason() == [(:near_gap, 20), (:spike, 1), (:changing_speed, 10)]
@@ -132,11 +292,31 @@ test "spikes that balance each other, on both sides of a steady row, reach no sa
   expect samples.map(sample => sample.boat_speed).max() == 6000
 }
 
-test "the top of a surge isn't steady sailing" {
-  (samples, _) =
-    judge(sail(second => Truth { boat: 6.0 + 2.0 * F64(18 * second).to_radians().cos() }))
-  expect samples.map(sample => sample.boat_speed) == []
+type Instrument = paddle_wheel | anemometer | vane
+type Spacing = Int where 6 <= it <= 40
+
+// Whichever rows are kept, they can only tell what the boat really did.
+test "a faulty instrument's spikes are in no sample, however they're spaced" (
+  instrument: Instrument,
+  spacing: Spacing,
+  size: Percent,
+  rate: Rate,
+) {
+  spike = match instrument {
+    :paddle_wheel => Truth { boat: 9.0 + F64(size) / 10.0 }
+    :anemometer => Truth { wind: 25.0 + F64(size) / 5.0 }
+    :vane => Truth { angle: 100.0 + F64(size) }
+  }
+
+  readings = List.filled_by(200, at => {
+    reading_of(at * rate.ms, if at % spacing == 0 { spike } else { Truth {} })
+  })
+
+  real = judge(sail(_ => Truth {})).0[0]
+  for sample in judge(readings).0 { expect sample == real }
 }
+
+// Skipped rows.
 
 type Second = Int where 0 <= it < 120
 
@@ -177,174 +357,7 @@ test "the speed that's carried from the engine isn't taken for sailing" {
   expect samples.size > 45 and samples.all(sample => sample.boat_speed == 6000)
 }
 
-type Course = Int where -6 <= it <= 6
-type Seconds = Int where 1 <= it <= 8
-
-// The boat sails legs at multiples of 30°, with a turn of a few seconds between them, in which
-// its speed is off too. So anything else in a sample has leaked in from a turn.
-test "no sample has any part of a turn in it" (legs: List<(Course, Seconds)>) {
-  var readings = List<Reading>(), angle = 60.0
-  for (course, seconds) in legs.first_items(6) {
-    turn = (F64(course * 30) - angle + 180.0).floor_mod(360.0) - 180.0
-    for second in 1..=seconds + 40 {
-      is_turning = turn != 0.0 and second <= seconds
-      truth = Truth {
-        boat: if is_turning { 5.8 } else { 6.0 },
-        angle: angle + turn * F64(min(second, seconds)) / F64(seconds),
-      }
-
-      readings.push(reading_of(readings.size * 1000, truth))
-    }
-
-    angle += turn
-  }
-
-  expect judge(readings).0.all(sample => sample.angle % 30 == 0 and sample.boat_speed == 6000)
-}
-
-table Rate | ms: Int {
-  quick    | 250
-  usual    | 1000
-  slow     | 2000
-  slowest  | 5000
-}
-
-type Percent = Int where 0 <= it <= 100
-
-// `length` runs from an instant to a minute, and `size` from the least that counts up to 170°.
-data Turn { length: Percent, size: Percent, is_to_port: Bool }
-
-// Comparing averages over 5 seconds notices a sudden turn of 10°, one of 20° in 10 seconds, and a
-// longer one at 2° a second. These are at least a quarter larger, or twice that if rows are
-// missing, since the rows that are compared may then be half as far apart. The boat's speed is off
-// while it turns and for 10 seconds after, at most tolerances by too little to be rejected for it.
-test "no sample has any part of a small or slow turn, at any rate and tolerance, with rows missing" (
-  turn: Turn,
-  rate: Rate,
-  tolerance: Tolerance,
-  dropped: List<u8>,
-) {
-  margin = if dropped.is_empty() { 1.25 } else { 2.5 }
-  least_sudden = min(margin * F64(tolerance) / 10.0 + 0.1, 170.0)
-  longest = min(60.0, min(10.0 * (170.0 / least_sudden - 1.0), 5.0 * 170.0 / least_sudden))
-  seconds = max(longest * (F64(turn.length) / 100.0).powi(2), 0.001)
-  least = least_sudden * max(1.0 + seconds / 10.0, seconds / 5.0)
-  degrees = least + (170.0 - least) * (F64(turn.size) / 100.0).powi(2)
-  sign = if turn.is_to_port { -1.0 } else { 1.0 }
-  var readings = List<Reading>()
-  for ms in 0..150_000 by rate.ms {
-    if dropped.any(second => Int(second) == ms / 1000) { continue }
-    elapsed = F64(ms) / 1000.0 - 40.0
-    readings.push(reading_of(ms, Truth {
-      boat: if 0.0 < elapsed <= seconds + 10.0 { 6.1 } else { 6.0 },
-      angle: sign * (60.0 + degrees * (elapsed / seconds).clamp(0.0, 1.0)),
-    }))
-  }
-
-  samples = judge(readings, tolerance).0
-  expect samples.all(sample => sample.boat_speed == 6000)
-  if dropped.is_empty() { expect not samples.is_empty() }
-}
-
-type Sailed = Int where 30 <= it <= 180
-type ModestTolerance = Int where 20 <= it <= 200
-
-// The boat holds a course for a minute, turns for a minute, and holds another. It turns at 1° to 2°
-// a second at the usual tolerance, and may pass the bow or the stern on the way.
-test "a long, slow turn leaves no sample far from the courses that were held" (
-  sailed: Sailed,
-  from: Side,
-  is_to_port: Bool,
-  quickness: Percent,
-  rate: Rate,
-  tolerance: ModestTolerance,
-) {
-  scale = F64(tolerance) / 100.0
-  first = F64(if from == :port { -sailed } else { sailed })
-  turn = scale * (60.0 + 0.6 * F64(quickness)) * if is_to_port { -1.0 } else { 1.0 }
-  readings = List.filled_by(180_000 / rate.ms, at => {
-    done = (F64(at * rate.ms) / 60_000.0 - 1.0).clamp(0.0, 1.0)
-    reading_of(at * rate.ms, Truth { angle: first + turn * done })
-  })
-
-  samples = judge(readings, tolerance).0
-  expect samples.any(sample => sample.angle == sailed)
-  for sample in samples {
-    angle = F64(if sample.side == :port { -sample.angle } else { sample.angle })
-    strays = [first, first + turn].map(held => (angle - held + 180.0).floor_mod(360.0) - 180.0)
-
-    // A sample's angle is rounded to a degree.
-    expect strays.any(stray => stray.abs() <= 3.0 * scale + 0.5)
-  }
-}
-
-type HalfTurn = Int where 30 <= it <= 60
-type TurnSeconds = Int where 1 <= it <= 12
-
-// Unlike the turns above, these don't grow with the tolerance.
-test "no sample has any part of an ordinary tack or gybe, at any rate and tolerance" (
-  half: HalfTurn,
-  seconds: TurnSeconds,
-  from: Side,
-  rate: Rate,
-  tolerance: Tolerance,
-) {
-  (middle, sailed) = each((0.0, Int(half)), (180.0, 180 - half))
-  first = F64(if from == :port { -half } else { half })
-  readings = List.filled_by(120_000 / rate.ms, at => {
-    done = (F64(at * rate.ms - 60_000) / F64(seconds * 1000)).clamp(0.0, 1.0)
-    reading_of(at * rate.ms, Truth { angle: middle + first * (1.0 - 2.0 * done) })
-  })
-
-  angles = judge(readings, tolerance).0.map(sample => Int(sample.angle))
-  expect angles.min() == sailed and angles.max() == sailed
-}
-
-type Instrument = paddle_wheel | anemometer | vane
-type Spacing = Int where 6 <= it <= 40
-
-// Whichever rows are kept, they can only tell what the boat really did.
-test "a faulty instrument's spikes are in no sample, however they're spaced" (
-  instrument: Instrument,
-  spacing: Spacing,
-  size: Percent,
-  rate: Rate,
-) {
-  spike = match instrument {
-    :paddle_wheel => Truth { boat: 9.0 + F64(size) / 10.0 }
-    :anemometer => Truth { wind: 25.0 + F64(size) / 5.0 }
-    :vane => Truth { angle: 100.0 + F64(size) }
-  }
-
-  readings = List.filled_by(200, at => {
-    reading_of(at * rate.ms, if at % spacing == 0 { spike } else { Truth {} })
-  })
-
-  real = judge(sail(_ => Truth {})).0[0]
-  for sample in judge(readings).0 { expect sample == real }
-}
-
-type Period = Int where 12 <= it <= 30
-
-// The swings are of 40% to 60% each way, so nothing holds still for more than a moment.
-test "a boat or a wind that never settles leaves no samples" (
-  is_wind: Bool,
-  period: Period,
-  phase: Percent,
-  size: Percent,
-) {
-  step = each(250, 1000, 2000)
-  readings = List.filled_by(120_000 / step, at => {
-    cycles = F64(at * step) / F64(period * 1000) + F64(phase) / 100.0
-    share = 1.0 + (0.4 + F64(size) / 500.0) * (360.0 * cycles).to_radians().cos()
-    reading_of(
-      at * step,
-      if is_wind { Truth { wind: 15.0 * share } } else { Truth { boat: 6.0 * share } },
-    )
-  })
-
-  expect judge(readings).0.size == 0
-}
+// All the rules together.
 
 type Step = Int where -2000 <= it <= 6000
 
@@ -364,125 +377,12 @@ test "any readings at all are each counted once" (
   expect samples.size + rejected.by_reason().sum(((_, rows)) => rows) == readings.size
 }
 
-// The model of NOTES.md's rules. It looks at every pair of rows, and keeps no running sums.
-data Row { ms: Int, boat: Int, wind: Int, ahead: Int, abeam: Int, is_skipped: Bool }
-data Mean { boat: Int, wind: Int, degrees: F64 }
-type Verdict = steady(Sample) | rejected(Reason)
-
-fn mean_of(rows: [Row]) -> Mean {
-  Mean {
-    boat: rows.sum(row => row.boat) / rows.size,
-    wind: rows.sum(row => row.wind) / rows.size,
-    degrees: F64(rows.sum(row => row.abeam)).atan2(F64(rows.sum(row => row.ahead))).to_degrees(),
-  }
-}
-
-fn rows_between(rows: [Row], from_ms: Int, to_ms: Int) -> List<Row> {
-  rows.filter(row => from_ms <= row.ms <= to_ms)
-}
-
-// Whether the angle, the boat's speed and the wind's speed each differ by more than their limits.
-fn changes(a: Mean, b: Mean, percent: Int) -> (Bool, Bool, Bool) {
-  degrees = (a.degrees - b.degrees).abs()
-  (boat, wind) = ((a.boat - b.boat).abs() * 100, (a.wind - b.wind).abs() * 100)
-  (
-    [degrees, 360.0 - degrees].all(turn => turn * 100.0 > F64(10 * percent)),
-    boat > 300 * percent and boat > min(a.boat, b.boat) / 20 * percent,
-    wind > 1500 * percent and wind > min(a.wind, b.wind) * 3 / 20 * percent,
-  )
-}
-
-fn changes_at(rows: [Row], row: Row, percent: Int) -> (Bool, Bool, Bool) {
-  before = rows_between(rows, row.ms - 5000, row.ms - 1)
-  after = rows_between(rows, row.ms + 1, row.ms + 5000)
-  if before.is_empty() or after.is_empty() { return (false, false, false) }
-
-  (from, to) = (mean_of(before), mean_of(after))
-  changes_side = (from.degrees < 0.0) != (to.degrees < 0.0)
-  is_tack = changes_side and max(from.degrees.abs(), to.degrees.abs()) < 90.0
-  is_gybe = changes_side and changes(from, to, 100).0
-  (angle, boat, wind) = changes(from, to, percent)
-  (angle or is_tack or is_gybe, boat, wind)
-}
-
-fn turns_slowly_at(rows: [Row], row: Row, percent: Int) -> Bool {
-  before = mean_of(rows_between(rows, row.ms - 15_000, row.ms - 1))
-  after = mean_of(rows_between(rows, row.ms + 1, row.ms + 15_000))
-  degrees = (before.degrees - after.degrees).abs()
-  [degrees, 360.0 - degrees].all(turn => turn * 100.0 > F64(12 * percent))
-}
-
-// What's wrong with each row, by the seconds around it. The rows have no gap between them.
-fn model_faults(rows: [Row], percent: Int) -> List<Reason?> {
-  turns = rows.filter(row => changes_at(rows, row, percent).0)
-  inner = rows_between(rows, rows[0].ms + 15_000, rows[rows.size - 1].ms - 5000)
-  clear = inner.filter(row => not turns.any(turn => turn.ms - 5000 <= row.ms <= turn.ms + 15_000))
-  rows.map(row => {
-    if not inner.has(row) { return some(Reason.near_gap) }
-    whole = mean_of(rows_between(rows, row.ms - 5000, row.ms + 5000))
-    if whole.boat < 500 { return :stopped }
-    if whole.wind < 2000 { return :calm }
-    if turns.has(row) { return :turning }
-    if not clear.has(row) { return :near_turn }
-    if changes(mean_of([row]), whole, 3 * percent) != (false, false, false) { return :spike }
-    if changes_at(rows, row, percent).1 { return :changing_speed }
-    if changes_at(rows, row, percent).2 { return :changing_wind }
-    if turns_slowly_at(rows, row, percent) { return :turning_slowly }
-    none
-  })
-}
-
-fn model_verdicts(rows: [Row], percent: Int) -> List<Verdict> {
-  faults = model_faults(rows, percent)
-  var faultless = List<Row>(), faulty = List<Row>()
-  for at, row in rows {
-    if faults[at] is none { faultless.push(row) } else { faulty.push(row) }
-  }
-
-  steady = faultless.filter(row => {
-    not row.is_skipped
-      and rows_between(faultless, row.ms - 5000, row.ms + 5000).size
-        > rows_between(faulty, row.ms - 5000, row.ms + 5000).size
-  })
-
-  List.filled_by(rows.size, at => {
-    if rows[at].is_skipped { return Verdict.rejected(:skipped) }
-    if faults[at] is some(reason) { return :rejected(reason) }
-    if not steady.has(rows[at]) { return :rejected(:unsettled) }
-    mean = mean_of(rows_between(steady, rows[at].ms - 5000, rows[at].ms + 5000))
-    if mean.degrees.abs() < 24.5 { return :rejected(:head_to_wind) }
-    :steady(Sample {
-      side: if mean.degrees < 0.0 { :port } else { :starboard },
-      angle: nearest(mean.degrees.abs()),
-      boat_speed: mean.boat,
-      wind_speed: mean.wind,
-    })
-  })
-}
-
 fn expect_model(
   readings: [Reading],
   tolerance: Tolerance,
   skipped: [Reading] = [],
 ) -> List<Verdict> {
-  var stretches = List<List<Row>>()
-  for at, reading in readings {
-    if at == 0 or reading.time.ms() - readings[at - 1].time.ms() is not 1..=5000 {
-      stretches.push([])
-    }
-
-    wind = reading.true_wind()
-    stretches[stretches.size - 1].push(Row {
-      ms: reading.time.ms(),
-      boat: reading.boat_speed,
-      wind: wind.speed(),
-      ahead: wind.ahead,
-      abeam: wind.abeam,
-      is_skipped: skipped.has(reading),
-    })
-  }
-
-  verdicts = stretches.flat_map(rows => model_verdicts(rows, tolerance))
+  verdicts = model_verdicts(readings, tolerance, skipped)
   (samples, rejected) = judge(readings, tolerance, skipped)
   expect samples.map(sample => Verdict.steady(sample)) == verdicts.filter(it => it is :steady(_))
   for reason in Reason.all {
