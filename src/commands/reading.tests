@@ -14,6 +14,59 @@ test "a log that can't be read stops the run, and is named" with scenarios {
   })
 }
 
+test "a log with a column missing stops the run, though the one before it is good" with scenarios {
+  with_tool(() => {
+    write_file("day.csv", log_of_legs([Truth { wind: 9.5 }]))
+    write_file("gps.csv", "time,sog,aws,awa\n100,{cells(Truth { wind: 9.5 })}\n")
+    result = run_command("draw day.csv gps.csv")
+    expect result.exit_code == 2 and result.stdout == ""
+    expect result.stderr.starts_with("polar: gps.csv: no column has the boat speed")
+  })
+}
+
+test "a log may be separated by tabs, with another tab inside a quoted cell" with scenarios {
+  with_tool(() => {
+    legs = [
+      Truth { boat: 5.8, wind: 9.5, angle: -45.0 },
+      Truth { boat: 5.2, wind: 9.5, angle: -150.0 },
+    ]
+    var log = "\"Time\"\t\"Crew\"\t\"Boat Speed\"\t\"AWS\"\t\"AWA\"\r\n"
+    for number, leg in legs {
+      (speed, angle) = leg.apparent_wind()
+      values = "\"{leg.boat.to_fixed(2)}\"\t{speed.to_fixed(2)}\t{(angle + 360.0).to_fixed(1)}"
+      for second in 0..40 {
+        log.add("{number * 100 + second}\t\"helm\tbow\"\t{values}\r\n")
+      }
+    }
+
+    result = run_command("targets -", input: log)
+    expect result.exit_code == 0
+    expect result.stdout == """
+      Targets by true wind, with speeds in knots
+      Wind   Tack       Upwind  AWA  Speed   VMG  Downwind   AWA  Speed   VMG
+      10 kn  Port         *45°  29°   5.80  4.10     *150°  125°   5.20  4.50
+      10 kn  Starboard       –    –      –     –         –     –      –     –
+
+      Angle   10 kn
+      45°    P 5.80
+      150°   P 5.20
+
+      * at the edge of the data, so a better angle may lie beyond it
+      P, S: measured only on port, or only on starboard
+
+      """
+  })
+}
+
+test "a log may be separated by bars" with scenarios {
+  with_tool(() => {
+    log = log_of_legs([Truth { boat: 6.4, wind: 11.5, angle: 90.0 }])
+    write_file("day.txt", log.replace(",", "|"))
+    result = run_command("targets day.txt --format pol")
+    expect result.exit_code == 0 and result.stdout == "TWA\\TWS\t12\n90\t6.40\n"
+  })
+}
+
 test "a header may have units, and the speed that's read is the one in knots" with scenarios {
   with_tool(() => {
     header = "Time (s),BSP (m/s),Boat Speed [Kts],AWS(kn),AWA (°)"
@@ -148,6 +201,22 @@ test "two logs with the same times of day both count" with scenarios {
     )
     result = run_command("draw monday.csv tuesday.csv")
     expect result.exit_code == 0 and result.stderr.contains("6.20")
+  })
+}
+
+test "an impossible or missing value costs only its own row" with scenarios {
+  with_tool(() => {
+    // The other rows leave just the 20 samples that a sector needs.
+    truth = Truth { boat: 6.0, wind: 9.5, angle: 90.0 }
+    write_file("day.csv", log_of(43, at => match at {
+      22 => "22,99.99,11.24,57.7"
+      26 => "26,6.00,,57.7"
+      30 => "30,6.00,11.24,361"
+      else => "{at},{cells(truth)}"
+    }))
+
+    result = run_command("targets day.csv --percentile 100 --format pol")
+    expect result.exit_code == 0 and result.stdout == "TWA\\TWS\t10\n90\t6.00\n"
   })
 }
 

@@ -1,7 +1,7 @@
 // What `-o` saves, what it replaces, and what it leaves alone.
 import server/scenarios { check_all_or_nothing, read_file, run_command, write_file }
 import ../main { beat, metric_log, reach, short_log, two_tacks, with_tool }
-import ../sailing { log_of_legs }
+import ../sailing { Truth, log_of_legs }
 
 const card_title = "Targets by true wind, with speeds in knots"
 
@@ -51,6 +51,21 @@ test "targets are saved in place of nothing, an empty file, a card or a polar fi
   })
 }
 
+test "a card replaces a saved polar file, and a diagram then leaves it alone" with scenarios {
+  with_tool(() => {
+    write_file("day.csv", log_of_legs([Truth { wind: 9.5 }]))
+    for command in ["targets day.csv --format pol", "targets day.csv"] {
+      saved = run_command("{command} -o saved")
+      expect saved.exit_code == 0 and saved.stdout == ""
+      expect read_file("saved") == run_command(command).stdout
+    }
+
+    drawn = run_command("draw day.csv -o saved")
+    expect drawn.exit_code == 2 and drawn.stdout == "" and drawn.stderr.contains("isn't a diagram")
+    expect read_file("saved") == run_command("targets day.csv").stdout
+  })
+}
+
 test "an earlier diagram is replaced by a whole new one, or not at all" with scenarios {
   with_tool(() => {
     earlier = run_command("draw tacks.csv --title Earlier").stdout
@@ -89,6 +104,16 @@ test "a log whose header has units isn't overwritten" with scenarios {
     write_file(name, log)
     result = run_command("draw tacks.csv -o {name}")
     expect result.exit_code == 2 and read_file(name) == log
+    expect result.stderr.ends_with("polar: --out names a log, which would be overwritten\n")
+  })
+}
+
+test "a log isn't overwritten, though it begins and ends as a diagram does" with scenarios {
+  with_tool(() => {
+    log = "<svg,time,bsp,aws,awa,note\n,1,5.5,12,30,</svg>\n"
+    write_file("day.svg", log)
+    result = run_command("draw tacks.csv -o day.svg")
+    expect result.exit_code == 2 and read_file("day.svg") == log
     expect result.stderr.ends_with("polar: --out names a log, which would be overwritten\n")
   })
 }

@@ -1,7 +1,7 @@
 // The card and the polar file that `targets` prints.
 import server/scenarios { CommandResult, run_command, write_file }
 import ../main { with_tool }
-import ../sailing { Truth, log_of_legs }
+import ../sailing { Truth, cells, log_of, log_of_legs }
 import ../simulator
 
 const light_beat = Truth { boat: 4.4, wind: 5.6, angle: -50.0 }
@@ -95,6 +95,17 @@ test "the card, the polar file and the diagram agree, whatever the options" with
     expect without_awa.size == 8 and without_awa == first_table(drawn.stderr)
     expect listed.stderr.starts_with("Log rows\n") and listed.stderr.ends_with(" 14,400\n")
     expect exported.stderr == listed.stderr and drawn.stderr.ends_with(listed.stderr)
+  })
+}
+
+test "at twice the tolerance, a boat that slowly gathers speed has a target" with scenarios {
+  with_tool(() => {
+    write_file("day.csv", log_of(60, at => {
+      "{at},{cells(Truth { boat: 2.0 + 0.08 * F64(at), wind: 9.5, angle: 90.0 })}"
+    }))
+
+    result = run_command("targets day.csv --tolerance 200 --format pol")
+    expect result.exit_code == 0 and result.stdout == "TWA\\TWS\t10\n90\t5.96\n"
   })
 }
 
