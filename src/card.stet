@@ -1,17 +1,18 @@
 // The card that the crew takes aboard: the angles to steer, and the speeds to aim for.
+// overwrite.stet recognizes an earlier card by the forms of its lines, so it has to follow any
+// change to them.
 import ./best { Goal, best_angle }
-import ./figures { is_speed, is_target_angle, is_whole_number }
 import ./polar { Band }
 import ./report { best_cells, edge_note, not_measured, tabulate }
 import ./targets { Targets, target_at }
 import ./units { Angle, Side, knot, knots }
 import ./wind { apparent_angle }
 
-const title = "Targets by true wind, with speeds in knots"
+pub const title = "Targets by true wind, with speeds in knots"
 
-const notes: List<Text> = ["* {edge_note}", "P, S: measured only on port, or only on starboard"]
+pub const notes: List<Text> = ["* {edge_note}", "P, S: measured only on port, or only on starboard"]
 
-const best_headings: List<Text> = [
+pub const best_headings: List<Text> = [
   "Wind", "Tack", "Upwind", "AWA", "Speed", "VMG", "Downwind", "AWA", "Speed", "VMG",
 ]
 
@@ -60,47 +61,4 @@ fn target_cell(band: Band, angle: Angle) -> Text {
     some(:starboard) => "S {speed}"
     none => speed
   }
-}
-
-pub fn is_card_title(line: [u8]) -> Bool { line == title.bytes }
-
-// Whether a card could have a line of this form, however wide its columns are.
-pub fn is_card_line(line: Str) -> Bool {
-  words = line.words().list()
-  match words {
-    ["Angle", _, ..] => words[1..].chunks(2).all(cells => is_wind(cells))
-    [_, _, "Port" | "Starboard", ..] => words.size == 11
-      and is_wind(words[..2])
-      and words[3..].chunks(4).all(cells => are_steering_cells(cells))
-    [first, _, ..] if first.ends_with("°") =>
-      is_target_angle(first.trim_suffix("°")) and are_target_cells(words[1..])
-    else => {
-      phrase = words.join(" ")
-      phrase == title or phrase == best_headings.join(" ") or notes.has(phrase)
-    }
-  }
-}
-
-fn is_wind(words: [Str]) -> Bool { words is [number, "kn"] and is_whole_number(number) }
-
-fn are_steering_cells(cells: [Str]) -> Bool {
-  [angle, awa, speed, vmg] = cells else return false
-  cells.all(cell => cell == not_measured)
-    or (is_degrees(angle.trim_prefix("*"))
-      and (is_degrees(awa) or awa == not_measured)
-      and is_speed(speed)
-      and is_speed(vmg))
-}
-
-fn are_target_cells(words: [Str]) -> Bool {
-  for at, word in words {
-    is_tack = word is "P" | "S" and words.get(at + 1) is some(next) and is_speed(next)
-    if not (is_tack or is_speed(word) or word == not_measured) { return false }
-  }
-
-  true
-}
-
-fn is_degrees(word: Str) -> Bool {
-  word.strip_suffix("°") is some(number) and is_whole_number(number)
 }

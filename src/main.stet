@@ -2,17 +2,17 @@
 import cli
 import io
 import system
-import ./card { card, is_card_line, is_card_title }
+import ./card { card }
 import ./curve { Percentile, Recipe, SampleCount }
 import ./diagram { diagram }
-import ./log { Logbook, is_log }
+import ./log { Logbook }
+import ./overwrite { Product }
 import ./polar { BandWidth, Grouping, Polar, Settings, usual_band_width }
-import ./polar_file { is_polar_file_header, is_polar_file_line, polar_file }
+import ./polar_file { polar_file }
 import ./report { account_table, report }
 import ./simulator
 import ./skip { Skip }
 import ./steady { Tolerance }
-import ./svg
 import ./target_winds { TargetWinds }
 import ./targets { Targets }
 
@@ -72,12 +72,6 @@ TargetOptions is cli.Cli {
 }
 
 SampleOptions is cli.Cli
-
-// What a command saves. It replaces only a file of the same kind.
-table Product | description: Str {
-  diagram     | "a diagram"
-  targets     | "a card or a polar file"
-}
 
 type Failure = no_curves | no_targets | bad_input(Text) | write_failed(Text)
 
@@ -186,21 +180,14 @@ fn list_targets(logs: Logs, options: TargetOptions) {
   save(options.out?.path(), :targets, text)
 }
 
-// A log may be in any format, even one that this program can't read, so only an earlier result is
-// safe to replace. This goes by what the file holds, since a log may come by standard input, and
-// `-o *.csv` names one that isn't an input at all.
+// Only a plain file with something in it can lose anything.
 fn refuse_to_overwrite_log(path: Path, product: Product) {
   claim never uses files except [files.read]
   claim if succeeds {
     any io.stat(asked) returned found {
       asked == path
         and if found is some(stat) and stat.kind is :file and stat.size > 0 {
-          any io.read(from, _) returned contents {
-            from == path and match product {
-              :diagram => is_one_picture(contents)
-              :targets => holds_targets(contents)
-            }
-          }
+          any io.read(from, _) returned contents { from == path and product.has_its_form(contents) }
         }
     }
   }
@@ -213,45 +200,7 @@ fn refuse_to_overwrite_log(path: Path, product: Product) {
     fail Failure.write_failed(e.unquoted())
   }
 
-  if is_log(contents.utf8_lossy()) {
-    fail Failure.bad_input("--out names a log, which would be overwritten")
-  }
-
-  is_replaceable = match product {
-    :diagram => svg.is_document(contents)
-    :targets => holds_targets(contents)
-  }
-
-  if not is_replaceable {
-    fail Failure.bad_input(
-      "--out names a file that isn't {product.description}, and so may be a log"
-    )
-  }
-}
-
-// Whether a file begins with a picture, and has only white space after the end of any picture.
-spec fn is_one_picture(contents: [u8]) -> Bool {
-  contents.starts_with("<svg") and contents.contains("</svg>") and every at in 0..contents.size {
-    if appears_at(contents, "</svg>", at) {
-      every after in at + "</svg>".size..contents.size { contents[after].is_space() }
-    }
-  }
-}
-
-fn holds_targets(contents: [u8]) -> Bool {
-  claim if result {
-    contents.starts_with("Targets by true wind, with speeds in knots")
-      or contents.starts_with("TWA\\TWS\t")
-  }
-
-  line = contents.cut('\n').0
-  first_line = line.strip_suffix("\r") else line
-  (is_card_title(first_line) or is_polar_file_header(first_line))
-    and contents.utf8_lossy().lines().all(it => may_be_in_targets(it))
-}
-
-fn may_be_in_targets(line: Str) -> Bool {
-  line.trim().is_empty() or is_card_line(line) or is_polar_file_line(line)
+  if product.refusal_to_replace(contents) is some(message) { fail Failure.bad_input(message) }
 }
 
 fn print_sample(options: SampleOptions) {

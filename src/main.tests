@@ -1,11 +1,7 @@
 // These tests run the real main on a simulated machine. So do those in commands/, which has a file
 // for each subject, and uses the helpers here.
 import server/scenarios { run_command }
-import ./curve { Curve }
 import ./sailing { Truth, cells, log_of }
-import ./samples { Offset, Start, band_for, bunched, curve_over }
-import ./target_winds { TargetWind }
-import ./units { Speed }
 
 pub const beat = Truth { boat: 6.0, wind: 9.8, angle: 45.0 }
 pub const reach = Truth { boat: 6.0, wind: 9.8, angle: 90.0 }
@@ -72,21 +68,4 @@ test "the sample is a log that can be drawn" with scenarios {
     expect sample.exit_code == 0 and drawn.exit_code == 0
     expect drawn.stderr.ends_with(" 3,600\n")
   })
-}
-
-test "any card or polar file can be replaced, with either line ending" (
-  wind: TargetWind,
-  start: Start,
-  port: List<(Offset, Speed)>,
-  starboard: List<(Offset, Speed)>,
-) {
-  curves =
-    [port, starboard].map(points => Curve.fit(bunched(start, points), Recipe { min_samples: 1 }))
-
-  // A run at the wind's own speed has no AWA.
-  run = curve_over([(180, 180)], _ => 2000)
-  targets = Targets.of([band_for(2, run, run), band_for(wind, curves[0], curves[1])])
-  for text in [card(targets), polar_file(targets)] {
-    expect holds_targets(text) and holds_targets(text.replace("\n", "\r\n"))
-  }
 }

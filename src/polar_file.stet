@@ -1,10 +1,10 @@
-// The targets as a table for a navigator's software.
-import ./figures { is_speed, is_target_angle, is_whole_number }
+// The targets as a table for a navigator's software. overwrite.stet recognizes an earlier one by
+// the forms of its lines, so it has to follow any change to them.
 import ./polar { Band }
 import ./targets { Targets, target_at }
 import ./units { Angle, knots }
 
-const corner = `TWA\TWS`
+pub const corner = `TWA\TWS`
 
 pub fn polar_file(targets: Targets) -> Text {
   var text = line(corner, targets.bands.map(band => wind_cell(band)))
@@ -13,22 +13,6 @@ pub fn polar_file(targets: Targets) -> Text {
   }
 
   text
-}
-
-// The corner alone isn't enough, since a log's other columns may have any names.
-pub fn is_polar_file_header(first_line: [u8]) -> Bool {
-  winds = first_line.strip_prefix("{corner}\t") else return false
-  winds.split('\t').all(wind => is_whole_number(wind))
-}
-
-// Whether a polar file could have a line of this form. A log's row may be numbers and tabs too, so
-// not just any number will do.
-pub fn is_polar_file_line(text: Str) -> Bool {
-  (angle, some(cells)) = text.cut('\t') else return false
-  is_polar_file_header(text)
-    or (is_target_angle(angle)
-      and not cells.is_blank()
-      and cells.split('\t').all(cell => cell.is_empty() or is_speed(cell)))
 }
 
 fn line(heading: Str, cells: [Text]) -> Text { "{heading}\t{cells.join("\t")}\n" }

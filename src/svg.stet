@@ -74,13 +74,6 @@ pub fn document(title: Str, width: Int, height: Int, shapes: [Html]) -> Text {
   page.xml()
 }
 
-// Whether a file holds a picture such as `document` makes, and nothing else.
-pub fn is_document(contents: [u8]) -> Bool {
-  contents.starts_with("<svg")
-    and contents.find_bytes("</svg>") is some(at)
-    and contents[at + "</svg>".size..].all(byte => byte.is_space())
-}
-
 // Blue for the lightest wind, through green, amber and red, to purple for the strongest.
 const ramp = [[47, 143, 214], [19, 153, 128], [214, 148, 0], [217, 72, 43], [125, 46, 150]]
 
