@@ -1,7 +1,7 @@
 // Reads instrument logs, which are CSV with a header. A file may hold several, one after another.
 // A bad row costs only itself.
 import csv
-import ./notation { DecimalMark, number_of, time_of }
+import ./notation { DecimalMark, LoggedTime, number_of, time_of }
 import ./skip { Skip }
 import ./tally { Reason, Tally }
 import ./units { knot, nearest }
@@ -48,10 +48,7 @@ type Layout {
   apparent_angle: Size,
 }
 
-// A row has an instant only if its time has a date, since other times may be from any day.
-data Row { reading: Reading, instant: Moment? }
-
-fn Row.is_in(self, skip: Skip) -> Bool { skip.covers(@reading.time, @instant) }
+data Row { reading: Reading, time: LoggedTime }
 
 // The readings of all the logs so far, in the order that they were read.
 pub type Logbook {
@@ -74,8 +71,10 @@ pub type Logbook {
   // Nor is a dated instant, whatever its values.
   claim @readings == @kept.map(row => row.reading)
   claim every at, row in @kept {
-    if row.instant is some(instant) {
-      @instants.has(instant) and every earlier in @kept[..at] { earlier.instant != instant }
+    if row.time.has_date {
+      @instants.has(row.time.moment) and every earlier in @kept[..at] {
+        not earlier.time.has_date or earlier.time.moment != row.time.moment
+      }
     }
   }
   // The skipped readings are just those that were logged in a stretch.
@@ -89,10 +88,8 @@ pub type Logbook {
 
 // This shares nothing with `Skip.covers`, so that a slip there can't change it too.
 spec fn was_logged_in(row: Row, skip: Skip) -> Bool {
-  match row.instant {
-    some(instant) => skip.is_dated and skip.from <= instant <= skip.to
-    none => not skip.is_dated and skip.from <= row.reading.time <= skip.to
-  }
+  moment = if row.time.has_date { row.time.moment } else { row.reading.time }
+  row.time.has_date == skip.from.has_date and skip.from.moment <= moment <= skip.to.moment
 }
 
 pub spec fn Logbook.has_row_in(self, skip: Skip) -> Bool {
@@ -177,15 +174,15 @@ fn Logbook.add_row(edit self, layout: Layout, line: Str) {
 
   // Exports that overlap, or a log that's named twice, mustn't make thin data look plentiful.
   is_new_reading = @seen.add(row.reading)
-  is_new_instant = if row.instant is some(instant) { @instants.add(instant) } else { true }
+  is_new_instant = not row.time.has_date or @instants.add(row.time.moment)
   if not is_new_reading or not is_new_instant or @readings.last()?.time == row.reading.time {
     @rejected.reject(:repeated)
   } else {
     @readings.push(row.reading)
     @kept = proof_only(@kept + [row])
-    if @skips.any(skip => row.is_in(skip)) {
+    if @skips.any(skip => skip.covers(row.time)) {
       @skipped.add(row.reading)
-      @idle_skips.retain(skip => not row.is_in(skip))
+      @idle_skips.retain(skip => not skip.covers(row.time))
     }
   }
 }
@@ -330,19 +327,19 @@ fn row_of(layout: Layout, line: Str) -> Row {
 
   // A log that isn't separated by commas may use them as decimal marks.
   mark: DecimalMark = if layout.separator == ',' { :point } else { :point_or_comma }
-  (moment, instant) = time_of(cells[layout.time], mark) else fail Reason.bad_time
+  time = time_of(cells[layout.time], mark) else fail Reason.bad_time
   boat_speed = number_of(cells[layout.boat_speed], mark) else fail Reason.missing_value
   apparent_speed = number_of(cells[layout.apparent_speed], mark) else fail Reason.missing_value
   apparent_angle = number_of(cells[layout.apparent_angle], mark) else fail Reason.missing_value
   reading = Reading {
-    time: moment,
+    time: time.reading_time,
     boat_speed: speed_of(boat_speed) else fail Reason.out_of_range,
     apparent_speed: speed_of(apparent_speed) else fail Reason.out_of_range,
     apparent_angle: angle_of(apparent_angle) else fail Reason.out_of_range,
   }
 
   if reading.apparent_speed == 0 { fail Reason.no_wind }
-  Row { reading, instant }
+  Row { reading, time }
 }
 
 fn speed_of(knots: F64) -> LoggedSpeed? { LoggedSpeed.of(try (knots * F64(knot)).round().to_int()) }

@@ -97,7 +97,7 @@ fn read_logs(logs: Logs, skips: List<Skip>) -> Logbook {
   }
 
   if logbook.idle_skips.first() is some(skip) {
-    rows = if skip.is_dated { "with a date" } else { "without a date" }
+    rows = if skip.from.has_date { "with a date" } else { "without a date" }
     fail Failure.bad_input("--skip {skip} skips nothing: no usable row {rows} is in that stretch")
   }
 

@@ -13,22 +13,40 @@ pub fn number_of(cell: Str, mark: DecimalMark) -> F64? {
 // A smaller number of seconds is taken to count from some start of the logger's own.
 const least_unix_seconds = 1_000_000_000.0
 
-// The reading's time, and the row's instant. Only the time between readings matters, so one without
-// a date can be given any. A date without a zone is in UTC.
-pub fn time_of(cell: Str, mark: DecimalMark) -> (Moment, Moment?)? {
+// A time as a log or `--skip` gives it. One with a date is an instant, and is in UTC unless it
+// names a zone. One without may be from any day, so it's counted from the start of 1970.
+pub data LoggedTime {
+  moment: Moment,
+  has_date: Bool,
+  reading_time: Moment,  // the same, but that Unix seconds are rounded to the millisecond
+}
+
+fn LoggedTime.at(moment: Moment, has_date: Bool) -> LoggedTime {
+  LoggedTime { moment, has_date, reading_time: moment }
+}
+
+// A time with a date is neither before nor after one without.
+pub fn LoggedTime.is_at_or_before(self, other: LoggedTime) -> Bool {
+  @has_date == other.has_date and @moment <= other.moment
+}
+
+pub fn time_of(cell: Str, mark: DecimalMark) -> LoggedTime? {
   if number_of(cell, mark) is some(seconds) {
-    moment = try Moment.checked_from_ms(try (seconds * 1000.0).round().to_int())
-    if seconds < least_unix_seconds { return (moment, none) }
+    rounded = try Moment.checked_from_ms(try (seconds * 1000.0).round().to_int())
+    if seconds < least_unix_seconds { return LoggedTime.at(rounded, has_date: false) }
 
     // A timestamp is read to the microsecond, so this has to be too, for the two to match.
-    instant = try Moment.checked_from_micros(try (seconds * 1_000_000.0).round().to_int())
-    return (moment, instant)
+    moment = try Moment.checked_from_micros(try (seconds * 1_000_000.0).round().to_int())
+    return LoggedTime { moment, has_date: true, reading_time: rounded }
   }
 
   var text = with_padded_hour(cell.trim())
   if mark is :point_or_comma { text = text.replace(",", ".") }
-  if (time.parse(text) else time.parse("{text}Z")) is some(instant) { return (instant, instant) }
-  (try time.parse("1970-01-01T{text}Z"), none)
+  if (time.parse(text) else time.parse("{text}Z")) is some(moment) {
+    return LoggedTime.at(moment, has_date: true)
+  }
+
+  LoggedTime.at(try time.parse("1970-01-01T{text}Z"), has_date: false)
 }
 
 // Spreadsheets write 9:13:20. The hour comes first, or else after a date and one more character.

@@ -1,14 +1,13 @@
 // A stretch of time to leave out, such as one under engine.
-import ./notation { time_of }
+import ./notation { LoggedTime, time_of }
 
 // It runs from `from` to `to`, and includes both.
 pub type Skip {
   pub readonly as_typed: Text,
-  pub readonly is_dated: Bool,
-  pub readonly from: Moment,
-  pub readonly to: Moment,
+  pub readonly from: LoggedTime,
+  pub readonly to: LoggedTime,
 }
-  claim @from <= @to
+  claim @from.has_date == @to.has_date and @from.moment <= @to.moment
 
 Skip is Shown {
   fn text(self) -> Text { @as_typed }
@@ -19,19 +18,12 @@ pub Skip is FromText {
 
   fn read(text: Str) -> Skip? {
     (first, some(last)) = text.cut('/') else return none
-    ends = (try time_of(first, :point_or_comma), try time_of(last, :point_or_comma))
-    (is_dated, from, to) = match ends {
-      ((_, some(from)), (_, some(to))) => (true, from, to)
-      ((from, none), (to, none)) => (false, from, to)
-      else => return none
-    }
-
-    if to < from { return none }
-    Skip { as_typed: text, is_dated, from, to }
+    (from, to) = (try time_of(first, :point_or_comma), try time_of(last, :point_or_comma))
+    if not from.is_at_or_before(to) { return none }
+    Skip { as_typed: text, from, to }
   }
 }
 
-// Whether it covers a row's time. Only a row with a date has an instant.
-pub fn Skip.covers(self, time: Moment, instant: Moment?) -> Bool {
-  @is_dated == (instant is not none) and @from <= (instant else time) <= @to
+pub fn Skip.covers(self, time: LoggedTime) -> Bool {
+  @from.is_at_or_before(time) and time.is_at_or_before(@to)
 }

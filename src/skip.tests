@@ -1,7 +1,7 @@
 fn covers(stretch: Str, cell: Str) -> Bool {
   skip = Skip.read(stretch) else panic("the stretch is valid")
-  (time, instant) = time_of(cell, :point) else panic("the time is valid")
-  skip.covers(time, instant)
+  time = time_of(cell, :point) else panic("the time is valid")
+  skip.covers(time)
 }
 
 test "a stretch includes both its ends, however its times are written" {
