@@ -1,38 +1,10 @@
+import ./header { is_other_unit }
+import ./log_text { reading_at, refusal, usual_header }
 import ./sailing { logbook_of }
-
-const header = "time,bsp,aws,awa\n"
-
-fn reading_at(ms: Int) -> Reading {
-  Reading {
-    time: Moment.from_ms(ms),
-    boat_speed: 5500,
-    apparent_speed: 12_000,
-    apparent_angle: 33_000,
-  }
-}
-
-test "columns are found by name, whatever the spreadsheet's habits" {
-  text = each(
-    "time,bsp,aws,awa\n7,5.5,12,-30",
-    "\u{feff}UTC,STW,AWS,AWA\r\n\r\n7,5.5,12,330\r\n",
-    "AWA, crew ,Apparent Wind Speed, boat_speed ,Time\n -30 ,\"Ann, Bo\",12, 5.5 ,7\n",
-    "\u{feff}\ntime,bsp,aws,awa\n7,5.5,12,-30",
-    "time;bsp;aws;awa\n7,0;5,5;12;-30\n",
-    "time\tbsp\taws\tawa\n7\t5.5\t12\t-30\n",
-  )
-  logbook = logbook_of(text)
-  expect logbook.readings == [reading_at(7000)]
-  expect logbook.rows == 1
-}
 
 test "a quote in another column doesn't spoil a row" {
   cell = each("41°22'15\"N", " \"Ann, Bo\"")
   expect logbook_of("time,bsp,aws,awa,note\n7,5.5,12,-30,{cell}").readings == [reading_at(7000)]
-}
-
-test "commas in another column's name aren't taken for the separator" {
-  text = "time;bsp;aws;awa;sails (main, jib, kite, reef, code 0, storm)\n7;5,5;12;-30;main"
-  expect logbook_of(text).readings == [reading_at(7000)]
 }
 
 table Piece | text: Str {
@@ -70,7 +42,7 @@ test "another column changes nothing, whatever is in it" (
 
 test "a time is a timestamp, a time of day or a number of seconds" {
   cell = each("1970-01-01T02:01:01.5+01:00", "1970-01-01 01:01:01.5", "01:01:01.500", "3661.5")
-  expect logbook_of("{header}{cell},5.5,12,-30").readings == [reading_at(3_661_500)]
+  expect logbook_of("{usual_header}{cell},5.5,12,-30").readings == [reading_at(3_661_500)]
 }
 
 type Digit = Int where 0 <= it <= 9
@@ -85,12 +57,13 @@ test "an hour of one digit means what it does with a leading zero" (
     each(("", ""), (" ", " "), ("2026-09-21 ", ""), ("2026-09-21T", "Z"), ("2026-09-21t", "-05:00"))
   rest = ":{minute.zero_pad(2)}:{second.zero_pad(2)}{each("", ".25")}{zone},5.5,12,-30\n"
   (short, padded) = ("{date}{hour}{rest}", "{date}0{hour}{rest}")
-  expect logbook_of(header + short).readings.size == 1
-  expect logbook_of(header + short).readings == logbook_of(header + padded).readings
+  expect logbook_of(usual_header + short).readings.size == 1
+  expect logbook_of(usual_header + short).readings == logbook_of(usual_header + padded).readings
 
   // It has a date, or none, just as the padded one does. A row between them hides the other rules.
   later = "7,1,1,1\n" + padded.replace("5.5", "6")
-  expect logbook_of(header + short + later).readings == logbook_of(header + padded + later).readings
+  expect logbook_of(usual_header + short + later).readings
+    == logbook_of(usual_header + padded + later).readings
 }
 
 test "a bad row is rejected for its reason, and the next row is still read" {
@@ -129,17 +102,17 @@ test "a bad row is rejected for its reason, and the next row is still read" {
     ("1,0,-0.0,180", Reason.no_wind),
     ("7,5.5,0.0004,-30", Reason.no_wind),
   )
-  logbook = logbook_of("{header}{row}\n7,5.5,12,-30\n")
+  logbook = logbook_of("{usual_header}{row}\n7,5.5,12,-30\n")
   expect logbook.rejected.by_reason() == [(reason, 1)]
   expect logbook.readings == [reading_at(7000)]
 }
 
 test "the faintest wind is still a reading" {
-  expect logbook_of("{header}1,5.5,0.001,180").readings[0].apparent_speed == 1
+  expect logbook_of("{usual_header}1,5.5,0.001,180").readings[0].apparent_speed == 1
 }
 
 test "a log that's given twice adds nothing, and nor does a second row at the same time" {
-  text = "{header}1,5.5,12,-30\n1,5.6,12,-30\n2,5.5,12,-30\n"
+  text = "{usual_header}1,5.5,12,-30\n1,5.6,12,-30\n2,5.5,12,-30\n"
   var logbook = logbook_of(text)
   logbook.add_log(text)
   expect logbook.readings == [reading_at(1000), reading_at(2000)]
@@ -147,8 +120,8 @@ test "a log that's given twice adds nothing, and nor does a second row at the sa
 }
 
 test "another day's log may use the same times" {
-  var logbook = logbook_of("{header}1,5.5,12,-30\n2,5.5,12,-30\n")
-  logbook.add_log("{header}1,4,9,50\n2,4,9,50\n")
+  var logbook = logbook_of("{usual_header}1,5.5,12,-30\n2,5.5,12,-30\n")
+  logbook.add_log("{usual_header}1,4,9,50\n2,4,9,50\n")
   expect logbook.readings.size == 4
 }
 
@@ -207,7 +180,7 @@ test "a dated instant counts once, however it's written and the logs overlap" (
 ) {
   var logbook = Logbook.new()
   for log in logs {
-    logbook.add_log(header + log.map(entry => entry.line()).join(""))
+    logbook.add_log(usual_header + log.map(entry => entry.line()).join(""))
   }
 
   given = logs.flat_map(log => copy log)
@@ -231,8 +204,8 @@ fn skip_of(text: Str) -> Skip { Skip.read(text) else panic("the stretch is valid
 
 test "a stretch marks its rows in every log, and counts though another has them too" {
   var logbook = Logbook.new(["2/3", "3/3", "4/6", "2/3"].map(text => skip_of(text)))
-  logbook.add_log("{header}1,5.5,12,-30\n2,5.5,12,-30\n3,5.5,12,-30\n7,5.5,12,-30\n")
-  logbook.add_log("{header}0:00:02,4,9,50\n")
+  logbook.add_log("{usual_header}1,5.5,12,-30\n2,5.5,12,-30\n3,5.5,12,-30\n7,5.5,12,-30\n")
+  logbook.add_log("{usual_header}0:00:02,4,9,50\n")
   expect logbook.readings.map(reading => logbook.skipped.has(reading))
     == [false, true, true, false, true]
   expect logbook.idle_skips == [skip_of("4/6")]
@@ -247,112 +220,9 @@ test "a row that's rejected for an earlier reason isn't skipped" {
     ("1970-01-01T00:00:05Z,5.5,12,-30\n5,6,12,-30", Reason.repeated),
   )
   var logbook = Logbook.new([skip_of("5/5")])
-  logbook.add_log(header + row)
+  logbook.add_log(usual_header + row)
   expect logbook.rejected.by_reason() == [(reason, 1)]
   expect logbook.skipped.is_empty() and logbook.idle_skips == logbook.skips
-}
-
-test "a log needs a header with all four columns" {
-  expect logbook_of(" \n") fails :empty
-  expect logbook_of("time,\"bsp") fails :malformed
-  expect logbook_of("time,sog,aws,awa") fails :missing(:boat_speed)
-}
-
-table Unit | text: Str | fits: Str {
-  kn       | "kn"      | "bsp aws"
-  kt       | "kt"      | "bsp aws"
-  kts      | "kts"     | "bsp aws"
-  knots    | "knots"   | "bsp aws"
-  deg      | "deg"     | "awa"
-  degrees  | "degrees" | "awa"
-  sign     | "°"       | "awa"
-  seconds  | "s"       | "time"
-  utc      | "utc"     | "time"
-  metric   | "m/s"     | ""
-  road     | "km/h"    | ""
-  miles    | "mph"     | ""
-  tenths   | "0.1 kn"  | ""
-  negated  | "-deg"    | ""
-  radians  | "rad"     | ""
-  zoned    | "utc+1"   | ""
-  blank    | ""        | ""
-}
-
-data Label { unit: Unit?, is_square: Bool, is_spaced: Bool, is_upper: Bool }
-
-fn Label.heading(self, name: Str) -> Text {
-  unit = @unit else return name
-  space = if @is_spaced { " " } else { "" }
-  heading = if @is_square { "{name}{space}[{unit.text}]" } else { "{name}{space}({unit.text})" }
-  if @is_upper { heading.upper_ascii() } else { heading }
-}
-
-fn Label.fits(self, name: Str) -> Bool { @unit.map(unit => unit.fits.words().has(name)) else true }
-
-// One value has several columns, and each holds its own number, so the reading shows which won.
-test "a value is read from the first column whose unit fits, and never from another" (
-  first: Label,
-  others: List<Label>,
-) {
-  (names, at, separator) = (["time", "bsp", "aws", "awa"], each(0..4), each(",", ";", "\t"))
-  labels = [first] + others.first_items(8)
-  headings = labels.map(label => label.heading(names[at]))
-    + names.filter(name => name != names[at]).map(name => copy name)
-  cells = List.filled_by(headings.size, position => "{position + 1}")
-  text = "{headings.join(separator)}\n{cells.join(separator)}"
-  if labels.find_where(label => label.fits(names[at])) is some(position) {
-    reading = logbook_of(text).readings[0]
-    values: [Int; 4] = [
-      reading.time.ms(),
-      reading.boat_speed,
-      reading.apparent_speed,
-      reading.apparent_angle * 10,
-    ]
-    expect values[at] == (position + 1) * 1000
-  } else {
-    expect refusal(text).contains("speeds must be in knots") == (names[at] is "bsp" | "aws")
-  }
-}
-
-fn refusal(text: Str) -> Text {
-  _ = logbook_of(text) catch e { return e.message() }
-  panic("the log is refused")
-}
-
-test "a speed in another unit is reported, whatever else the header lacks" {
-  text = each("time,sog,aws (m/s),awa", "time (ms);bsp (m/s);aws (m/s);awa (rad)", "stw [mph]")
-  expect refusal(text).contains("speeds must be in knots")
-}
-
-test "knots beside another unit, or in the wrong brackets, don't make a column" {
-  heading = each("bsp (m/s) (kn)", "bsp (kn) [m/s]", "bsp m/s [kn]", "bsp (kn) x10", "bsp (kn]")
-  expect not is_log("time,{heading},aws,awa")
-}
-
-test "a speed with another unit under the header is refused, however that's written" {
-  unit = each("m/s", "M/S", "km/h", "Km/H", "mph", "MPH")
-  cell = each("{unit}", " {unit} ", "({unit})", "[ {unit} ]", "\"{unit}\"")
-  expect logbook_of("{header}s,{cell},kn,deg\n7,5.5,12,-30") fails :not_in_knots(:boat_speed)
-  expect logbook_of("aws (kn);awa;time;bsp\r\n\r\n{cell};;;\r\n") fails :not_in_knots(
-    :apparent_speed
-  )
-}
-
-test "a row of units needn't be as wide as the header" {
-  expect logbook_of(header + each("s,m/s", ",km/h", "s,m/s,kn,deg,")) fails :not_in_knots(
-    :boat_speed
-  )
-}
-
-test "knots under the header, or another unit for a column that isn't read, cost just that row" {
-  units = each("s,m/s,kn,[kts],deg,mph", "s,m/s")
-  logbook = logbook_of("time,bsp (m/s),stw,aws,awa,sog\n{units}\n7,2.8,5.5,12,-30,6")
-  expect logbook.readings == [reading_at(7000)] and logbook.rows == 2
-}
-
-test "a unit further down is just a bad row" {
-  logbook = logbook_of("{header}7,5.5,12,-30\ns,m/s,kn,deg")
-  expect logbook.rejected.by_reason() == [(:bad_time, 1)]
 }
 
 table Dialect  | headings: Str                                     | under: Str {
@@ -429,25 +299,27 @@ test "a readable row isn't a header, whatever its notes say" {
 }
 
 test "two names are enough to begin another log" {
-  expect logbook_of("{header}aws,awa") fails :missing(:time)
+  expect logbook_of("{usual_header}aws,awa") fails :missing(:time)
 }
 
 test "a header straight under another isn't taken for its row of units" {
-  logbook = logbook_of("{header}time,bsp (m/s),stw,aws,awa\n7,2.8,5.5,12,-30")
+  logbook = logbook_of("{usual_header}time,bsp (m/s),stw,aws,awa\n7,2.8,5.5,12,-30")
   expect logbook.readings == [reading_at(7000)]
 }
 
 test "a header that's joined to the end of a row is still noticed" {
-  expect logbook_of("{header}7,5.5,12,-30time,aws,bsp,awa\n8,12,5.5,-30") fails :missing(:time)
+  expect logbook_of("{usual_header}7,5.5,12,-30time,aws,bsp,awa\n8,12,5.5,-30") fails :missing(
+    :time
+  )
 }
 
 const padding = ascii_set(" \t\r")
 
 test "any text after the header is counted, line by line" (lines: List<Text>) {
   body = lines.join("\n")
-  logbook = logbook_of(header + body) catch e {
+  logbook = logbook_of(usual_header + body) catch e {
     // Only a first row of other units can stop the count, or a header that's refused by itself.
-    first_row = cells_of(filled_lines(header + body)[1], ',') else []
+    first_row = cells_of(filled_lines(usual_header + body)[1], ',') else []
     if [1, 2].any(at => first_row.get(at) is some(cell) and is_other_unit(cell))
         and e is :not_in_knots(_) {
       return

@@ -1,5 +1,18 @@
-// How a log writes its numbers and its times.
+// How a log writes its cells, its numbers and its times.
+import csv
 import time
+
+// Loggers write positions such as 41°22'15"N without quoting them.
+const loose_quotes = csv.Leniency { quotes: :allow_stray, trim_around_quotes: true }
+
+// Each line is parsed alone, so that a quote that's never closed can't swallow the rows after it.
+pub fn cells_of(line: Str, separator: csv.Separator) -> List<Text>? {
+  var rows = csv.rows(line, separator) catch _ {
+    csv.rows(csv.repair(line, separator, loose_quotes), separator) catch _ { return none }
+  }
+
+  rows.pop()
+}
 
 pub type DecimalMark = point | point_or_comma
 
