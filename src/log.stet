@@ -1,13 +1,14 @@
 // Reads instrument logs, which are CSV with a header. A file may hold several, one after another.
 // A bad row costs only itself.
 import ./header { HeaderError, Layout, layout_of, names_two_columns, refuse_other_units }
-import ./notation { DecimalMark, LoggedTime, cells_of, number_of, time_of }
+import ./notation { LoggedTime }
+import ./row { Row, is_readable }
 import ./skip { Skip }
-import ./tally { Reason, Tally }
-import ./units { knot, nearest }
-import ./wind { LoggedSpeed, Reading, VaneAngle }
+import ./tally { Tally }
+import ./wind { Reading }
 
-data Row { reading: Reading, time: LoggedTime }
+// A reading, and the time that its row gave.
+data Entry { reading: Reading, time: LoggedTime }
 
 // The readings of all the logs so far, in the order that they were read.
 pub type Logbook {
@@ -19,7 +20,7 @@ pub type Logbook {
   pub readonly skipped: Set<Reading>,   // the readings that any of them covers
   seen: Set<Reading>,
   instants: Set<Moment>,
-  kept: ProofOnly<List<Row>>,
+  kept: ProofOnly<List<Entry>>,
 }
   claim @readings.size + @rejected.total() == @rows
   // A dead wind sensor logs 0, which would pass for a run at the wind's own speed.
@@ -28,17 +29,17 @@ pub type Logbook {
   claim every at, reading in @readings { not @readings[..at].has(reading) }
   claim every reading in @readings { @seen.has(reading) }
   // Nor is a dated instant, whatever its values.
-  claim @readings == @kept.map(row => row.reading)
-  claim every at, row in @kept {
-    if row.time.has_date {
-      @instants.has(row.time.moment) and every earlier in @kept[..at] {
-        not earlier.time.has_date or earlier.time.moment != row.time.moment
+  claim @readings == @kept.map(entry => entry.reading)
+  claim every at, entry in @kept {
+    if entry.time.has_date {
+      @instants.has(entry.time.moment) and every earlier in @kept[..at] {
+        not earlier.time.has_date or earlier.time.moment != entry.time.moment
       }
     }
   }
   // The skipped readings are just those that were logged in a stretch.
-  claim every row in @kept {
-    @skipped.has(row.reading) == any skip in @skips { was_logged_in(row, skip) }
+  claim every entry in @kept {
+    @skipped.has(entry.reading) == any skip in @skips { was_logged_in(entry, skip) }
   }
   claim every reading in @skipped { @seen.has(reading) }
   // The idle stretches are just those that skip nothing.
@@ -46,13 +47,13 @@ pub type Logbook {
   claim every skip in @idle_skips { @skips.has(skip) }
 
 // This shares nothing with `Skip.covers`, so that a slip there can't change it too.
-spec fn was_logged_in(row: Row, skip: Skip) -> Bool {
-  moment = if row.time.has_date { row.time.moment } else { row.reading.time }
-  row.time.has_date == skip.from.has_date and skip.from.moment <= moment <= skip.to.moment
+spec fn was_logged_in(entry: Entry, skip: Skip) -> Bool {
+  moment = if entry.time.has_date { entry.time.moment } else { entry.reading.time }
+  entry.time.has_date == skip.from.has_date and skip.from.moment <= moment <= skip.to.moment
 }
 
 pub spec fn Logbook.has_row_in(self, skip: Skip) -> Bool {
-  any row in @kept { was_logged_in(row, skip) }
+  any entry in @kept { was_logged_in(entry, skip) }
 }
 
 pub fn Logbook.new(take skips: List<Skip> = []) -> Logbook {
@@ -126,22 +127,25 @@ fn Logbook.add_row(edit self, layout: Layout, line: Str) {
   claim @skips == old @skips
 
   @rows += 1
-  row = row_of(layout, line) catch reason {
+  entry = {
+    row = Row.read(layout, line)
+    Entry { reading: row.reading(), time: row.time }
+  } catch reason {
     @rejected.reject(reason)
     return
   }
 
   // Exports that overlap, or a log that's named twice, mustn't make thin data look plentiful.
-  is_new_reading = @seen.add(row.reading)
-  is_new_instant = not row.time.has_date or @instants.add(row.time.moment)
-  if not is_new_reading or not is_new_instant or @readings.last()?.time == row.reading.time {
+  is_new_reading = @seen.add(entry.reading)
+  is_new_instant = not entry.time.has_date or @instants.add(entry.time.moment)
+  if not is_new_reading or not is_new_instant or @readings.last()?.time == entry.reading.time {
     @rejected.reject(:repeated)
   } else {
-    @readings.push(row.reading)
-    @kept = proof_only(@kept + [row])
-    if @skips.any(skip => skip.covers(row.time)) {
-      @skipped.add(row.reading)
-      @idle_skips.retain(skip => not skip.covers(row.time))
+    @readings.push(entry.reading)
+    @kept = proof_only(@kept + [entry])
+    if @skips.any(skip => skip.covers(entry.time)) {
+      @skipped.add(entry.reading)
+      @idle_skips.retain(skip => not skip.covers(entry.time))
     }
   }
 }
@@ -169,40 +173,4 @@ fn later_layouts(first: Layout, lines: [Str]) -> Map<Int, Layout> {
   }
 
   layouts
-}
-
-fn is_readable(layout: Layout, line: Str) -> Bool {
-  _ = row_of(layout, line) catch reason {
-    return reason is not (:malformed | :bad_time | :missing_value)
-  }
-
-  true
-}
-
-fn row_of(layout: Layout, line: Str) -> Row {
-  cells = cells_of(line, layout.separator) else fail Reason.malformed
-  if cells.size != layout.width { fail Reason.malformed }
-
-  // A log that isn't separated by commas may use them as decimal marks.
-  mark: DecimalMark = if layout.separator == ',' { :point } else { :point_or_comma }
-  time = time_of(cells[layout.time], mark) else fail Reason.bad_time
-  boat_speed = number_of(cells[layout.boat_speed], mark) else fail Reason.missing_value
-  apparent_speed = number_of(cells[layout.apparent_speed], mark) else fail Reason.missing_value
-  apparent_angle = number_of(cells[layout.apparent_angle], mark) else fail Reason.missing_value
-  reading = Reading {
-    time: time.reading_time,
-    boat_speed: speed_of(boat_speed) else fail Reason.out_of_range,
-    apparent_speed: speed_of(apparent_speed) else fail Reason.out_of_range,
-    apparent_angle: angle_of(apparent_angle) else fail Reason.out_of_range,
-  }
-
-  if reading.apparent_speed == 0 { fail Reason.no_wind }
-  Row { reading, time }
-}
-
-fn speed_of(knots: F64) -> LoggedSpeed? { LoggedSpeed.of(try (knots * F64(knot)).round().to_int()) }
-
-// Some instruments count from -180 to 180, and others from 0 to 360.
-fn angle_of(degrees: F64) -> VaneAngle? {
-  if -180.0 <= degrees <= 360.0 { nearest(degrees * 100.0).floor_mod(36_000) } else { none }
 }
