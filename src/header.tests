@@ -1,4 +1,4 @@
-import ./log { is_log }
+import ./log_file { is_log }
 import ./log_text { reading_at, refusal, usual_header }
 import ./sailing { logbook_of }
 

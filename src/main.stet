@@ -5,7 +5,7 @@ import system
 import ./card { card }
 import ./curve { Percentile, Recipe, SampleCount }
 import ./diagram { diagram }
-import ./log { Logbook }
+import ./logbook as log { Logbook }
 import ./overwrite { Product }
 import ./polar { BandWidth, Grouping, Polar, Settings, usual_band_width }
 import ./polar_file { polar_file }
@@ -77,7 +77,7 @@ type Failure = no_curves | no_targets | bad_input(Text) | write_failed(Text)
 
 fn read_logs(logs: Logs, skips: List<Skip>) -> Logbook {
   claim if succeeds {
-    Logbook.add_log.calls.size == logs.size and Logbook.add_log never failed
+    Logbook.add_file.calls.size == logs.size and Logbook.add_file never failed
   }
 
   // A stretch that skips nothing is never accepted.
@@ -91,7 +91,7 @@ fn read_logs(logs: Logs, skips: List<Skip>) -> Logbook {
       fail Failure.bad_input(e.unquoted())
     }
 
-    logbook.add_log(bytes.utf8_lossy()) catch e {
+    logbook.add_file(bytes.utf8_lossy()) catch e {
       fail Failure.bad_input("{log.text()}: {e.message()}")
     }
   }

@@ -2,7 +2,7 @@
 // an earlier result is safe to replace. This goes by what the file holds, since a log may come by
 // standard input, and `-o *.csv` names one that isn't an input at all.
 import ./card
-import ./log { is_log }
+import ./log_file { is_log }
 import ./polar_file
 import ./report { not_measured }
 

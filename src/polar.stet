@@ -1,7 +1,7 @@
 // The whole analysis: from a logbook to a curve for each wind band and side, with every row
 // accounted for.
 import ./curve { Curve, Recipe, support }
-import ./log { Logbook }
+import ./logbook as log { Logbook }
 import ./settled { is_clear_of_turns }
 import ./steady { Sample, Tolerance, steady_samples }
 import ./tally { Tally }

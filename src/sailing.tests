@@ -1,6 +1,6 @@
 // Readings and logs for other modules' tests. They're made from the true wind, so that a test can
 // say what was sailed, and leave out what the instruments showed.
-import ./log { Logbook }
+import ./logbook as log { Logbook }
 import ./units { nearest }
 import ./wind { Reading }
 
@@ -43,6 +43,6 @@ pub fn log_of_legs(legs: [Truth], rows: Size = 40) -> Text {
 
 pub fn logbook_of(text: Str) -> Logbook {
   var logbook = Logbook.new()
-  logbook.add_log(text)
+  logbook.add_file(text)
   logbook
 }

@@ -1,8 +1,9 @@
-// Reads instrument logs, which are CSV with a header. A file may hold several, one after another.
-// A bad row costs only itself.
-import ./header { HeaderError, Layout, layout_of, names_two_columns, refuse_other_units }
+// Keeps the readings of all the logs, less the repeats, and counts every row. A bad row costs only
+// itself.
+import ./header { Layout }
+import ./log_file { SingleLog, filled_lines, rows_in, split_into_logs }
 import ./notation { LoggedTime }
-import ./row { Row, is_readable }
+import ./row { Row }
 import ./skip { Skip }
 import ./tally { Tally }
 import ./wind { Reading }
@@ -72,54 +73,32 @@ pub fn Logbook.new(take skips: List<Skip> = []) -> Logbook {
   }
 }
 
-// Only spaces, tabs and line endings make a line empty. One of other invisible characters is a
-// damaged row, which has to be counted.
-spec fn has_content(line: [u8]) -> Bool {
-  any byte in line { byte != ' ' and byte != '\t' and byte != '\r' }
-}
-
-// The number of rows in a log: the lines with content, less the header. This goes by the bytes
-// alone, and shares nothing with the reader, so that it can't miss a line that the reader misses.
-pub spec fn rows_in(text: [u8]) -> Int {
-  body = if text.starts_with("\u{feff}") { text[3..] } else { text }
-  body.parts('\n').count(line => has_content(line)) - 1
-}
-
-fn filled_lines(text: Str) -> List<Str> {
-  claim result.size == rows_in(text) + 1
-
-  var lines = List<Str>()
-  for line in text.trim_prefix("\u{feff}").split('\n') {
-    invariant lines.size + _rest.remaining().count(line => has_content(line)) == rows_in(text) + 1
-
-    if line.bytes.any(byte => byte is not (' ' | '\t' | '\r')) {
-      lines.push(line.trim_suffix("\r"))
-    }
-  }
-
-  lines
-}
-
-pub fn Logbook.add_log(edit self, text: Str) {
+pub fn Logbook.add_file(edit self, text: Str) {
   claim if succeeds { @rows == old @rows + rows_in(text) }
   claim if fails { identical(self, old self) }
   claim @skips == old @skips
 
-  lines = filled_lines(text)
-  header = lines.first() else fail HeaderError.empty
-  var layout = layout_of(header)
-
   // Every header is read before any row is added, so that a refused file adds nothing.
-  later = later_layouts(layout, lines[1..])
-  for at, line in lines[1..] {
-    if later.get(at) is some(next) {
-      layout = next
+  lines = filled_lines(text)
+  logs = split_into_logs(lines)
+  for at, log in logs {
+    invariant @rows == old @rows + logs[..at].sum(done => 1 + done.rows.size) - min(at, 1)
+
+    // Each header but the file's first counts as a row.
+    if at > 0 {
       @rows += 1
       @rejected.reject(:later_header)
-    } else {
-      @add_row(layout, line)
     }
+
+    @add_rows(log)
   }
+}
+
+fn Logbook.add_rows(edit self, log: SingleLog) {
+  claim @rows == old @rows + log.rows.size
+  claim @skips == old @skips
+
+  for line in log.rows { @add_row(log.layout, line) }
 }
 
 fn Logbook.add_row(edit self, layout: Layout, line: Str) {
@@ -148,29 +127,4 @@ fn Logbook.add_row(edit self, layout: Layout, line: Str) {
       @idle_skips.retain(skip => not skip.covers(entry.time))
     }
   }
-}
-
-// Whether the text begins with a log's header.
-pub fn is_log(text: Str) -> Bool {
-  header = filled_lines(text).first() else return false
-  _ = layout_of(header) catch _ { return false }
-  true
-}
-
-// The layout of each log after the first, by its header's position in `lines`, which follow the
-// first header. This fails if any of the logs is refused, as it would be in a file of its own.
-fn later_layouts(first: Layout, lines: [Str]) -> Map<Int, Layout> {
-  var layouts = Map<Int, Layout>(), layout = first, first_row = 0
-  for at, line in lines {
-    header = line.trim_prefix("\u{feff}")
-    if names_two_columns(header) and not is_readable(layout, line) {
-      layout = layout_of(header)
-      layouts[at] = layout
-      first_row = at + 1
-    } else if at == first_row {
-      refuse_other_units(layout, line)
-    }
-  }
-
-  layouts
 }
