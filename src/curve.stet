@@ -13,7 +13,13 @@ type Sector = Int where 0 <= it < sector_count
 pub type SampleCount = Int where it >= 1
 pub type Percentile = Int where 1 <= it <= 100
 
-pub data Recipe { min_samples: SampleCount = 20, percentile: Percentile = 90 }
+pub const usual_min_samples = 20
+pub const usual_percentile = 90
+
+pub data Recipe {
+  min_samples: SampleCount = usual_min_samples,
+  percentile: Percentile = usual_percentile,
+}
 
 // A sector's good speed, at the median angle of the samples that reached it.
 pub data Mark { angle: Angle, speed: Speed, samples: Size }

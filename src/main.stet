@@ -3,7 +3,7 @@ import cli
 import io
 import system
 import ./card { card }
-import ./curve { Percentile, Recipe, SampleCount }
+import ./curve { Percentile, Recipe, SampleCount, usual_min_samples, usual_percentile }
 import ./diagram { diagram }
 import ./logbook as log { Logbook }
 import ./overwrite { Product }
@@ -12,7 +12,7 @@ import ./polar_file { polar_file }
 import ./report { account_table, report }
 import ./simulator
 import ./skip { Skip }
-import ./steady { Tolerance }
+import ./steady { Tolerance, usual_tolerance }
 import ./target_winds { TargetWinds }
 import ./targets { Targets }
 
@@ -32,23 +32,25 @@ type Command =
 type Logs = List<cli.FileOrDash> where it.size > 0
 
 data DrawOptions {
-  out: cli.File?,                    // where to save the SVG, in place of printing it
+  out: cli.File?,  // where to save the SVG, in place of printing it
   title: Text = "Boat speed polar",  // the diagram's heading
-  band: BandWidth?,                  // the width of a wind band, in knots (4 by default)
-  winds: TargetWinds?,               // draw these true winds in place of bands, as in 6,8,10
-  min_samples: SampleCount = 20,     // the fewest steady samples that a 5° sector needs
-  percentile: Percentile = 90,       // which of a sector's speeds counts as good
-  tolerance: Tolerance = 100,        // how much change counts as steady, in percent of the usual
-  skips: List<Skip>,                 // leave out the rows in a stretch, as in 14:05:00/14:20:00
+  band: BandWidth?,  // the width of a wind band, in knots (4 by default)
+  winds: TargetWinds?,  // draw these true winds in place of bands, as in 6,8,10
+  min_samples: SampleCount = usual_min_samples,  // the fewest steady samples that a 5° sector needs
+  percentile: Percentile = usual_percentile,  // which of a sector's speeds counts as good
+  // how much change counts as steady, in percent of the usual
+  tolerance: Tolerance = usual_tolerance,
+  skips: List<Skip>,  // leave out the rows in a stretch, as in 14:05:00/14:20:00
 } where band is none or winds is none, "--band and --winds can't be used together"
 
 data TargetOptions {
   out: cli.File?,  // where to save the targets, in place of printing them
   format: Format = :card,  // a card for the crew, or a polar file for the navigator
   winds: TargetWinds = TargetWinds.usual(),  // the true winds to give targets for
-  min_samples: SampleCount = 20,  // the fewest steady samples that a 5° sector needs
-  percentile: Percentile = 90,  // which of a sector's speeds counts as good
-  tolerance: Tolerance = 100,  // how much change counts as steady, in percent of the usual
+  min_samples: SampleCount = usual_min_samples,  // the fewest steady samples that a 5° sector needs
+  percentile: Percentile = usual_percentile,  // which of a sector's speeds counts as good
+  // how much change counts as steady, in percent of the usual
+  tolerance: Tolerance = usual_tolerance,
   skips: List<Skip>,  // leave out the rows in a stretch, as in 14:05:00/14:20:00
 }
 

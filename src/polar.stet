@@ -3,7 +3,7 @@
 import ./curve { Curve, Recipe, support }
 import ./logbook as log { Logbook }
 import ./settled { is_clear_of_turns }
-import ./steady { Sample, Tolerance, steady_samples }
+import ./steady { Sample, Tolerance, steady_samples, usual_tolerance }
 import ./tally { Tally }
 import ./target_winds { TargetWind, TargetWinds, is_near, samples_for, stated_for }
 import ./units { Side, knot }
@@ -18,7 +18,7 @@ pub type Grouping = bands(BandWidth) | winds(TargetWinds)
 
 pub data Settings {
   grouping: Grouping = :bands(usual_band_width),
-  tolerance: Tolerance = 100,
+  tolerance: Tolerance = usual_tolerance,
   recipe: Recipe = Recipe {},
 }
 

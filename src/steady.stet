@@ -24,6 +24,8 @@ const spike_factor = 3
 // How much change still counts as steady, as a percentage of the usual limits.
 pub type Tolerance = Int where 1 <= it <= 1000
 
+pub const usual_tolerance = 100
+
 // A steady reading. Its values are averages over the steady readings within reach of it. Its wind
 // is the true one.
 pub data Sample { side: Side, angle: Angle, boat_speed: Speed, wind_speed: Speed }
