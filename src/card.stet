@@ -33,14 +33,14 @@ fn best_table(targets: Targets) -> Text {
 }
 
 fn steering_cells(band: Band, side: Side, goal: Goal) -> List<Text> {
-  var cells = best_cells(band, side, goal)
+  var cells = best_cells(band.curves, side, goal)
   cells.insert(1, angle_to_steer(band, side, goal).map(angle => "{angle}°") else not_measured)
   cells
 }
 
 fn angle_to_steer(band: Band, side: Side, goal: Goal) -> Int? {
   wind = band.wind else panic("a card is made from target winds")
-  best = try best_angle(band.curve(side), goal)
+  best = try best_angle(band.curves.on(side), goal)
   apparent_angle(wind * knot, best.angle, best.speed)
 }
 
@@ -54,7 +54,7 @@ fn target_table(targets: Targets) -> Text {
 }
 
 fn target_cell(band: Band, angle: Angle) -> Text {
-  target = target_at(band, angle) else return not_measured
+  target = target_at(band.curves, angle) else return not_measured
   speed = knots(target.speed).to_fixed(2)
   match target.only_side {
     some(:port) => "P {speed}"

@@ -90,7 +90,7 @@ fn name_of(band: Band) -> Text {
 }
 
 fn expect_curve(sheet: Sheet, band: Band, side: Side) {
-  (curve, group) = (band.curve(side), "{name_of(band)}, {side.name} tack")
+  (curve, group) = (band.curves.on(side), "{name_of(band)}, {side.name} tack")
   lines = sheet.find(group, "polyline")
   expected = spans(angle => curve.speed_at(angle) is not none)
   expect lines.map(line => line.points().size) == expected.map(span => span.size)
@@ -114,7 +114,7 @@ fn expect_curve(sheet: Sheet, band: Band, side: Side) {
 fn expect_best(sheet: Sheet, band: Band, side: Side, goal: Goal) -> List<Text> {
   group = "{name_of(band)}, {side.name} tack, best {goal.name}"
   found = sheet.elements.filter(element => element.group.starts_with(group))
-  best = best_angle(band.curve(side), goal) else {
+  best = best_angle(band.curves.on(side), goal) else {
     expect found.is_empty()
     return ["–", "–", "–"]
   }
@@ -131,7 +131,7 @@ fn expect_best(sheet: Sheet, band: Band, side: Side, goal: Goal) -> List<Text> {
 }
 
 fn lead(band: Band, angle: Int) -> F64? {
-  knots(try band.starboard.speed_at(angle)) - knots(try band.port.speed_at(angle))
+  knots(try band.curves.starboard.speed_at(angle)) - knots(try band.curves.port.speed_at(angle))
 }
 
 fn expect_leads(sheet: Sheet, band: Band) {

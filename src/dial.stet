@@ -21,10 +21,10 @@ pub fn Scale.fitting(bands: [Band]) -> Scale {
   for band in bands {
     for side in Side.all {
       for angle in 0..=180 {
-        fastest = max(fastest, band.curve(side).speed_at(angle) else 0)
+        fastest = max(fastest, band.curves.on(side).speed_at(angle) else 0)
       }
 
-      for mark in band.curve(side).marks { fastest = max(fastest, mark.speed) }
+      for mark in band.curves.on(side).marks { fastest = max(fastest, mark.speed) }
     }
   }
 
@@ -59,7 +59,7 @@ fn markers(bands: [Band], scale: Scale) -> List<Marker> {
   for index, band in bands {
     for side in Side.all {
       for goal in Goal.all {
-        best = best_angle(band.curve(side), goal) else continue
+        best = best_angle(band.curves.on(side), goal) else continue
         found.push(Marker {
           at: scale.place(side, best.angle, best.speed),
           best,
@@ -103,7 +103,7 @@ fn curve_points(bands: [Band], scale: Scale) -> List<Point> {
   for band in bands {
     for side in Side.all {
       for angle in 0..=180 {
-        if band.curve(side).speed_at(angle) is some(speed) {
+        if band.curves.on(side).speed_at(angle) is some(speed) {
           points.push(scale.place(side, angle, speed))
         }
       }
@@ -115,9 +115,9 @@ fn curve_points(bands: [Band], scale: Scale) -> List<Point> {
 
 fn curve(band: Band, side: Side, scale: Scale, color: Str) -> Html {
   speeds: List<Int?> =
-    List.filled_by(181, angle => band.curve(side).speed_at(angle).map(speed => Int(speed)))
+    List.filled_by(181, angle => band.curves.on(side).speed_at(angle).map(speed => Int(speed)))
   lines = svg.broken_line(speeds, color, 3.0, (angle, speed) => scale.place(side, angle, speed))
-  dots = band.curve(side).marks.map(mark => {
+  dots = band.curves.on(side).marks.map(mark => {
     svg.circle(scale.place(side, mark.angle, mark.speed), 2.2, "{color}70")
   })
 

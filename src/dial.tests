@@ -1,13 +1,12 @@
+import ./curve { Curve }
+import ./curve_pair { CurvePair }
 import ./samples { curve_over }
 
-fn band_at(speed: Int) -> Band {
-  Band {
-    low: 8,
-    high: 12,
-    port: curve_over([(40, 50), (60, 90)], _ => speed),
-    starboard: curve_over([], _ => speed),
-  }
+fn port_only(take port: Curve) -> Band {
+  Band { low: 8, high: 12, curves: CurvePair { port, starboard: curve_over([], _ => 0) } }
 }
+
+fn band_at(speed: Int) -> Band { port_only(curve_over([(40, 50), (60, 90)], _ => speed)) }
 
 test "the rings are round numbers, and reach past the fastest curve" {
   expect Scale.fitting([band_at(500)]) == Scale { step: 1000, rings: 1 }
@@ -17,9 +16,9 @@ test "the rings are round numbers, and reach past the fastest curve" {
   expect Scale.fitting([band_at(90_000)]) == Scale { step: 10_000, rings: 10 }
 }
 
-test "and past a sector that's far faster than the smoothed curve" {
+test "the rings reach past a sector that's far faster than the smoothed curve" {
   port = curve_over([(70, 110)], angle => if angle == 90 { 14_000 } else { 6000 })
-  expect Scale.fitting([Band { ..band_at(6000), port }]) == Scale { step: 2000, rings: 8 }
+  expect Scale.fitting([port_only(port)]) == Scale { step: 2000, rings: 8 }
 }
 
 test "upwind is up, and port is on the left" {

@@ -21,7 +21,7 @@ fn Plot.place(self, angle: Int, lead: Int) -> Point {
 }
 
 pub fn lead_chart(bands: [Band], corner: Point, width: F64) -> List<Html> {
-  series = bands.map(band => List.filled_by(181, angle => lead_at(band, angle)))
+  series = bands.map(band => List.filled_by(181, angle => lead_at(band.curves, angle)))
   leads = series.flat_map(line => line.filter_map(lead => lead))
   plot = Plot { corner, width, limit: limit_for(leads) }
   var shapes = axes(plot)

@@ -1,3 +1,4 @@
+import ./curve_pair { CurvePair }
 import ./samples { curve_over }
 
 test "the plot is tall enough for the largest lead on either side" {
@@ -5,14 +6,12 @@ test "the plot is tall enough for the largest lead on either side" {
 }
 
 test "a faster starboard side is drawn above the axis, and only where both sides were measured" {
-  band = Band {
-    low: 8,
-    high: 12,
+  curves = CurvePair {
     port: curve_over([(25, 25), (90, 120)], _ => 5000),
     starboard: curve_over([(25, 60)], _ => 5250),
   }
 
-  shapes = lead_chart([band], Point { x: 0.0, y: 0.0 }, 500.0)
+  shapes = lead_chart([Band { low: 8, high: 12, curves }], Point { x: 0.0, y: 0.0 }, 500.0)
   lines = shapes.filter(shape => shape.text().contains(svg.band_color(0, 1)))
   expect lines.size == 1 and lines[0].text().contains("points=\"38,40 38,40\"")
 }

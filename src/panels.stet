@@ -68,7 +68,7 @@ fn Column.add_best_angles(edit self, bands: [Band]) {
     @write_band(band, svg.band_color(index, bands.size))
     for side in Side.all {
       @write(112.0, side.title, cell)
-      @add_row(edges, Goal.all.flat_map(goal => best_cells(band, side, goal)), cell)
+      @add_row(edges, Goal.all.flat_map(goal => best_cells(band.curves, side, goal)), cell)
     }
   }
 
@@ -86,7 +86,7 @@ fn Column.add_sides(edit self, bands: [Band]) {
   @add_rule(@y - row_height / 2.0, svg.rule)
   for index, band in bands {
     @write_band(band, svg.band_color(index, bands.size))
-    @add_row(edges, side_cells(band), cell)
+    @add_row(edges, side_cells(band.curves), cell)
   }
 
   @y -= 10.0

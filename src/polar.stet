@@ -1,12 +1,13 @@
 // The whole analysis: from a logbook to a curve for each wind band and side, with every row
 // accounted for.
-import ./curve { Curve, Recipe, support }
+import ./curve { Recipe }
+import ./curve_pair { CurvePair, is_measured }
 import ./logbook as log { Logbook }
 import ./settled { is_clear_of_turns }
 import ./steady { Sample, Tolerance, steady_samples, usual_tolerance }
 import ./tally { Tally }
 import ./target_winds { TargetWind, TargetWinds, is_near, samples_for, stated_for }
-import ./units { Side, knot }
+import ./units { knot }
 
 // In knots.
 pub type BandWidth = Int where 1 <= it <= 200
@@ -27,15 +28,7 @@ pub data Band {
   low: Int,
   high: Int,
   wind: TargetWind? = none,  // the wind that the speeds are stated for, if there's one
-  port: Curve,
-  starboard: Curve,
-}
-
-pub fn Band.curve(self, side: Side) -> read Curve {
-  match side {
-    :port => @port
-    :starboard => @starboard
-  }
+  curves: CurvePair,
 }
 
 pub fn Band.title(self) -> Text {
@@ -49,7 +42,7 @@ pub type Polar {
   pub readonly rejected: Tally,
 }
   claim @used + @rejected.total() == @rows
-  claim @used == @bands.sum(band => band.port.used + band.starboard.used)
+  claim @used == @bands.sum(band => band.curves.used())
 
 pub fn Polar.of(logbook: Logbook, settings: Settings) -> Polar {
   claim result.rows == logbook.rows
@@ -76,31 +69,11 @@ pub fn Polar.of(logbook: Logbook, settings: Settings) -> Polar {
     )
   }
 
-  used = bands.sum(band => band.port.used + band.starboard.used)
+  used = bands.sum(band => band.curves.used())
   too_few = samples.size - off_target - used
   if off_target > 0 { rejected.reject(:off_target, off_target) }
   if too_few > 0 { rejected.reject(:too_few, too_few) }
   Polar { bands, rows: logbook.rows, used, rejected }
-}
-
-// A curve can't borrow samples from another band, or from the other side.
-pub spec fn taken_in(samples: [Sample], low: Int, high: Int, side: Side) -> [Sample] {
-  samples.filter(sample => sample.side == side and low * 1000 <= sample.wind_speed < high * 1000)
-}
-
-spec fn Band.is_drawn_from(self, samples: [Sample], recipe: Recipe) -> Bool {
-  @port.is_drawn_from(taken_in(samples, @low, @high, :port), recipe)
-    and @starboard.is_drawn_from(taken_in(samples, @low, @high, :starboard), recipe)
-}
-
-// Whether any sector in this range of wind has enough samples, on either side.
-spec fn is_measured(samples: [Sample], low: Int, high: Int, min_samples: Int) -> Bool {
-  opaque
-
-  (port, starboard) =
-    (taken_in(samples, low, high, :port), taken_in(samples, low, high, :starboard))
-  port.count(sample => support(port, sample.angle) >= min_samples) > 0
-    or starboard.count(sample => support(starboard, sample.angle) >= min_samples) > 0
 }
 
 // Whether there's one band for each range of wind that was measured, in order, with the right
@@ -110,7 +83,7 @@ spec fn are_drawn_from(bands: [Band], samples: [Sample], width: BandWidth, recip
     band.wind is none
       and band.low % width == 0
       and band.high == band.low + width
-      and band.is_drawn_from(samples, recipe)
+      and band.curves.is_drawn_from(samples, band.low, band.high, recipe)
   })
     and (every at in 1..bands.size { bands[at - 1].high <= bands[at].low })
     and (every low in 0..=200 {
@@ -122,12 +95,12 @@ spec fn are_drawn_from(bands: [Band], samples: [Sample], width: BandWidth, recip
 
 fn bands_of(samples: [Sample], width: BandWidth, recipe: Recipe) -> List<Band> {
   claim are_drawn_from(result, samples, width, recipe)
-  claim result.sum(band => band.port.used + band.starboard.used) <= samples.size
+  claim result.sum(band => band.curves.used()) <= samples.size
 
   strongest = samples.max_by(sample => sample.wind_speed)?.wind_speed else 0
   var bands = List<Band>(), low = 0
   while low * knot <= strongest {
-    invariant bands.sum(band => band.port.used + band.starboard.used)
+    invariant bands.sum(band => band.curves.used())
       <= samples.count(sample => sample.wind_speed < low * 1000)
     invariant low >= 0 and low % width == 0
     invariant every band in bands {
@@ -135,7 +108,7 @@ fn bands_of(samples: [Sample], width: BandWidth, recipe: Recipe) -> List<Band> {
         and band.low % width == 0
         and band.high == band.low + width
         and band.high <= low
-        and band.is_drawn_from(samples, recipe)
+        and band.curves.is_drawn_from(samples, band.low, band.high, recipe)
     }
 
     invariant every at in 1..bands.size { bands[at - 1].high <= bands[at].low }
@@ -145,9 +118,9 @@ fn bands_of(samples: [Sample], width: BandWidth, recipe: Recipe) -> List<Band> {
       }
     }
 
-    band = band_of(samples, low, low + width, recipe)
+    band = Band { low, high: low + width, curves: CurvePair.fit(samples, low, low + width, recipe) }
     low = band.high
-    if band.port.used + band.starboard.used > 0 { bands.push(band) }
+    if band.curves.used() > 0 { bands.push(band) }
   }
 
   bands
@@ -156,7 +129,9 @@ fn bands_of(samples: [Sample], width: BandWidth, recipe: Recipe) -> List<Band> {
 pub spec fn Band.is_drawn_for(self, samples: [Sample], wind: TargetWind, recipe: Recipe) -> Bool {
   opaque
 
-  @low == wind - 1 and @high == wind + 1 and @is_drawn_from(stated_for(samples, wind), recipe)
+  @low == wind - 1
+    and @high == wind + 1
+    and @curves.is_drawn_from(stated_for(samples, wind), @low, @high, recipe)
 }
 
 // Whether there's one band for each target wind that was measured, in order, with the right curves.
@@ -179,13 +154,13 @@ spec fn are_drawn_for(
 
 fn bands_around(samples: [Sample], winds: TargetWinds, recipe: Recipe) -> List<Band> {
   claim are_drawn_for(result, samples, winds.knots, recipe)
-  claim result.sum(band => band.port.used + band.starboard.used)
+  claim result.sum(band => band.curves.used())
     <= samples.count(sample => winds.knots.any(wind => is_near(sample, wind)))
 
   var bands = List<Band>()
   for at, wind in winds.knots {
     invariant every band in bands { at > 0 and band.high <= winds.knots[at - 1] + 1 }
-    invariant bands.sum(band => band.port.used + band.starboard.used)
+    invariant bands.sum(band => band.curves.used())
       <= samples.count(sample => winds.knots[..at].any(done => is_near(sample, done)))
 
     // No sample is used twice, since none is near two winds.
@@ -194,7 +169,7 @@ fn bands_around(samples: [Sample], winds: TargetWinds, recipe: Recipe) -> List<B
       == samples.count(sample => winds.knots[..at].any(done => is_near(sample, done)))
         + samples.count(sample => is_near(sample, wind))
     band = band_around(samples, wind, recipe)
-    if band.port.used + band.starboard.used > 0 { bands.push(band) }
+    if band.curves.used() > 0 { bands.push(band) }
   }
 
   bands
@@ -204,32 +179,11 @@ fn band_around(samples: [Sample], wind: TargetWind, recipe: Recipe) -> Band {
   claim result.wind == wind and result.low == wind - 1 and result.high == wind + 1
   claim result.is_drawn_for(samples, wind, recipe)
   claim if is_measured(stated_for(samples, wind), wind - 1, wind + 1, recipe.min_samples) {
-    result.port.used + result.starboard.used > 0
+    result.curves.used() > 0
   }
 
-  claim result.port.used + result.starboard.used <= samples.count(sample => is_near(sample, wind))
+  claim result.curves.used() <= samples.count(sample => is_near(sample, wind))
 
-  Band { ..band_of(samples_for(samples, wind), wind - 1, wind + 1, recipe), wind }
-}
-
-fn band_of(samples: [Sample], low: Int, high: Int, recipe: Recipe) -> Band {
-  claim result.low == low and result.high == high and result.wind is none
-  claim result.is_drawn_from(samples, recipe)
-  claim if is_measured(samples, low, high, recipe.min_samples) {
-    result.port.used + result.starboard.used > 0
-  }
-
-  claim result.port.used + result.starboard.used
-    <= samples.count(sample => low * 1000 <= sample.wind_speed < high * 1000)
-
-  Band {
-    low,
-    high,
-    port: Curve.fit(select(samples, low, high, :port), recipe),
-    starboard: Curve.fit(select(samples, low, high, :starboard), recipe),
-  }
-}
-
-fn select(samples: [Sample], low: Int, high: Int, side: Side) -> List<Sample> {
-  samples.filter(sample => sample.side == side and low * knot <= sample.wind_speed < high * knot)
+  curves = CurvePair.fit(samples_for(samples, wind), wind - 1, wind + 1, recipe)
+  Band { low: wind - 1, high: wind + 1, wind, curves }
 }

@@ -3,7 +3,7 @@ import ./sailing { Truth, log_of_legs, logbook_of }
 import ./sides { mean_lead }
 import ./simulator { ideal_speed, practice_log }
 import ./tally { Reason }
-import ./units { Speed, knots }
+import ./units { Side, Speed, knots }
 
 const beam_reach = Truth { wind: 8.0, angle: 90.0 }
 
@@ -14,7 +14,7 @@ fn sample_in(wind_speed: Speed, side: Side) -> Sample {
 test "a wind on the boundary belongs to the stronger band, and empty bands are left out" {
   samples = [sample_in(7999, :port), sample_in(8000, :port), sample_in(20_000, :starboard)]
   bands = bands_of(samples, 4, Recipe { min_samples: 1 })
-  expect bands.map(band => (band.low, band.high, band.port.used, band.starboard.used))
+  expect bands.map(band => (band.low, band.high, band.curves.port.used, band.curves.starboard.used))
     == [(4, 8, 1, 0), (8, 12, 1, 0), (20, 24, 0, 1)]
 }
 
@@ -44,7 +44,7 @@ test "each target wind has a band of its own, unless too little was sailed in it
     sample_in(12_000, :starboard),
   ]
   bands = bands_around(samples, winds_of("6,10,12"), Recipe { min_samples: 2 })
-  expect bands.map(band => (band.title(), band.port.used, band.starboard.used))
+  expect bands.map(band => (band.title(), band.curves.port.used, band.curves.starboard.used))
     == [("6 kn", 2, 0), ("12 kn", 0, 2)]
 }
 
@@ -63,12 +63,12 @@ test "the simulated boat's real speeds are found again" {
   // A good speed in 8 to 12 knots of wind lies between the ideal speeds in those two winds.
   for side in Side.all {
     for angle in 40..=170 {
-      speed = band.curve(side).speed_at(angle) else continue
+      speed = band.curves.on(side).speed_at(angle) else continue
       signed = F64(if side == :port { -angle } else { angle })
       expect ideal_speed(8.0, signed) < knots(speed) < ideal_speed(12.0, signed)
     }
 
-    expect band.curve(side).marks.size >= 25
+    expect band.curves.on(side).marks.size >= 25
   }
 }
 
@@ -81,18 +81,19 @@ test "the simulated boat's best angle and its slow side are found again" {
       .filled_by(90, angle => F64(angle))
       .find_max_by(angle => ideal_speed(14.0, angle) * angle.to_radians().cos())
     else panic("the list isn't empty")
-  expect best_angle(band.starboard, :upwind) is some(best) and (best.angle - real_best).abs() <= 2
+  expect best_angle(band.curves.starboard, :upwind) is some(best)
+    and (best.angle - real_best).abs() <= 2
 
   // Port is 4% slower to windward, at about 6 knots, and no slower on a run.
-  expect mean_lead(band, :beating) is some(beating) and 140 < beating < 340
-  expect mean_lead(band, :running) is some(running) and running.abs() < 100
+  expect mean_lead(band.curves, :beating) is some(beating) and 140 < beating < 340
+  expect mean_lead(band.curves, :running) is some(running) and running.abs() < 100
 }
 
 test "the simulated boat's upwind speed in a stated wind is found within 4%" {
   logbook = logbook_of(practice_log(48 * 3600, 2))
   polar = Polar.of(logbook, Settings { grouping: :winds(winds_of("6,10,14")) })
   for at, wind in [6.0, 10.0, 14.0] {
-    expect polar.bands[at].starboard.speed_at(45) is some(speed)
+    expect polar.bands[at].curves.starboard.speed_at(45) is some(speed)
       and 0.96 < knots(speed) / ideal_speed(wind, 45.0) < 1.04
   }
 }

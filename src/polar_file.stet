@@ -24,6 +24,6 @@ fn wind_cell(band: Band) -> Text {
 
 // A missing target is left empty, since 0 would say that the boat stops there.
 fn target_cell(band: Band, angle: Angle) -> Text {
-  target = target_at(band, angle) else return ""
+  target = target_at(band.curves, angle) else return ""
   knots(target.speed).to_fixed(2)
 }

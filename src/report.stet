@@ -1,7 +1,8 @@
 // The results as tables of words and numbers.
 import unicode
 import ./best { Goal, best_angle }
-import ./polar { Band, Polar }
+import ./curve_pair { CurvePair }
+import ./polar { Polar }
 import ./sides { PointOfSail, mean_lead, mean_wind }
 import ./units { Side, knots }
 
@@ -9,8 +10,8 @@ pub const not_measured = "–"
 pub const edge_note = "at the edge of the data, so a better angle may lie beyond it"
 
 // The angle, the speed and the VMG.
-pub fn best_cells(band: Band, side: Side, goal: Goal) -> List<Text> {
-  best = best_angle(band.curve(side), goal) else return [not_measured, not_measured, not_measured]
+pub fn best_cells(curves: CurvePair, side: Side, goal: Goal) -> List<Text> {
+  best = best_angle(curves.on(side), goal) else return [not_measured, not_measured, not_measured]
   edge = if best.is_at_edge { "*" } else { "" }
   ["{edge}{best.angle}°", knots(best.speed).to_fixed(2), knots(best.vmg()).to_fixed(2)]
 }
@@ -20,11 +21,12 @@ pub fn side_headings() -> List<Text> {
 }
 
 // Starboard's lead on each point of sail, and then the mean wind on each side.
-pub fn side_cells(band: Band) -> List<Text> {
-  leads =
-    PointOfSail.all.map(point => mean_lead(band, point).map(lead => signed(lead)) else not_measured)
+pub fn side_cells(curves: CurvePair) -> List<Text> {
+  leads = PointOfSail.all.map(
+    point => mean_lead(curves, point).map(lead => signed(lead)) else not_measured
+  )
   winds = Side.all.map(
-    side => mean_wind(band, side).map(wind => knots(wind).to_fixed(1)) else not_measured
+    side => mean_wind(curves, side).map(wind => knots(wind).to_fixed(1)) else not_measured
   )
   leads + [winds.join(" / ")]
 }
@@ -61,7 +63,7 @@ fn best_table(polar: Polar) -> Text {
   for band in polar.bands {
     for side in Side.all {
       names: List<Text> = [band.title(), side.title]
-      rows.push(names + Goal.all.flat_map(goal => best_cells(band, side, goal)))
+      rows.push(names + Goal.all.flat_map(goal => best_cells(band.curves, side, goal)))
     }
   }
 
@@ -72,7 +74,7 @@ fn best_table(polar: Polar) -> Text {
 
 fn side_table(polar: Polar) -> Text {
   var rows: List<List<Text>> = [["Wind"] + side_headings()]
-  for band in polar.bands { rows.push([band.title()] + side_cells(band)) }
+  for band in polar.bands { rows.push([band.title()] + side_cells(band.curves)) }
   "Starboard minus port, in knots\n{tabulate(rows, 1)}"
 }
 

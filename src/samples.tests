@@ -1,5 +1,6 @@
 // Samples and curves for other modules' tests.
 import ./curve { Curve, Recipe }
+import ./curve_pair { CurvePair }
 import ./polar { Band }
 import ./steady { Sample }
 import ./target_winds { TargetWind }
@@ -20,7 +21,7 @@ pub fn curve_over(ranges: [(Angle, Angle)], speed_at: fn(Int) -> Int) -> Curve {
 }
 
 pub fn band_for(wind: TargetWind, take port: Curve, take starboard: Curve) -> Band {
-  Band { low: wind - 1, high: wind + 1, wind, port, starboard }
+  Band { low: wind - 1, high: wind + 1, wind, curves: CurvePair { port, starboard } }
 }
 
 // Generated samples are bunched in a few sectors, so that neighbors meet and gaps are narrow.

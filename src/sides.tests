@@ -1,18 +1,16 @@
 import ./samples { curve_over }
 
 test "the sides are compared only where both were measured" {
-  band = Band {
-    low: 8,
-    high: 12,
+  curves = CurvePair {
     port: curve_over([(40, 100)], angle => 4000 + 20 * angle),
     starboard: curve_over([(50, 55), (90, 170)], angle => 4500 + 10 * angle),
   }
 
-  expect lead_at(band, 55) == -50
-  expect lead_at(band, each(49, 56, 89, 101)) is none
-  expect mean_lead(band, :beating) == -25
-  expect mean_lead(band, :reaching) == -450
-  expect mean_lead(band, :running) is none
+  expect lead_at(curves, 55) == -50
+  expect lead_at(curves, each(49, 56, 89, 101)) is none
+  expect mean_lead(curves, :beating) == -25
+  expect mean_lead(curves, :reaching) == -450
+  expect mean_lead(curves, :running) is none
 }
 
 test "each angle belongs to one point of sail" {

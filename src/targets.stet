@@ -2,7 +2,8 @@
 part proofs/targets
 
 import ./curve { Recipe, has_shown, support }
-import ./polar { Band, taken_in }
+import ./curve_pair { CurvePair, taken_in }
+import ./polar { Band }
 import ./steady { Sample }
 import ./target_winds { TargetWind, restated, stated_for }
 import ./units { Angle, Side, Speed }
@@ -10,21 +11,21 @@ import ./units { Angle, Side, Speed }
 // `only_side` is none if both sides were measured.
 pub data Target { speed: Speed, only_side: Side? }
 
-pub fn target_at(band: Band, angle: Angle) -> Target? {
+pub fn target_at(curves: CurvePair, angle: Angle) -> Target? {
   claim (result is none)
-    == (band.port.speed_at(angle) is none and band.starboard.speed_at(angle) is none)
+    == (curves.port.speed_at(angle) is none and curves.starboard.speed_at(angle) is none)
   claim if result is some(target) and target.only_side is some(side) {
-    band.curve(side).speed_at(angle) == target.speed
-      and (band.port.speed_at(angle) is none or band.starboard.speed_at(angle) is none)
+    curves.on(side).speed_at(angle) == target.speed
+      and (curves.port.speed_at(angle) is none or curves.starboard.speed_at(angle) is none)
   }
 
   claim if result is some(target) and target.only_side is none {
-    band.port.speed_at(angle) is some(port)
-      and band.starboard.speed_at(angle) is some(starboard)
+    curves.port.speed_at(angle) is some(port)
+      and curves.starboard.speed_at(angle) is some(starboard)
       and 0 <= port + starboard - 2 * target.speed <= 1
   }
 
-  match (band.port.speed_at(angle), band.starboard.speed_at(angle)) {
+  match (curves.port.speed_at(angle), curves.starboard.speed_at(angle)) {
     (some(port), some(starboard)) => Target { speed: (port + starboard) / 2, only_side: none }
     (some(speed), none) => Target { speed, only_side: :port }
     (none, some(speed)) => Target { speed, only_side: :starboard }
@@ -44,7 +45,7 @@ pub proof fn target_was_sailed(
   require band.is_drawn_for(samples, wind, recipe)
 
   // Each tack that it speaks for has enough samples of its own, at that angle and in that wind.
-  claim if target_at(band, angle) is some(target) {
+  claim if target_at(band.curves, angle) is some(target) {
     every side: Side {
       if target.speaks_for(side) {
         samples.count(sample => sample.side == side and was_sailed_at(sample, wind, angle, 0))
@@ -54,7 +55,7 @@ pub proof fn target_was_sailed(
   }
 
   // The boat has gone as fast in that wind, in that angle's sector or one beside it.
-  claim if target_at(band, angle) is some(target) {
+  claim if target_at(band.curves, angle) is some(target) {
     any sample in samples {
       target.speaks_for(sample.side)
         and was_sailed_at(sample, wind, angle, 1)
@@ -84,7 +85,7 @@ spec fn vouches_for(sample: Sample, wind: Int, speed: Int) -> Bool {
 pub type Targets { pub readonly bands: List<Band>, pub readonly angles: List<Angle> }
 
 spec fn has_target(band: Band, angle: Angle) -> Bool {
-  angle % 5 == 0 and target_at(band, angle) is not none
+  angle % 5 == 0 and target_at(band.curves, angle) is not none
 }
 
 pub fn Targets.of(bands: [Band]) -> Targets {
@@ -99,12 +100,12 @@ pub fn Targets.of(bands: [Band]) -> Targets {
   }
 
   prove every band in bands {
-    angles.any(angle => target_at(band, angle) is not none)
+    angles.any(angle => target_at(band.curves, angle) is not none)
       == any angle in 0..=180 { has_target(band, angle) }
   }
 
   Targets {
-    bands: bands.filter(band => angles.any(angle => target_at(band, angle) is not none)),
-    angles: angles.filter(angle => bands.any(band => target_at(band, angle) is not none)),
+    bands: bands.filter(band => angles.any(angle => target_at(band.curves, angle) is not none)),
+    angles: angles.filter(angle => bands.any(band => target_at(band.curves, angle) is not none)),
   }
 }

@@ -1,13 +1,14 @@
 import ./samples { band_for, curve_over }
 
 test "a target is the mean of the two curves, or the only one, and no break is filled in" {
-  band =
-    band_for(10, curve_over([(40, 50)], _ => 5000), curve_over([(45, 55), (65, 70)], _ => 6000))
-  expect target_at(band, 40) == Target { speed: 5000, only_side: :port }
-  expect target_at(band, 45) == Target { speed: 5500, only_side: none }
-  expect target_at(band, 55) == Target { speed: 6000, only_side: :starboard }
-  expect target_at(band, 60) is none
-  expect Targets.of([band]).angles == [40, 45, 50, 55, 65, 70]
+  (port, starboard) =
+    (curve_over([(40, 50)], _ => 5000), curve_over([(45, 55), (65, 70)], _ => 6000))
+  curves = CurvePair { port, starboard }
+  expect target_at(curves, 40) == Target { speed: 5000, only_side: :port }
+  expect target_at(curves, 45) == Target { speed: 5500, only_side: none }
+  expect target_at(curves, 55) == Target { speed: 6000, only_side: :starboard }
+  expect target_at(curves, 60) is none
+  expect Targets.of([band_for(10, port, starboard)]).angles == [40, 45, 50, 55, 65, 70]
 }
 
 test "a wind whose curves miss every multiple of 5° is left out" {

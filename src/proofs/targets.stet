@@ -41,7 +41,7 @@ proof fn curve_was_sailed(
   angle: Angle,
 ) {
   require band.is_drawn_for(samples, wind, recipe)
-  claim if band.curve(side).speed_at(angle) is some(speed) {
+  claim if band.curves.on(side).speed_at(angle) is some(speed) {
     samples.count(sample => sample.side == side and was_sailed_at(sample, wind, angle, 0))
         >= recipe.min_samples
       and any sample in samples {
@@ -51,10 +51,10 @@ proof fn curve_was_sailed(
       }
   }
 
-  prove band.curve(side).rests_on(behind_curve(samples, wind, side), recipe.min_samples)
+  prove band.curves.on(side).rests_on(behind_curve(samples, wind, side), recipe.min_samples)
 
   scaling_keeps_support(samples, wind, side, angle)
-  if band.curve(side).speed_at(angle) is some(speed) {
+  if band.curves.on(side).speed_at(angle) is some(speed) {
     scaling_raises_no_speed(samples, wind, side, angle, speed)
   }
 }
