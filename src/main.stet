@@ -154,7 +154,10 @@ fn list_targets(logs: Logs, options: TargetOptions) {
       and settings.recipe.percentile == options.percentile
   }
 
-  claim before account_table(polar) { last Polar.of returned made and identical(made, polar) }
+  claim before account_table(account) {
+    last Polar.of returned made and identical(made.account, account)
+  }
+
   claim before Targets.of(bands) { last Polar.of returned made and made.bands == bands }
   claim before card(targets) { last Targets.of returned made and identical(made, targets) }
   claim before polar_file(targets) { last Targets.of returned made and identical(made, targets) }
@@ -170,7 +173,7 @@ fn list_targets(logs: Logs, options: TargetOptions) {
   recipe = Recipe { min_samples: options.min_samples, percentile: options.percentile }
   settings = Settings { grouping: :winds(options.winds), tolerance: options.tolerance, recipe }
   polar = Polar.of(read_logs(logs, options.skips), settings)
-  io.print_error(account_table(polar).trim_end())
+  io.print_error(account_table(polar.account).trim_end())
   targets = Targets.of(polar.bands)
   if targets.bands.is_empty() { fail Failure.no_targets }
 

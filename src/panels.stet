@@ -3,7 +3,8 @@ import markup
 import ./best { Goal }
 import ./lead_chart { lead_chart, plot_height }
 import ./polar { Band, Polar }
-import ./report { account, best_cells, side_cells, side_headings }
+import ./report { best_cells, shares_of, side_cells, side_headings }
+import ./sampling { Account }
 import ./svg { Pen, Point }
 import ./units { Side }
 
@@ -21,7 +22,7 @@ pub fn Column.of(polar: Polar) -> Column {
   var column = Column { shapes: [], y: 104.0 }
   column.add_best_angles(polar.bands)
   column.add_sides(polar.bands)
-  column.add_account(polar)
+  column.add_account(polar.account)
   column
 }
 
@@ -92,12 +93,12 @@ fn Column.add_sides(edit self, bands: [Band]) {
   @y -= 10.0
 }
 
-fn Column.add_account(edit self, polar: Polar) {
-  @add_heading("Log rows: {polar.rows.with_commas()}")
-  for index, share in account(polar) {
+fn Column.add_account(edit self, account: Account) {
+  @add_heading("Log rows: {account.rows.with_commas()}")
+  for index, share in shares_of(account) {
     is_used = index == 0
     pen = Pen { ..cell, is_bold: is_used }
-    length = 210.0 * F64(share.rows) / F64(polar.rows)
+    length = 210.0 * F64(share.rows) / F64(account.rows)
     color = if is_used { svg.ink } else { "#a9b6c2" }
     @shapes.push(svg.box(Point { x: left + 290.0, y: @y - 5.0 }, max(length, 1.0), 10.0, color))
     @write(0.0, share.label, pen)

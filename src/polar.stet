@@ -3,9 +3,8 @@
 import ./curve { Recipe }
 import ./curve_pair { CurvePair, is_measured }
 import ./logbook as log { Logbook }
-import ./settled { is_clear_of_turns }
-import ./steady { Sample, Tolerance, steady_samples, usual_tolerance }
-import ./tally { Tally }
+import ./sampling { Account, Sampling }
+import ./steady { Sample, Tolerance, usual_tolerance }
 import ./target_winds { TargetWind, TargetWinds, is_near, samples_for, stated_for }
 import ./units { knot }
 
@@ -37,43 +36,30 @@ pub fn Band.title(self) -> Text {
 
 pub type Polar {
   pub readonly bands: List<Band>,  // from light wind to strong, without those that have no curve
-  pub readonly rows: Size,
-  pub readonly used: Size,
-  pub readonly rejected: Tally,
+  pub readonly account: Account,
 }
-  claim @used + @rejected.total() == @rows
-  claim @used == @bands.sum(band => band.curves.used())
+  claim @account.used == @bands.sum(band => band.curves.used())
 
 pub fn Polar.of(logbook: Logbook, settings: Settings) -> Polar {
-  claim result.rows == logbook.rows
-  claim any steady_samples(readings, skipped, tolerance, _) returned samples {
-    readings == logbook.readings
-      and identical(skipped, logbook.skipped)
-      and tolerance == settings.tolerance
-      and (match settings.grouping {
-        :bands(width) => are_drawn_from(result.bands, samples, width, settings.recipe)
-        :winds(winds) => are_drawn_for(result.bands, samples, winds.knots, settings.recipe)
-      })
-      and every sample in samples {
-        is_clear_of_turns(logbook.readings, logbook.skipped, sample, settings.tolerance)
-      }
+  claim result.account.rows == logbook.rows
+  claim any Sampling.of(given, tolerance) returned sampling {
+    identical(given, logbook) and tolerance == settings.tolerance and match settings.grouping {
+      :bands(width) => are_drawn_from(result.bands, sampling.samples, width, settings.recipe)
+      :winds(winds) => are_drawn_for(result.bands, sampling.samples, winds.knots, settings.recipe)
+    }
   }
 
-  var rejected = logbook.rejected
-  samples = steady_samples(logbook.readings, logbook.skipped, settings.tolerance, edit rejected)
+  sampling = Sampling.of(logbook, settings.tolerance)
   (bands, off_target) = match settings.grouping {
-    :bands(width) => (bands_of(samples, width, settings.recipe), 0)
+    :bands(width) => (bands_of(sampling.samples, width, settings.recipe), 0)
     :winds(winds) => (
-      bands_around(samples, winds, settings.recipe),
-      samples.count(sample => not winds.knots.any(wind => is_near(sample, wind))),
+      bands_around(sampling.samples, winds, settings.recipe),
+      sampling.samples.count(sample => not winds.knots.any(wind => is_near(sample, wind))),
     )
   }
 
-  used = bands.sum(band => band.curves.used())
-  too_few = samples.size - off_target - used
-  if off_target > 0 { rejected.reject(:off_target, off_target) }
-  if too_few > 0 { rejected.reject(:too_few, too_few) }
-  Polar { bands, rows: logbook.rows, used, rejected }
+  account = sampling.account(bands.sum(band => band.curves.used()), off_target)
+  Polar { bands, account }
 }
 
 // Whether there's one band for each range of wind that was measured, in order, with the right

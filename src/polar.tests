@@ -28,7 +28,7 @@ test "steady rows in a thin sector are rejected, and not called used" {
   (rows, used) = each((39, 0), (40, 20))
   logbook = logbook_of(log_of_legs([beam_reach], rows))
   polar = Polar.of(logbook, Settings {})
-  expect polar.used == used and polar.rejected.count(:too_few) == rows - 20 - used
+  expect polar.account.used == used and polar.account.rejected.count(:too_few) == rows - 20 - used
 }
 
 fn winds_of(text: Str) -> TargetWinds { TargetWinds.read(text) else panic("the winds are valid") }
@@ -52,7 +52,7 @@ test "a thin sector that's near no target wind is rejected for its wind" {
   (winds, reason) = each(("8", Reason.too_few), ("6,10", Reason.off_target))
   logbook = logbook_of(log_of_legs([beam_reach], 39))
   polar = Polar.of(logbook, Settings { grouping: :winds(winds_of(winds)) })
-  expect polar.rejected.by_reason() == [(:near_gap, 20), (reason, 19)]
+  expect polar.account.rejected.by_reason() == [(:near_gap, 20), (reason, 19)]
 }
 
 test "the simulated boat's real speeds are found again" {

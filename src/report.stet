@@ -3,6 +3,7 @@ import unicode
 import ./best { Goal, best_angle }
 import ./curve_pair { CurvePair }
 import ./polar { Polar }
+import ./sampling { Account }
 import ./sides { PointOfSail, mean_lead, mean_wind }
 import ./units { Side, knots }
 
@@ -38,12 +39,12 @@ fn signed(speed: Int) -> Text {
 
 pub data Share { label: Text, rows: Size }
 
-// What became of the logs' rows. The first share is those that were used.
-pub fn account(polar: Polar) -> List<Share> {
-  claim result.sum(share => share.rows) == polar.rows
+// The first share is the rows that were used.
+pub fn shares_of(account: Account) -> List<Share> {
+  claim result.sum(share => share.rows) == account.rows
 
-  var shares: List<Share> = [Share { label: "used", rows: polar.used }]
-  for (reason, rows) in polar.rejected.by_reason() {
+  var shares: List<Share> = [Share { label: "used", rows: account.used }]
+  for (reason, rows) in account.rejected.by_reason() {
     shares.push(Share { label: reason.label, rows })
   }
 
@@ -51,9 +52,9 @@ pub fn account(polar: Polar) -> List<Share> {
 }
 
 pub fn report(polar: Polar) -> Text {
-  if polar.bands.is_empty() { return account_table(polar) }
+  if polar.bands.is_empty() { return account_table(polar.account) }
 
-  [best_table(polar), side_table(polar), account_table(polar)].join("\n")
+  [best_table(polar), side_table(polar), account_table(polar.account)].join("\n")
 }
 
 fn best_table(polar: Polar) -> Text {
@@ -78,10 +79,10 @@ fn side_table(polar: Polar) -> Text {
   "Starboard minus port, in knots\n{tabulate(rows, 1)}"
 }
 
-pub fn account_table(polar: Polar) -> Text {
+pub fn account_table(account: Account) -> Text {
   var rows = List<List<Text>>()
-  for share in account(polar) { rows.push([share.label, share.rows.with_commas()]) }
-  rows.push(["total", polar.rows.with_commas()])
+  for share in shares_of(account) { rows.push([share.label, share.rows.with_commas()]) }
+  rows.push(["total", account.rows.with_commas()])
   "Log rows\n{tabulate(rows, 1)}"
 }
 
