@@ -1,8 +1,8 @@
-import ./samples { band_for, curve_over }
+import ./samples { curve_over, curves_in }
 
 test "both notes are there, even if no cell has a mark" {
   run = curve_over([(170, 180)], _ => 5000)
-  expect card(Targets.of([band_for(8, run, run)])) == """
+  expect card(Targets.of([curves_in(8, run, run)])) == """
     Targets by true wind, with speeds in knots
     Wind  Tack       Upwind  AWA  Speed  VMG  Downwind   AWA  Speed   VMG
     8 kn  Port            –    –      –    –      180°  180°   5.00  5.00

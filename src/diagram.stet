@@ -13,7 +13,7 @@ const margin = 48.0
 
 pub fn diagram(polar: Polar, settings: Settings, title: Str) -> Text {
   column = Column.of(polar)
-  shapes = heading(title, settings) + dial(polar.bands) + key() + column.shapes
+  shapes = heading(title, settings) + dial(polar.groups) + key() + column.shapes
   svg.document(title, width, max(least_height, nearest(column.y + margin / 2.0)), shapes)
 }
 

@@ -1,10 +1,12 @@
 import random
+import ./bands { BandWidth, fit_bands }
 import ./best { Goal, best_angle }
 import ./curve { Percentile, Recipe }
-import ./polar { Band, BandWidth }
+import ./polar { Grouping, TargetPolar, WindGroup }
 import ./sailing { Truth, logbook_of }
+import ./samples { winds_of }
+import ./sampling { Sampling }
 import ./sheet { Sheet }
-import ./target_winds { TargetWinds }
 import ./units { Side, knots }
 import ./wind { LoggedSpeed, VaneAngle }
 
@@ -26,13 +28,9 @@ test "any steady legs at all give a picture with only real numbers in it" (
   expect logbook.rejected.count(:no_wind) == windless
   expect logbook.readings.size == logbook.rows - windless
 
-  settings = Settings {
-    grouping: :bands(band_width),
-    recipe: Recipe { min_samples: 1, percentile },
-  }
-
-  polar = Polar.of(logbook, settings)
-  if polar.bands.is_empty() { return }
+  settings = Settings { recipe: Recipe { min_samples: 1, percentile } }
+  polar = Polar.of(logbook, :bands(band_width), settings)
+  if polar.groups.is_empty() { return }
 
   picture = diagram(polar, settings, "Polar").lower_ascii()
   expect not picture.contains("nan") and not picture.contains("inf")
@@ -85,17 +83,13 @@ fn spans(has: fn(Int) -> Bool) -> List<List<Int>> {
   found
 }
 
-fn name_of(band: Band) -> Text {
-  if band.wind is none { "{band.low}–{band.high} kn" } else { "{band.low + 1} kn" }
-}
-
-fn expect_curve(sheet: Sheet, band: Band, side: Side) {
-  (curve, group) = (band.curves.on(side), "{name_of(band)}, {side.name} tack")
-  lines = sheet.find(group, "polyline")
+fn expect_curve(sheet: Sheet, group: WindGroup, side: Side) {
+  (curve, title) = (group.curves.on(side), "{group.title}, {side.name} tack")
+  lines = sheet.find(title, "polyline")
   expected = spans(angle => curve.speed_at(angle) is not none)
   expect lines.map(line => line.points().size) == expected.map(span => span.size)
   for number, line in lines {
-    expect line.get("stroke") == sheet.legend_color(band.title())
+    expect line.get("stroke") == sheet.legend_color(group.title)
     for at, point in line.points() {
       angle = expected[number][at]
       expect curve.speed_at(angle) is some(speed)
@@ -103,7 +97,7 @@ fn expect_curve(sheet: Sheet, band: Band, side: Side) {
     }
   }
 
-  dots = sheet.find(group, "circle")
+  dots = sheet.find(title, "circle")
   expect dots.size == curve.marks.size
   for at, mark in curve.marks {
     expect sheet.shows(dots[at].center(), signed(side, mark.angle), knots(mark.speed))
@@ -111,15 +105,15 @@ fn expect_curve(sheet: Sheet, band: Band, side: Side) {
 }
 
 // Returns the cells that the table should have for it.
-fn expect_best(sheet: Sheet, band: Band, side: Side, goal: Goal) -> List<Text> {
-  group = "{name_of(band)}, {side.name} tack, best {goal.name}"
-  found = sheet.elements.filter(element => element.group.starts_with(group))
-  best = best_angle(band.curves.on(side), goal) else {
+fn expect_best(sheet: Sheet, group: WindGroup, side: Side, goal: Goal) -> List<Text> {
+  title = "{group.title}, {side.name} tack, best {goal.name}"
+  found = sheet.elements.filter(element => element.group.starts_with(title))
+  best = best_angle(group.curves.on(side), goal) else {
     expect found.is_empty()
     return ["–", "–", "–"]
   }
 
-  color = sheet.legend_color(band.title())
+  color = sheet.legend_color(group.title)
   expect found.filter(element => element.tag == "text").map(text => text.words) == ["{best.angle}°"]
   [dot] = found.filter(element => element.tag == "circle") else panic("a best angle has one dot")
   expect sheet.shows(dot.center(), signed(side, best.angle), knots(best.speed))
@@ -130,16 +124,16 @@ fn expect_best(sheet: Sheet, band: Band, side: Side, goal: Goal) -> List<Text> {
   ["{star}{best.angle}°", knots(best.speed).to_fixed(2), knots(best.vmg()).to_fixed(2)]
 }
 
-fn lead(band: Band, angle: Int) -> F64? {
-  knots(try band.curves.starboard.speed_at(angle)) - knots(try band.curves.port.speed_at(angle))
+fn lead(group: WindGroup, angle: Int) -> F64? {
+  knots(try group.curves.starboard.speed_at(angle)) - knots(try group.curves.port.speed_at(angle))
 }
 
-fn expect_leads(sheet: Sheet, band: Band) {
-  lines = sheet.lead_lines(sheet.legend_color(band.title()))
+fn expect_leads(sheet: Sheet, group: WindGroup) {
+  lines = sheet.lead_lines(sheet.legend_color(group.title))
   expect lines.map(line => line.map(((angle, _)) => nearest(angle)))
-    == spans(angle => lead(band, angle) is not none)
+    == spans(angle => lead(group, angle) is not none)
   for (angle, drawn) in lines.flat_map(line => line) {
-    expect lead(band, nearest(angle)) is some(real) and (drawn - real).abs() < 0.02
+    expect lead(group, nearest(angle)) is some(real) and (drawn - real).abs() < 0.02
   }
 }
 
@@ -152,10 +146,12 @@ test "the picture shows each curve, best angle and lead, and no others" (
   min_samples: Few,
   percentile: Percentile,
 ) {
-  expect_picture(outing(seed), Settings {
-    grouping: :bands(band_width),
-    recipe: Recipe { min_samples, percentile },
-  })
+  logbook = logbook_of(unrounded_log(outing(seed)))
+  settings = Settings { recipe: Recipe { min_samples, percentile } }
+  bands = fit_bands(Sampling.of(logbook, settings.tolerance).samples, band_width, settings.recipe)
+  expected =
+    bands.map(band => WindGroup { title: "{band.low}–{band.high} kn", curves: band.curves })
+  expect_picture(Polar.of(logbook, :bands(band_width), settings), settings, expected)
 }
 
 test "a picture of target winds shows each curve, best angle and lead, and no others" (
@@ -163,33 +159,32 @@ test "a picture of target winds shows each curve, best angle and lead, and no ot
   min_samples: Few,
   percentile: Percentile,
 ) {
-  winds = TargetWinds.read("5,12,17") else panic("the winds are valid")
-  expect_picture(outing(seed), Settings {
-    grouping: :winds(winds),
-    recipe: Recipe { min_samples, percentile },
-  })
+  (logbook, winds) = (logbook_of(unrounded_log(outing(seed))), winds_of("5,12,17"))
+  settings = Settings { recipe: Recipe { min_samples, percentile } }
+  measured = TargetPolar.of(logbook, winds, settings).winds
+  expected = measured.map(fitted => WindGroup { title: "{fitted.wind} kn", curves: fitted.curves })
+  expect_picture(Polar.of(logbook, :winds(winds), settings), settings, expected)
 }
 
-fn expect_picture(runs: [Run], settings: Settings) {
-  polar = Polar.of(logbook_of(unrounded_log(runs)), settings)
-  if polar.bands.is_empty() { return }
+fn expect_picture(polar: Polar, settings: Settings, expected: [WindGroup]) {
+  if expected.is_empty() { return }
 
   sheet = Sheet.read(diagram(polar, settings, "Polar"))
   var table = List<Text>()
-  for band in polar.bands {
-    table.push(band.title())
+  for group in expected {
+    table.push(group.title)
     for side in Side.all {
-      expect_curve(sheet, band, side)
+      expect_curve(sheet, group, side)
       table.push(side.title)
-      for goal in Goal.all { table.append(expect_best(sheet, band, side, goal)) }
+      for goal in Goal.all { table.append(expect_best(sheet, group, side, goal)) }
     }
 
-    expect_leads(sheet, band)
+    expect_leads(sheet, group)
   }
 
   expect sheet.words_after("Best angles")[8..8 + table.size] == table
   expect sheet.elements.all(element => {
-    element.group == "" or polar.bands.any(band => element.group.starts_with(band.title()))
+    element.group == "" or expected.any(group => element.group.starts_with(group.title))
   })
 }
 
@@ -200,8 +195,8 @@ test "nothing is drawn where too little was sailed, or faster than the boat went
 ) {
   runs = outing(seed)
   settings = Settings { recipe: Recipe { min_samples } }
-  polar = Polar.of(logbook_of(unrounded_log(runs)), settings)
-  if polar.bands.is_empty() { return }
+  polar = Polar.of(logbook_of(unrounded_log(runs)), :bands(4), settings)
+  if polar.groups.is_empty() { return }
 
   sheet = Sheet.read(diagram(polar, settings, "Polar"))
   for element in sheet.elements {

@@ -3,7 +3,7 @@
 import markup
 import ./best { Best, Goal, best_angle }
 import ./labels { place_labels }
-import ./polar { Band }
+import ./polar { WindGroup }
 import ./steady { closest_sailing_angle }
 import ./svg { Pen, Point }
 import ./units { Side, knot }
@@ -16,15 +16,15 @@ const face = "#f7fafc"
 pub data Scale { step: Int, rings: Int }
 
 // The fewest rings, at a round step, that leave some room outside every curve and mark.
-pub fn Scale.fitting(bands: [Band]) -> Scale {
+pub fn Scale.fitting(groups: [WindGroup]) -> Scale {
   var fastest = 0
-  for band in bands {
+  for group in groups {
     for side in Side.all {
       for angle in 0..=180 {
-        fastest = max(fastest, band.curves.on(side).speed_at(angle) else 0)
+        fastest = max(fastest, group.curves.on(side).speed_at(angle) else 0)
       }
 
-      for mark in band.curves.on(side).marks { fastest = max(fastest, mark.speed) }
+      for mark in group.curves.on(side).marks { fastest = max(fastest, mark.speed) }
     }
   }
 
@@ -41,30 +41,30 @@ fn from_center(side: Side, angle: Int, distance: F64) -> Point {
   Point { x: center.x + distance * radians.sin(), y: center.y - distance * radians.cos() }
 }
 
-pub fn dial(bands: [Band]) -> List<Html> {
-  scale = Scale.fitting(bands)
+pub fn dial(groups: [WindGroup]) -> List<Html> {
+  scale = Scale.fitting(groups)
   var shapes = grid(scale) + ring_labels(scale) + boat()
-  for index, band in bands {
-    color = svg.band_color(index, bands.size)
-    for side in Side.all { shapes.push(curve(band, side, scale, color)) }
+  for index, group in groups {
+    color = svg.wind_color(index, groups.size)
+    for side in Side.all { shapes.push(curve(group, side, scale, color)) }
   }
 
-  shapes + best_markers(bands, scale)
+  shapes + best_markers(groups, scale)
 }
 
 data Marker { at: Point, best: Best, color: Text, title: Text }
 
-fn markers(bands: [Band], scale: Scale) -> List<Marker> {
+fn markers(groups: [WindGroup], scale: Scale) -> List<Marker> {
   var found = List<Marker>()
-  for index, band in bands {
+  for index, group in groups {
     for side in Side.all {
       for goal in Goal.all {
-        best = best_angle(band.curves.on(side), goal) else continue
+        best = best_angle(group.curves.on(side), goal) else continue
         found.push(Marker {
           at: scale.place(side, best.angle, best.speed),
           best,
-          color: svg.band_color(index, bands.size),
-          title: "{band.title()}, {side.name} tack, best {goal.name}: {best.angle}°",
+          color: svg.wind_color(index, groups.size),
+          title: "{group.title}, {side.name} tack, best {goal.name}: {best.angle}°",
         })
       }
     }
@@ -73,9 +73,9 @@ fn markers(bands: [Band], scale: Scale) -> List<Marker> {
   found
 }
 
-fn best_markers(bands: [Band], scale: Scale) -> List<Html> {
-  found = markers(bands, scale)
-  spots = place_labels(found.map(marker => marker.at), curve_points(bands, scale))
+fn best_markers(groups: [WindGroup], scale: Scale) -> List<Html> {
+  found = markers(groups, scale)
+  spots = place_labels(found.map(marker => marker.at), curve_points(groups, scale))
   var shapes = List<Html>()
   for index, marker in found {
     pen = Pen { size: 13, color: marker.color, anchor: :middle, is_bold: true }
@@ -98,12 +98,12 @@ pub fn best_symbol(at: Point, color: Str, is_at_edge: Bool) -> Html {
   }
 }
 
-fn curve_points(bands: [Band], scale: Scale) -> List<Point> {
+fn curve_points(groups: [WindGroup], scale: Scale) -> List<Point> {
   var points = List<Point>()
-  for band in bands {
+  for group in groups {
     for side in Side.all {
       for angle in 0..=180 {
-        if band.curves.on(side).speed_at(angle) is some(speed) {
+        if group.curves.on(side).speed_at(angle) is some(speed) {
           points.push(scale.place(side, angle, speed))
         }
       }
@@ -113,15 +113,15 @@ fn curve_points(bands: [Band], scale: Scale) -> List<Point> {
   points
 }
 
-fn curve(band: Band, side: Side, scale: Scale, color: Str) -> Html {
+fn curve(group: WindGroup, side: Side, scale: Scale, color: Str) -> Html {
   speeds: List<Int?> =
-    List.filled_by(181, angle => band.curves.on(side).speed_at(angle).map(speed => Int(speed)))
+    List.filled_by(181, angle => group.curves.on(side).speed_at(angle).map(speed => Int(speed)))
   lines = svg.broken_line(speeds, color, 3.0, (angle, speed) => scale.place(side, angle, speed))
-  dots = band.curves.on(side).marks.map(mark => {
+  dots = group.curves.on(side).marks.map(mark => {
     svg.circle(scale.place(side, mark.angle, mark.speed), 2.2, "{color}70")
   })
 
-  svg.group("{band.title()}, {side.name} tack", dots + lines)
+  svg.group("{group.title}, {side.name} tack", dots + lines)
 }
 
 fn grid(scale: Scale) -> List<Html> {

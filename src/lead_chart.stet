@@ -1,6 +1,6 @@
-// A chart of starboard's lead over port, by true wind angle, with a line for each wind band.
+// A chart of starboard's lead over port, by true wind angle, with a line for each wind.
 import markup
-import ./polar { Band }
+import ./polar { WindGroup }
 import ./sides { lead_at }
 import ./steady { closest_sailing_angle }
 import ./svg { Pen, Point }
@@ -20,13 +20,13 @@ fn Plot.place(self, angle: Int, lead: Int) -> Point {
   }
 }
 
-pub fn lead_chart(bands: [Band], corner: Point, width: F64) -> List<Html> {
-  series = bands.map(band => List.filled_by(181, angle => lead_at(band.curves, angle)))
+pub fn lead_chart(groups: [WindGroup], corner: Point, width: F64) -> List<Html> {
+  series = groups.map(group => List.filled_by(181, angle => lead_at(group.curves, angle)))
   leads = series.flat_map(line => line.filter_map(lead => lead))
   plot = Plot { corner, width, limit: limit_for(leads) }
   var shapes = axes(plot)
   for index, line in series {
-    color = svg.band_color(index, bands.size)
+    color = svg.wind_color(index, groups.size)
     shapes.extend(svg.broken_line(line, color, 2.2, (angle, lead) => plot.place(angle, lead)))
   }
 

@@ -11,7 +11,7 @@ test "a faster starboard side is drawn above the axis, and only where both sides
     starboard: curve_over([(25, 60)], _ => 5250),
   }
 
-  shapes = lead_chart([Band { low: 8, high: 12, curves }], Point { x: 0.0, y: 0.0 }, 500.0)
-  lines = shapes.filter(shape => shape.text().contains(svg.band_color(0, 1)))
+  shapes = lead_chart([WindGroup { title: "8–12 kn", curves }], Point { x: 0.0, y: 0.0 }, 500.0)
+  lines = shapes.filter(shape => shape.text().contains(svg.wind_color(0, 1)))
   expect lines.size == 1 and lines[0].text().contains("points=\"38,40 38,40\"")
 }

@@ -1,6 +1,6 @@
 import ./header { is_other_unit }
-import ./logbook as log { Logbook }
 import ./log_text { reading_at, refusal, usual_header }
+import ./logbook as log { Logbook }
 import ./notation { cells_of }
 import ./sailing { logbook_of }
 

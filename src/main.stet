@@ -2,12 +2,13 @@
 import cli
 import io
 import system
+import ./bands { BandWidth, usual_band_width }
 import ./card { card }
-import ./curve { Percentile, Recipe, SampleCount, usual_min_samples, usual_percentile }
+import ./curve { Percentile, SampleCount, usual_min_samples, usual_percentile }
 import ./diagram { diagram }
 import ./logbook as log { Logbook }
 import ./overwrite { Product }
-import ./polar { BandWidth, Grouping, Polar, Settings, usual_band_width }
+import ./polar { Grouping, Polar, Settings, TargetPolar }
 import ./polar_file { polar_file }
 import ./report { account_table, report }
 import ./simulator
@@ -108,10 +109,10 @@ fn read_logs(logs: Logs, skips: List<Skip>) -> Logbook {
 
 fn draw(logs: Logs, options: DrawOptions) {
   // The analysis is of these logs, with these options, and it's what is reported and drawn.
-  claim before Polar.of(logbook, settings) {
+  claim before Polar.of(logbook, grouping, settings) {
     last read_logs(logs, options.skips) returned read
       and identical(read, logbook)
-      and match settings.grouping {
+      and match grouping {
         :bands(width) => options.winds is none and width == (options.band else 4)
         :winds(winds) => options.winds == winds
       }
@@ -122,43 +123,42 @@ fn draw(logs: Logs, options: DrawOptions) {
 
   claim before report(polar) { last Polar.of returned made and identical(made, polar) }
   claim before diagram(polar, settings, _) {
-    last Polar.of(_, settings) returned made and identical(made, polar)
+    last Polar.of(_, _, settings) returned made and identical(made, polar)
   }
 
   claim before write(_, text) { last diagram returned picture and picture == text }
   claim if succeeds { write returned _ }
 
-  recipe = Recipe { min_samples: options.min_samples, percentile: options.percentile }
   grouping: Grouping = if options.winds is some(winds) {
     :winds(winds)
   } else {
     :bands(options.band else usual_band_width)
   }
 
-  settings = Settings { grouping, tolerance: options.tolerance, recipe }
-  polar = Polar.of(read_logs(logs, options.skips), settings)
+  settings = Settings.new(options.min_samples, options.percentile, options.tolerance)
+  polar = Polar.of(read_logs(logs, options.skips), grouping, settings)
   io.print_error(report(polar).trim_end())
-  if polar.bands.is_empty() { fail Failure.no_curves }
+  if polar.groups.is_empty() { fail Failure.no_curves }
 
   save(options.out?.path(), :diagram, diagram(polar, settings, options.title))
 }
 
 fn list_targets(logs: Logs, options: TargetOptions) {
   // The analysis is the one that `draw` makes of these winds, and both forms are made from it.
-  claim before Polar.of(logbook, settings) {
+  claim before TargetPolar.of(logbook, winds, settings) {
     last read_logs(logs, options.skips) returned read
       and identical(read, logbook)
-      and settings.grouping == :winds(options.winds)
+      and winds == options.winds
       and settings.tolerance == options.tolerance
       and settings.recipe.min_samples == options.min_samples
       and settings.recipe.percentile == options.percentile
   }
 
   claim before account_table(account) {
-    last Polar.of returned made and identical(made.account, account)
+    last TargetPolar.of returned made and identical(made.account, account)
   }
 
-  claim before Targets.of(bands) { last Polar.of returned made and made.bands == bands }
+  claim before Targets.of(winds) { last TargetPolar.of returned made and made.winds == winds }
   claim before card(targets) { last Targets.of returned made and identical(made, targets) }
   claim before polar_file(targets) { last Targets.of returned made and identical(made, targets) }
   claim before write(_, text) {
@@ -170,12 +170,11 @@ fn list_targets(logs: Logs, options: TargetOptions) {
 
   claim if succeeds { write returned _ }
 
-  recipe = Recipe { min_samples: options.min_samples, percentile: options.percentile }
-  settings = Settings { grouping: :winds(options.winds), tolerance: options.tolerance, recipe }
-  polar = Polar.of(read_logs(logs, options.skips), settings)
+  settings = Settings.new(options.min_samples, options.percentile, options.tolerance)
+  polar = TargetPolar.of(read_logs(logs, options.skips), options.winds, settings)
   io.print_error(account_table(polar.account).trim_end())
-  targets = Targets.of(polar.bands)
-  if targets.bands.is_empty() { fail Failure.no_targets }
+  targets = Targets.of(polar.winds)
+  if targets.winds.is_empty() { fail Failure.no_targets }
 
   text = match options.format {
     :card => card(targets)

@@ -2,7 +2,7 @@
 import markup
 import ./best { Goal }
 import ./lead_chart { lead_chart, plot_height }
-import ./polar { Band, Polar }
+import ./polar { WindGroup, Polar }
 import ./report { best_cells, shares_of, side_cells, side_headings }
 import ./sampling { Account }
 import ./svg { Pen, Point }
@@ -20,8 +20,8 @@ pub type Column { pub readonly shapes: List<Html>, pub readonly y: F64 }
 
 pub fn Column.of(polar: Polar) -> Column {
   var column = Column { shapes: [], y: 104.0 }
-  column.add_best_angles(polar.bands)
-  column.add_sides(polar.bands)
+  column.add_best_angles(polar.groups)
+  column.add_sides(polar.groups)
   column.add_account(polar.account)
   column
 }
@@ -51,43 +51,43 @@ fn Column.add_row(edit self, edges: [F64], cells: [Text], pen: Pen) {
 }
 
 // This is also the legend for the curves.
-fn Column.write_band(edit self, band: Band, color: Str) {
+fn Column.write_band(edit self, group: WindGroup, color: Str) {
   @shapes.push(
     svg.line([Point { x: left + 2.0, y: @y }, Point { x: left + 18.0, y: @y }], color, 4.0)
   )
-  @write(27.0, band.title(), Pen { ..cell, is_bold: true })
+  @write(27.0, group.title, Pen { ..cell, is_bold: true })
 }
 
-fn Column.add_best_angles(edit self, bands: [Band]) {
+fn Column.add_best_angles(edit self, groups: [WindGroup]) {
   edges = [230.0, 280.0, 325.0, 405.0, 455.0, width]
   @add_heading("Best angles")
   @write(0.0, "True wind", caption)
   @write(112.0, "Tack", caption)
   @add_row(edges, ["Upwind", "Speed", "VMG", "Downwind", "Speed", "VMG"], caption)
-  for index, band in bands {
+  for index, group in groups {
     @add_rule(@y - row_height / 2.0, svg.rule)
-    @write_band(band, svg.band_color(index, bands.size))
+    @write_band(group, svg.wind_color(index, groups.size))
     for side in Side.all {
       @write(112.0, side.title, cell)
-      @add_row(edges, Goal.all.flat_map(goal => best_cells(band.curves, side, goal)), cell)
+      @add_row(edges, Goal.all.flat_map(goal => best_cells(group.curves, side, goal)), cell)
     }
   }
 
   @write(0.0, "Speeds are in knots. VMG is the progress straight upwind or downwind.", caption)
 }
 
-fn Column.add_sides(edit self, bands: [Band]) {
+fn Column.add_sides(edit self, groups: [WindGroup]) {
   edges = [200.0, 280.0, 360.0, width]
   @y += 8.0
   @add_heading("Starboard minus port, in knots")
-  @shapes.extend(lead_chart(bands, Point { x: left, y: @y }, width))
+  @shapes.extend(lead_chart(groups, Point { x: left, y: @y }, width))
   @y += plot_height + 38.0
   @write(0.0, "True wind", caption)
   @add_row(edges, side_headings(), caption)
   @add_rule(@y - row_height / 2.0, svg.rule)
-  for index, band in bands {
-    @write_band(band, svg.band_color(index, bands.size))
-    @add_row(edges, side_cells(band.curves), cell)
+  for index, group in groups {
+    @write_band(group, svg.wind_color(index, groups.size))
+    @add_row(edges, side_cells(group.curves), cell)
   }
 
   @y -= 10.0

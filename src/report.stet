@@ -52,7 +52,7 @@ pub fn shares_of(account: Account) -> List<Share> {
 }
 
 pub fn report(polar: Polar) -> Text {
-  if polar.bands.is_empty() { return account_table(polar.account) }
+  if polar.groups.is_empty() { return account_table(polar.account) }
 
   [best_table(polar), side_table(polar), account_table(polar.account)].join("\n")
 }
@@ -61,10 +61,10 @@ fn best_table(polar: Polar) -> Text {
   var rows: List<List<Text>> = [
     ["Wind", "Tack", "Upwind", "Speed", "VMG", "Downwind", "Speed", "VMG"],
   ]
-  for band in polar.bands {
+  for group in polar.groups {
     for side in Side.all {
-      names: List<Text> = [band.title(), side.title]
-      rows.push(names + Goal.all.flat_map(goal => best_cells(band.curves, side, goal)))
+      names: List<Text> = [group.title, side.title]
+      rows.push(names + Goal.all.flat_map(goal => best_cells(group.curves, side, goal)))
     }
   }
 
@@ -75,7 +75,7 @@ fn best_table(polar: Polar) -> Text {
 
 fn side_table(polar: Polar) -> Text {
   var rows: List<List<Text>> = [["Wind"] + side_headings()]
-  for band in polar.bands { rows.push([band.title()] + side_cells(band.curves)) }
+  for group in polar.groups { rows.push([group.title] + side_cells(group.curves)) }
   "Starboard minus port, in knots\n{tabulate(rows, 1)}"
 }
 

@@ -77,7 +77,7 @@ pub fn document(title: Str, width: Int, height: Int, shapes: [Html]) -> Text {
 // Blue for the lightest wind, through green, amber and red, to purple for the strongest.
 const ramp = [[47, 143, 214], [19, 153, 128], [214, 148, 0], [217, 72, 43], [125, 46, 150]]
 
-pub fn band_color(index: Int, count: Int) -> Text {
+pub fn wind_color(index: Int, count: Int) -> Text {
   require 0 <= index < count
 
   position = F64(index * (ramp.size - 1)) / F64(max(count - 1, 1))

@@ -13,9 +13,9 @@ test "strokes cover every value, and don't stop short" (values: List<Int?>) {
   for at in 1..found.size { expect found[at - 1].end < found[at].start }
 }
 
-test "each band has a color of its own" {
+test "each wind has a color of its own" {
   count = each(1..40)
-  colors = List.filled_by(count, index => band_color(index, count))
+  colors = List.filled_by(count, index => wind_color(index, count))
   expect Set.of(colors).size == count and colors.all(color => color.size == 7)
 }
 

@@ -3,8 +3,8 @@ part proofs/targets
 
 import ./curve { Recipe, has_shown, support }
 import ./curve_pair { CurvePair, taken_in }
-import ./polar { Band }
 import ./steady { Sample }
+import ./target_curves { TargetCurves }
 import ./target_winds { TargetWind, restated, stated_for }
 import ./units { Angle, Side, Speed }
 
@@ -33,38 +33,38 @@ pub fn target_at(curves: CurvePair, angle: Angle) -> Target? {
   }
 }
 
-// The rule for a target, in terms of the samples as they were sailed. `Polar.of` proves what this
-// requires.
+// The rule for a target, in terms of the samples as they were sailed. `TargetPolar.of` proves what
+// this requires.
 pub proof fn target_was_sailed(
-  band: Band,
+  fitted: TargetCurves,
   samples: [Sample],
-  wind: TargetWind,
   recipe: Recipe,
   angle: Angle,
 ) {
-  require band.is_drawn_for(samples, wind, recipe)
+  require fitted.is_scaled_from(samples, recipe)
 
   // Each tack that it speaks for has enough samples of its own, at that angle and in that wind.
-  claim if target_at(band.curves, angle) is some(target) {
+  claim if target_at(fitted.curves, angle) is some(target) {
     every side: Side {
       if target.speaks_for(side) {
-        samples.count(sample => sample.side == side and was_sailed_at(sample, wind, angle, 0))
-          >= recipe.min_samples
+        samples.count(
+          sample => sample.side == side and was_sailed_at(sample, fitted.wind, angle, 0)
+        ) >= recipe.min_samples
       }
     }
   }
 
   // The boat has gone as fast in that wind, in that angle's sector or one beside it.
-  claim if target_at(band.curves, angle) is some(target) {
+  claim if target_at(fitted.curves, angle) is some(target) {
     any sample in samples {
       target.speaks_for(sample.side)
-        and was_sailed_at(sample, wind, angle, 1)
-        and vouches_for(sample, wind, target.speed)
+        and was_sailed_at(sample, fitted.wind, angle, 1)
+        and vouches_for(sample, fitted.wind, target.speed)
     }
   }
 
-  curve_was_sailed(band, samples, wind, recipe, :port, angle)
-  curve_was_sailed(band, samples, wind, recipe, :starboard, angle)
+  curve_was_sailed(fitted, samples, recipe, :port, angle)
+  curve_was_sailed(fitted, samples, recipe, :starboard, angle)
 }
 
 spec fn Target.speaks_for(self, side: Side) -> Bool { @only_side is none or @only_side == side }
@@ -82,16 +82,16 @@ spec fn vouches_for(sample: Sample, wind: Int, speed: Int) -> Bool {
 
 // The winds and the angles that have any target. A wind can have a curve and yet no target, since a
 // very short one may lie between two multiples of 5°.
-pub type Targets { pub readonly bands: List<Band>, pub readonly angles: List<Angle> }
+pub type Targets { pub readonly winds: List<TargetCurves>, pub readonly angles: List<Angle> }
 
-spec fn has_target(band: Band, angle: Angle) -> Bool {
-  angle % 5 == 0 and target_at(band.curves, angle) is not none
+spec fn has_target(fitted: TargetCurves, angle: Angle) -> Bool {
+  angle % 5 == 0 and target_at(fitted.curves, angle) is not none
 }
 
-pub fn Targets.of(bands: [Band]) -> Targets {
-  claim result.bands == bands.filter(band => any angle in 0..=180 { has_target(band, angle) })
+pub fn Targets.of(winds: [TargetCurves]) -> Targets {
+  claim result.winds == winds.filter(fitted => any angle in 0..=180 { has_target(fitted, angle) })
   claim every angle in 0..=180 {
-    result.angles.has(angle) == any band in bands { has_target(band, angle) }
+    result.angles.has(angle) == any fitted in winds { has_target(fitted, angle) }
   }
 
   angles: List<Angle> = List.filled_by(37, step => 5 * step)
@@ -99,13 +99,15 @@ pub fn Targets.of(bands: [Band]) -> Targets {
     if angle % 5 == 0 { angles[angle / 5] == angle }
   }
 
-  prove every band in bands {
-    angles.any(angle => target_at(band.curves, angle) is not none)
-      == any angle in 0..=180 { has_target(band, angle) }
+  prove every fitted in winds {
+    angles.any(angle => target_at(fitted.curves, angle) is not none)
+      == any angle in 0..=180 { has_target(fitted, angle) }
   }
 
   Targets {
-    bands: bands.filter(band => angles.any(angle => target_at(band.curves, angle) is not none)),
-    angles: angles.filter(angle => bands.any(band => target_at(band.curves, angle) is not none)),
+    winds: winds.filter(fitted => angles.any(angle => target_at(fitted.curves, angle) is not none)),
+    angles: angles.filter(
+      angle => winds.any(fitted => target_at(fitted.curves, angle) is not none)
+    ),
   }
 }

@@ -33,28 +33,28 @@ proof fn scaling_raises_no_speed(
 }
 
 proof fn curve_was_sailed(
-  band: Band,
+  fitted: TargetCurves,
   samples: [Sample],
-  wind: TargetWind,
   recipe: Recipe,
   side: Side,
   angle: Angle,
 ) {
-  require band.is_drawn_for(samples, wind, recipe)
-  claim if band.curves.on(side).speed_at(angle) is some(speed) {
-    samples.count(sample => sample.side == side and was_sailed_at(sample, wind, angle, 0))
+  require fitted.is_scaled_from(samples, recipe)
+  claim if fitted.curves.on(side).speed_at(angle) is some(speed) {
+    samples.count(sample => sample.side == side and was_sailed_at(sample, fitted.wind, angle, 0))
         >= recipe.min_samples
       and any sample in samples {
         sample.side == side
-          and was_sailed_at(sample, wind, angle, 1)
-          and vouches_for(sample, wind, speed)
+          and was_sailed_at(sample, fitted.wind, angle, 1)
+          and vouches_for(sample, fitted.wind, speed)
       }
   }
 
-  prove band.curves.on(side).rests_on(behind_curve(samples, wind, side), recipe.min_samples)
+  prove fitted.curves.on(side)
+    .rests_on(behind_curve(samples, fitted.wind, side), recipe.min_samples)
 
-  scaling_keeps_support(samples, wind, side, angle)
-  if band.curves.on(side).speed_at(angle) is some(speed) {
-    scaling_raises_no_speed(samples, wind, side, angle, speed)
+  scaling_keeps_support(samples, fitted.wind, side, angle)
+  if fitted.curves.on(side).speed_at(angle) is some(speed) {
+    scaling_raises_no_speed(samples, fitted.wind, side, angle, speed)
   }
 }
