@@ -41,7 +41,7 @@ pub fn Curve.fit(samples: [Sample], recipe: Recipe) -> Curve {
   var used = 0
   for sector, mark in marks {
     invariant used == samples.count(
-      sample => (sample.angle + 2) / 5 < sector
+      sample => nearest_sector(sample.angle) < sector
         and support(samples, sample.angle) >= recipe.min_samples
     )
 
@@ -50,11 +50,23 @@ pub fn Curve.fit(samples: [Sample], recipe: Recipe) -> Curve {
 
   proof lists_each_mark(marks)
   prove every angle in 0..=180 {
-    if support(samples, angle) >= recipe.min_samples { marks[(angle + 2) / 5] is not none }
+    support(samples, angle) == support(samples, nearest_sector(angle) * 5)
+  }
+
+  prove every angle in 0..=180 {
+    if support(samples, angle) >= recipe.min_samples { marks[nearest_sector(angle)] is not none }
   }
 
   speeds = speeds_along(marks)
   proof keeps_to_listed(speeds, marks)
+  prove every angle in 0..=180 {
+    if speeds[angle] is not none { support(samples, angle) >= recipe.min_samples }
+  }
+
+  prove every angle in 0..=180 {
+    if speeds[angle] is some(speed) { has_shown(samples, angle, speed) }
+  }
+
   Curve {
     marks: marks.filter_map(mark => mark),
     used,
@@ -82,15 +94,19 @@ fn mark_of(samples: [Sample], sector: Sector, recipe: Recipe) -> Mark? {
   claim (result is not none) == (support(samples, sector * 5) >= recipe.min_samples)
   claim if result is some(mark) {
     mark.samples == support(samples, sector * 5) and any sample in samples {
-      sample.boat_speed == mark.speed and (sample.angle + 2) / 5 == sector
+      sample.boat_speed == mark.speed and nearest_sector(sample.angle) == sector
     }
   }
 
   claim if result is some(mark) {
-    (mark.angle + 2) / 5 == sector and sums_up(mark, samples, recipe)
+    nearest_sector(mark.angle) == sector and sums_up(mark, samples, recipe)
   }
 
   inside = samples.filter(sample => sector_of(sample.angle) == sector)
+  prove inside.size == support(samples, sector * 5) by {
+    support_is_by_sector(samples, sector * 5, sector)
+  }
+
   if inside.size < recipe.min_samples { return none }
 
   speed = percentile_of(inside.map(sample => Int(sample.boat_speed)), recipe.percentile)
@@ -99,7 +115,7 @@ fn mark_of(samples: [Sample], sector: Sector, recipe: Recipe) -> Mark? {
   // would flatter the boat's pointing.
   fast = inside.filter(sample => sample.boat_speed >= speed)
   angle = percentile_of(fast.map(sample => Int(sample.angle)), 50)
-  prove (angle + 2) / 5 == sector
+  prove nearest_sector(angle) == sector
   prove samples.filter(sample => sectors_apart(sample.angle, angle) == 0) == inside
   Mark { angle, speed, samples: inside.size }
 }

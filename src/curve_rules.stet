@@ -2,15 +2,21 @@
 // that they judge.
 part of curve
 
+// The sector whose center is nearest this angle. The claims use this, and the code uses
+// `sector_of`, so that one slip can't change both.
+spec fn nearest_sector(angle: Int) -> Int { (angle + 2) / 5 }
+
+pub spec fn sectors_apart(from: Int, to: Int) -> Int { nearest_sector(to) - nearest_sector(from) }
+
 // How many samples share this angle's sector.
 pub spec fn support(samples: [Sample], angle: Int) -> Int {
-  samples.count(sample => (sample.angle + 2) / 5 == (angle + 2) / 5)
+  samples.count(sample => nearest_sector(sample.angle) == nearest_sector(angle))
 }
 
 // Whether the boat has gone this fast in this angle's sector, or in one beside it.
 pub spec fn has_shown(samples: [Sample], angle: Int, speed: Int) -> Bool {
   any sample in samples {
-    sample.boat_speed >= speed and -1 <= (sample.angle + 2) / 5 - (angle + 2) / 5 <= 1
+    sample.boat_speed >= speed and -1 <= sectors_apart(angle, sample.angle) <= 1
   }
 }
 
@@ -22,8 +28,6 @@ pub spec fn Curve.rests_on(self, samples: [Sample], min_samples: Int) -> Bool {
     }
   }
 }
-
-spec fn sectors_apart(from: Int, to: Int) -> Int { (to + 2) / 5 - (from + 2) / 5 }
 
 // Whether this is the least number that so many percent of the values are at or below.
 spec fn is_percentile(values: [Int], percent: Int, value: Int) -> Bool {

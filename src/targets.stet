@@ -1,7 +1,7 @@
 // The speeds to aim for. They're read off each target wind's two curves, at every fifth degree.
 part proofs/targets
 
-import ./curve { Recipe, has_shown, support }
+import ./curve { Recipe, has_shown, sectors_apart, support }
 import ./curve_pair { CurvePair, taken_in }
 import ./steady { Sample }
 import ./target_curves { TargetCurves }
@@ -72,7 +72,7 @@ spec fn Target.speaks_for(self, side: Side) -> Bool { @only_side is none or @onl
 // Whether the sample is within a knot of the wind, and within so many sectors of the angle's.
 spec fn was_sailed_at(sample: Sample, wind: Int, angle: Int, sectors: Int) -> Bool {
   -1000 <= sample.wind_speed - wind * 1000 < 1000
-    and -sectors <= (sample.angle + 2) / 5 - (angle + 2) / 5 <= sectors
+    and -sectors <= sectors_apart(angle, sample.angle) <= sectors
 }
 
 // Whether the boat went this fast, and not just because it had more wind.

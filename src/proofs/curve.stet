@@ -3,20 +3,28 @@ part of curve
 
 spec fn is_by_sector(marks: [Mark?]) -> Bool {
   marks.size == sector_count and every sector, mark in marks {
-    if mark is some(found) { (found.angle + 2) / 5 == sector }
+    if mark is some(found) { nearest_sector(found.angle) == sector }
   }
+}
+
+proof fn support_is_by_sector(samples: [Sample], angle: Int, sector: Int) {
+  require nearest_sector(angle) == sector
+  claim support(samples, angle) == samples.count(sample => sector_of(sample.angle) == sector)
 }
 
 proof fn lists_each_mark(marks: [Mark?]) {
   require is_by_sector(marks)
-  claim every found in marks.filter_map(mark => mark) { marks[(found.angle + 2) / 5] == found }
+  claim every found in marks.filter_map(mark => mark) {
+    marks[nearest_sector(found.angle)] == found
+  }
+
   claim every mark in marks {
     if mark is some(found) { marks.filter_map(each => each).has(found) }
   }
 }
 
 spec fn mark_near(marks: [Mark?], angle: Int, sectors: Int) -> Mark? {
-  marks.get((angle + 2) / 5 + sectors) else none
+  marks.get(nearest_sector(angle) + sectors) else none
 }
 
 // `is_spanned`, for marks that are listed by sector.
