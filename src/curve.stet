@@ -1,6 +1,7 @@
-// The curve for one wind band and one side of the boat. The samples are sorted into sectors of 5°.
-// A sector with enough of them gets a mark, and the curve is fitted to each run of marks. A run
-// ends at a sector with no mark, or at a sharp change of speed, which a straight line bridges.
+// The curve for one strength of wind and one side of the boat. The samples are sorted into sectors
+// of 5°, and a sector with enough of them gets a mark. The marks are split into segments at each
+// hole and each sharp change of speed. Each segment is smoothed alone, and a straight line bridges
+// each sharp change.
 part curve/marks, curve/segments, curve/smoothing, curve/rules, proofs/curve
 
 import ./steady { Sample }

@@ -94,7 +94,7 @@ pub spec fn Curve.is_drawn_from(self, samples: [Sample], recipe: Recipe) -> Bool
 }
 
 // Whether there's neither a missing mark nor a sharp change from one sector to the other.
-spec fn are_in_one_run(marks: [Mark?], from: Int, to: Int) -> Bool {
+spec fn are_in_one_segment(marks: [Mark?], from: Int, to: Int) -> Bool {
   every sector in min(from, to)..max(from, to) { is_gentle_after(marks, sector) }
 }
 

@@ -1,12 +1,11 @@
-// Draws a smooth line along the marks of one run.
+// Draws a smooth line along the marks of one segment.
 part of curve
 
-fn smooth_run(run: [Mark?]) -> List<Speed?> {
-  proved require is_by_sector(run)
-  claim keeps_to(result, run)
+fn Segment.smooth(self) -> List<Speed?> {
+  claim keeps_to(result, @marks)
 
-  fits = List.filled_by(181, angle => fit_at(run, angle))
-  List.filled_by(181, angle => capped_speed(fits, angle))
+  fits = List.filled_by(181, angle => @fit_at(angle))
+  List.filled_by(181, angle => speed_within_limits(fits, angle))
 }
 
 // A smooth line can overshoot the marks, so it comes with a ceiling: the fastest mark in this
@@ -23,32 +22,30 @@ fn Limits.nearest(self, speed: F64) -> Speed { speed.round().to_int_clamped(@flo
 
 data Fit { speed: F64, limits: Limits }
 
-// A curve runs from the first mark of a run to the last, and no further.
-fn fit_at(marks: [Mark?], angle: Angle) -> Fit? {
-  require marks.size == sector_count
-  proved require is_by_sector(marks)
-  claim (result is not none) == reaches(marks, angle)
+// The line goes from the segment's first mark to its last, and no further.
+fn Segment.fit_at(self, angle: Angle) -> Fit? {
+  claim (result is not none) == reaches(@marks, angle)
   claim if result is some(fit) {
-    is_within_limits(marks, angle, fit.limits.floor)
-      and is_within_limits(marks, angle, fit.limits.ceiling)
+    is_within_limits(@marks, angle, fit.limits.floor)
+      and is_within_limits(@marks, angle, fit.limits.ceiling)
   }
 
   sector = sector_of(angle)
-  own = try marks[sector]
-  below = mark_at(marks, sector - 1)
-  above = mark_at(marks, sector + 1)
+  own = try @marks[sector]
+  below = mark_at(@marks, sector - 1)
+  above = mark_at(@marks, sector + 1)
   if angle < own.angle and below is none { return none }
   if angle > own.angle and above is none { return none }
 
   Fit {
-    speed: smooth(marks.filter_map(mark => mark), angle),
+    speed: trend_speed(@marks.filter_map(mark => mark), angle),
     limits: Limits.of(below else own, own, above else own),
   }
 }
 
 // Cutting off an overshoot would leave a corner, which could pass for a best angle. So the curve
 // around it is eased down too.
-fn capped_speed(fits: [Fit?], angle: Angle) -> Speed? {
+fn speed_within_limits(fits: [Fit?], angle: Angle) -> Speed? {
   require fits.size == 181
   claim (result is none) == (fits[angle] is none)
   claim if result is some(speed) and fits[angle] is some(fit) {
@@ -71,14 +68,14 @@ fn capped_speed(fits: [Fit?], angle: Angle) -> Speed? {
 // Fits a straight line to the marks, in which the nearest count the most, and returns its speed at
 // this angle. A weighted average would be simpler, but would lift the slow end of a curve, and so
 // tell the helm to pinch.
-fn smooth(run: [Mark], angle: Angle) -> F64 {
-  total = run.sum(mark => weight(mark, angle))
-  mean_angle = run.sum(mark => weight(mark, angle) * F64(mark.angle)) / total
-  mean_speed = run.sum(mark => weight(mark, angle) * F64(mark.speed)) / total
-  if run.size == 1 { return mean_speed }
+fn trend_speed(marks: [Mark], angle: Angle) -> F64 {
+  total = marks.sum(mark => weight(mark, angle))
+  mean_angle = marks.sum(mark => weight(mark, angle) * F64(mark.angle)) / total
+  mean_speed = marks.sum(mark => weight(mark, angle) * F64(mark.speed)) / total
+  if marks.size == 1 { return mean_speed }
 
-  spread = run.sum(mark => weight(mark, angle) * (F64(mark.angle) - mean_angle).powi(2))
-  trend = run.sum(mark => {
+  spread = marks.sum(mark => weight(mark, angle) * (F64(mark.angle) - mean_angle).powi(2))
+  trend = marks.sum(mark => {
     weight(mark, angle) * (F64(mark.angle) - mean_angle) * (F64(mark.speed) - mean_speed)
   })
 

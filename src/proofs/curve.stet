@@ -71,8 +71,8 @@ proof fn keeps_to_listed(speeds: [Speed?], marks: [Mark?]) {
   lists_each_mark(marks)
 }
 
-proof fn same_run(marks: [Mark?], alone: [Mark?], sector: Sector, angle: Angle, at: Sector) {
+proof fn same_segment(marks: [Mark?], alone: [Mark?], sector: Sector, angle: Angle, at: Sector) {
   require is_by_sector(marks) and is_by_sector(alone) and not is_gentle_after(marks, sector)
   require is_side_of(marks, sector, angle, alone)
-  claim if alone[at] is not none { run_around(marks, at) == run_around(alone, at) }
+  claim if alone[at] is not none { Segment.around(marks, at) == Segment.around(alone, at) }
 }
