@@ -1,7 +1,7 @@
 // The first and last steps of any analysis: taking a logbook's steady samples, and accounting for
 // all its rows once curves have been fitted to them.
 import ./logbook { Logbook }
-import ./settled { is_clear_of_turns }
+import ./settled { is_settled_and_unskipped }
 import ./steady { Sample, Tolerance, steady_samples }
 import ./tally { Tally }
 
@@ -18,7 +18,7 @@ pub fn Sampling.of(logbook: Logbook, tolerance: Tolerance) -> Sampling {
   }
 
   claim every sample in result.samples {
-    is_clear_of_turns(logbook.readings, logbook.skipped, sample, tolerance)
+    is_settled_and_unskipped(logbook.readings, logbook.skipped, sample, tolerance)
   }
 
   var rejected = logbook.rejected

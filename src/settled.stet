@@ -40,9 +40,9 @@ pub spec fn is_turning(readings: [Reading], now: Moment, tolerance: Int) -> Bool
 }
 
 // Whether the true wind of the 15 seconds before a moment is too far from that of the 15 after.
-pub spec fn is_turning_slowly(stretch: [Reading], now: Moment, tolerance: Int) -> Bool {
-  before = stretch.filter(reading => 0 < micros_between(reading.time, now) <= 15_000_000)
-  after = stretch.filter(reading => 0 < micros_between(now, reading.time) <= 15_000_000)
+pub spec fn is_turning_slowly(stint: [Reading], now: Moment, tolerance: Int) -> Bool {
+  before = stint.filter(reading => 0 < micros_between(reading.time, now) <= 15_000_000)
+  after = stint.filter(reading => 0 < micros_between(now, reading.time) <= 15_000_000)
   before.size > 0 and after.size > 0 and any from: Wind {
     any to: Wind {
       is_wind_of(before, from)
@@ -54,14 +54,14 @@ pub spec fn is_turning_slowly(stretch: [Reading], now: Moment, tolerance: Int) -
 
 // Whether the boat isn't turning slowly at a moment, and there's no turn and no gap in the 15
 // seconds before it, or in the 5 after.
-pub spec fn is_settled(stretch: [Reading], now: Moment, tolerance: Int) -> Bool {
-  stretch.size > 0
-    and not is_turning_slowly(stretch, now, tolerance)
-    and micros_between(stretch[0].time, now) >= 15_000_000
-    and micros_between(now, stretch[stretch.size - 1].time) >= 5_000_000
-    and every other in stretch {
+pub spec fn is_settled(stint: [Reading], now: Moment, tolerance: Int) -> Bool {
+  stint.size > 0
+    and not is_turning_slowly(stint, now, tolerance)
+    and micros_between(stint[0].time, now) >= 15_000_000
+    and micros_between(now, stint[stint.size - 1].time) >= 5_000_000
+    and every other in stint {
       if -5_000_000 <= micros_between(other.time, now) <= 15_000_000 {
-        not is_turning(stretch, other.time, tolerance)
+        not is_turning(stint, other.time, tolerance)
       }
     }
 }
@@ -83,17 +83,17 @@ pub spec fn is_in_order(readings: [Reading]) -> Bool {
   }
 }
 
-// Whether these are settled readings from the stretch, with none of them twice.
-pub spec fn are_settled(stretch: [Reading], chosen: [Reading], tolerance: Int) -> Bool {
+// Whether these are settled readings from the stint, with none of them twice.
+pub spec fn are_settled(stint: [Reading], chosen: [Reading], tolerance: Int) -> Bool {
   is_in_order(chosen) and every reading in chosen {
-    stretch.has(reading) and is_settled(stretch, reading.time, tolerance)
+    stint.has(reading) and is_settled(stint, reading.time, tolerance)
   }
 }
 
 // Whether the sample is the average of at most 10 seconds of readings, which are all settled,
 // and none of which is skipped.
-pub spec fn is_settled_average(
-  stretch: [Reading],
+pub spec fn is_settled_and_unskipped_in_stint(
+  stint: [Reading],
   skipped: Set<Reading>,
   sample: Sample,
   tolerance: Int,
@@ -101,13 +101,13 @@ pub spec fn is_settled_average(
   any chosen: List<Reading> {
     is_average_of(chosen, sample)
       and micros_between(chosen[0].time, chosen[chosen.size - 1].time) <= 10_000_000
-      and are_settled(stretch, chosen, tolerance)
+      and are_settled(stint, chosen, tolerance)
       and every reading in chosen { not skipped.has(reading) }
   }
 }
 
-// Whether that's so in one of the stretches between the gaps.
-pub spec fn is_clear_of_turns(
+// Whether that's so in one of the stints between the gaps.
+pub spec fn is_settled_and_unskipped(
   readings: [Reading],
   skipped: Set<Reading>,
   sample: Sample,
@@ -118,7 +118,7 @@ pub spec fn is_clear_of_turns(
       is_gap(readings, start)
         and is_gap(readings, end)
         and (every at in start + 1..end { not is_gap(readings, at) })
-        and is_settled_average(readings[start..end], skipped, sample, tolerance)
+        and is_settled_and_unskipped_in_stint(readings[start..end], skipped, sample, tolerance)
     }
   }
 }

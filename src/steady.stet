@@ -1,10 +1,11 @@
 // Finds the readings that were taken in steady sailing. Each is judged by the seconds around it,
-// and by averages, so that waves and the logger's rate make little difference.
+// and by averages, so that waves and the logger's rate make little difference. A stint is the
+// readings between two gaps in the log, and no average reaches from one stint into another.
 part proofs/steady
 
 import ./settled {
-  are_settled, is_average_of, is_clear_of_turns, is_gap, is_in_order, is_settled,
-  is_settled_average, is_turning, is_turning_slowly, is_wind_of, micros_between,
+  are_settled, is_average_of, is_gap, is_in_order, is_settled, is_settled_and_unskipped,
+  is_settled_and_unskipped_in_stint, is_turning, is_turning_slowly, is_wind_of, micros_between,
 }
 import ./tally { Reason, Tally }
 import ./units { Angle, Side, Speed, knot, nearest }
@@ -39,12 +40,12 @@ data Average { boat_speed: Int, wind_speed: Int, wind: Wind }
 // A reading, the readings within reach before and after it, and all of those together.
 data Window { own: Average, before: Average, after: Average, whole: Average }
 
-// What lies on either side of a reading: the ends of its stretch, and the nearest turns. A turning
+// What lies on either side of a reading: the ends of its stint, and the nearest turns. A turning
 // reading is its own `next_turn`.
 data Surroundings { first: Moment, last: Moment, last_turn: Moment?, next_turn: Moment? }
 
-// Some or all of the readings between two gaps. `running[n]` is the sum of the first n.
-type Stretch { readings: [Reading], running: List<Totals> }
+// A stint's readings, or just its steady ones. `running[n]` is the sum of the first n.
+type Stint { readings: [Reading], running: List<Totals> }
   claim is_in_order(@readings)
   claim @running.size == @readings.size + 1
   claim every n in 0..=@readings.size { adds_up(@readings[..n], @running[n]) }
@@ -58,7 +59,9 @@ pub fn steady_samples(
   edit rejected: Tally,
 ) -> List<Sample> {
   claim result.size + rejected.total() == readings.size + (old rejected).total()
-  claim every sample in result { is_clear_of_turns(readings, skipped, sample, tolerance) }
+  claim every sample in result {
+    is_settled_and_unskipped(readings, skipped, sample, tolerance)
+  }
 
   var samples = List<Sample>(), start = 0
   while start < readings.size {
@@ -71,7 +74,7 @@ pub fn steady_samples(
       end += 1
     }
 
-    samples.append(samples_of_stretch(readings[start..end], skipped, tolerance, edit rejected))
+    samples.append(samples_of_stint(readings[start..end], skipped, tolerance, edit rejected))
     start = end
   }
 
@@ -81,7 +84,7 @@ pub fn steady_samples(
 // A clock that jumps back, at midnight or between two logs, makes a gap too.
 fn follows(earlier: Reading, later: Reading) -> Bool { 0s < later.time - earlier.time <= reach }
 
-fn samples_of_stretch(
+fn samples_of_stint(
   readings: [Reading],
   skipped: Set<Reading>,
   tolerance: Tolerance,
@@ -89,7 +92,9 @@ fn samples_of_stretch(
 ) -> List<Sample> {
   proved require is_in_order(readings)
   claim result.size + rejected.total() == readings.size + (old rejected).total()
-  claim every sample in result { is_settled_average(readings, skipped, sample, tolerance) }
+  claim every sample in result {
+    is_settled_and_unskipped_in_stint(readings, skipped, sample, tolerance)
+  }
 
   candidates = candidates_in(readings, skipped, tolerance, edit rejected)
   wanted = candidates.filter(reading => not skipped.has(reading))
@@ -104,11 +109,11 @@ fn samples_of_stretch(
   // The rejected readings are gone before any sample is averaged, so none can shape a curve.
   prove are_settled(readings, steady, tolerance)
   prove every reading in steady { not skipped.has(reading) }
-  stretch = Stretch.new(steady)
+  stint = Stint.new(steady)
   var samples = List<Sample>()
   for reading in steady {
     (start, end) = within(reach, steady, reading.time)
-    sample = stretch.average(start, end).sample()
+    sample = stint.average(start, end).sample()
     prove is_average_of(steady[start..end], sample)
     prove are_settled(readings, steady[start..end], tolerance)
     prove every neighbor in steady[start..end] { not skipped.has(neighbor) }
@@ -133,13 +138,13 @@ fn candidates_in(
   claim result.size + rejected.total() == readings.size + (old rejected).total()
   claim are_settled(readings, result, tolerance)
 
-  stretch = Stretch.new(readings)
-  turns = stretch.turn_times(tolerance)
+  stint = Stint.new(readings)
+  turns = stint.turn_times(tolerance)
   var candidates = List<Reading>()
   for at, reading in readings {
     invariant every kept in candidates { readings[..at].has(kept) }
 
-    stretch.check(at, turns, tolerance) catch reason {
+    stint.check(at, turns, tolerance) catch reason {
       rejected.reject(if skipped.has(reading) { :skipped } else { reason })
       continue
     }
@@ -180,7 +185,7 @@ fn within(span: Duration, readings: [Reading], now: Moment) -> (Int, Int) {
   )
 }
 
-fn Stretch.new(readings: [Reading]) -> Stretch {
+fn Stint.new(readings: [Reading]) -> Stint {
   proved require is_in_order(readings)
   claim result.readings == readings
 
@@ -197,10 +202,10 @@ fn Stretch.new(readings: [Reading]) -> Stretch {
     running.push(sum)
   }
 
-  Stretch { readings, running }
+  Stint { readings, running }
 }
 
-fn Stretch.average(self, start: Int, end: Int) -> Average {
+fn Stint.average(self, start: Int, end: Int) -> Average {
   require 0 <= start < end <= @readings.size
   claim is_wind_of(@readings[start..end], result.wind)
   claim result.boat_speed
@@ -217,7 +222,7 @@ fn Stretch.average(self, start: Int, end: Int) -> Average {
 }
 
 // This is none for the first and the last reading, which have nothing on one side.
-fn Stretch.window(self, at: Int) -> Window? {
+fn Stint.window(self, at: Int) -> Window? {
   require 0 <= at < @readings.size
   claim every tolerance: Tolerance {
     if is_turning(@readings, @readings[at].time, tolerance) {
@@ -261,7 +266,7 @@ fn Window.has_turn(self, tolerance: Tolerance) -> Bool {
 }
 
 // The usual limit is 12°.
-fn Stretch.turns_slowly(self, at: Int, tolerance: Tolerance) -> Bool {
+fn Stint.turns_slowly(self, at: Int, tolerance: Tolerance) -> Bool {
   require 0 < at < @readings.size - 1
   claim if is_turning_slowly(@readings, @readings[at].time, tolerance) { result }
 
@@ -283,7 +288,7 @@ fn Stretch.turns_slowly(self, at: Int, tolerance: Tolerance) -> Bool {
   before.wind.degrees_from(after.wind) * 100.0 > F64(12 * tolerance)
 }
 
-fn Stretch.turn_times(self, tolerance: Tolerance) -> List<Moment> {
+fn Stint.turn_times(self, tolerance: Tolerance) -> List<Moment> {
   claim has_all_turns(@readings, result, tolerance)
 
   var times = List<Moment>()
@@ -294,7 +299,7 @@ fn Stretch.turn_times(self, tolerance: Tolerance) -> List<Moment> {
   times
 }
 
-fn Stretch.surroundings(self, at: Int, turns: [Moment]) -> Surroundings {
+fn Stint.surroundings(self, at: Int, turns: [Moment]) -> Surroundings {
   next = turns.partition_point(turn => turn < @readings[at].time)
   Surroundings {
     first: @readings[0].time,
@@ -315,7 +320,7 @@ fn Surroundings.is_near_turn(self, time: Moment) -> Bool {
 }
 
 // Fails with the first reason that the reading isn't steady.
-fn Stretch.check(self, at: Int, turns: [Moment], tolerance: Tolerance) {
+fn Stint.check(self, at: Int, turns: [Moment], tolerance: Tolerance) {
   proved require has_all_turns(@readings, turns, tolerance)
   claim if succeeds { is_settled(@readings, @readings[at].time, tolerance) }
 

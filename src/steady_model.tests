@@ -9,14 +9,12 @@ import ./wind { Reading }
 pub type Verdict = steady(Sample) | rejected(Reason)
 
 pub fn model_verdicts(readings: [Reading], tolerance: Int, skipped: [Reading]) -> List<Verdict> {
-  var stretches = List<List<Row>>()
+  var stints = List<List<Row>>()
   for at, reading in readings {
-    if at == 0 or reading.time.ms() - readings[at - 1].time.ms() is not 1..=5000 {
-      stretches.push([])
-    }
+    if at == 0 or reading.time.ms() - readings[at - 1].time.ms() is not 1..=5000 { stints.push([]) }
 
     wind = reading.true_wind()
-    stretches[stretches.size - 1].push(Row {
+    stints[stints.size - 1].push(Row {
       ms: reading.time.ms(),
       boat: reading.boat_speed,
       wind: wind.speed(),
@@ -26,7 +24,7 @@ pub fn model_verdicts(readings: [Reading], tolerance: Int, skipped: [Reading]) -
     })
   }
 
-  stretches.flat_map(rows => verdicts_of(rows, tolerance))
+  stints.flat_map(rows => verdicts_of(rows, tolerance))
 }
 
 data Row { ms: Int, boat: Int, wind: Int, ahead: Int, abeam: Int, is_skipped: Bool }
