@@ -50,8 +50,6 @@ type Stint { readings: [Reading], running: List<Totals> }
   claim @running.size == @readings.size + 1
   claim every n in 0..=@readings.size { adds_up(@readings[..n], @running[n]) }
 
-// A skipped reading gives no sample, and goes into none. But its neighbors are judged as if it
-// weren't skipped, so it makes no gap, and hides no turn.
 pub fn steady_samples(
   readings: [Reading],
   skipped: Set<Reading>,
@@ -96,19 +94,8 @@ fn samples_of_stint(
     is_settled_and_unskipped_in_stint(readings, skipped, sample, tolerance)
   }
 
-  candidates = candidates_in(readings, skipped, tolerance, edit rejected)
-  wanted = candidates.filter(reading => not skipped.has(reading))
-  prove are_settled(readings, wanted, tolerance)
-  if wanted.size < candidates.size { rejected.reject(:skipped, candidates.size - wanted.size) }
-
-  // At the top of a surge, the seconds before mirror those after, so the reading there looks
-  // steady. What gives it away is that those around it don't.
-  steady = wanted.filter(reading => are_most(candidates, readings, reading.time))
-  if steady.size < wanted.size { rejected.reject(:unsettled, wanted.size - steady.size) }
-
   // The rejected readings are gone before any sample is averaged, so none can shape a curve.
-  prove are_settled(readings, steady, tolerance)
-  prove every reading in steady { not skipped.has(reading) }
+  steady = steady_readings(readings, skipped, tolerance, edit rejected)
   stint = Stint.new(steady)
   var samples = List<Sample>()
   for reading in steady {
@@ -127,8 +114,9 @@ fn samples_of_stint(
   samples
 }
 
-// The readings that look steady, when each is judged by itself.
-fn candidates_in(
+// This is the only place where skipping counts. Every reading is judged first, as if none were
+// skipped, so that a skipped one makes no gap and hides no turn from its neighbors.
+fn steady_readings(
   readings: [Reading],
   skipped: Set<Reading>,
   tolerance: Tolerance,
@@ -137,31 +125,59 @@ fn candidates_in(
   proved require is_in_order(readings)
   claim result.size + rejected.total() == readings.size + (old rejected).total()
   claim are_settled(readings, result, tolerance)
+  claim every reading in result { not skipped.has(reading) }
+
+  faults = faults_in(readings, tolerance)
+  faultless_before = count_faultless(faults)
+  var steady = List<Reading>()
+  for at, reading in readings {
+    invariant every kept in steady { readings[..at].has(kept) }
+
+    if skipped.has(reading) {
+      rejected.reject(:skipped)
+    } else if faults[at] is some(fault) {
+      rejected.reject(fault)
+    } else if not is_amid_faultless(readings, faultless_before, reading.time) {
+      rejected.reject(:unsettled)
+    } else {
+      steady.push(reading)
+    }
+  }
+
+  steady
+}
+
+// What's wrong with each reading, if anything, when it's judged by itself.
+fn faults_in(readings: [Reading], tolerance: Tolerance) -> List<Reason?> {
+  proved require is_in_order(readings)
+  claim result.size == readings.size
+  claim every at, reading in readings {
+    if result[at] is none { is_settled(readings, reading.time, tolerance) }
+  }
 
   stint = Stint.new(readings)
   turns = stint.turn_times(tolerance)
-  var candidates = List<Reading>()
-  for at, reading in readings {
-    invariant every kept in candidates { readings[..at].has(kept) }
-
-    stint.check(at, turns, tolerance) catch reason {
-      rejected.reject(if skipped.has(reading) { :skipped } else { reason })
-      continue
-    }
-
-    candidates.push(reading)
-  }
-
-  candidates
+  List.filled_by(readings.size, at => stint.first_fault(at, turns, tolerance))
 }
 
-// Whether the candidates are most of the readings within reach of a moment.
-fn are_most(candidates: [Reading], readings: [Reading], now: Moment) -> Bool {
-  proved require is_in_order(candidates) and is_in_order(readings)
+// For each n, how many of the first n readings have no fault.
+fn count_faultless(faults: [Reason?]) -> List<Int> {
+  var counts: List<Int> = [0]
+  for at, fault in faults {
+    counts.push(counts[at] + if fault is none { 1 } else { 0 })
+  }
 
-  (start, end) = within(reach, candidates, now)
-  (all_start, all_end) = within(reach, readings, now)
-  2 * (end - start) > all_end - all_start
+  counts
+}
+
+// Whether most of the readings within reach of a moment have no fault. At the top of a surge, the
+// seconds before mirror those after, so the reading there looks steady. What gives it away is that
+// those around it don't.
+fn is_amid_faultless(readings: [Reading], faultless_before: [Int], now: Moment) -> Bool {
+  proved require is_in_order(readings)
+
+  (start, end) = within(reach, readings, now)
+  2 * (faultless_before[end] - faultless_before[start]) > end - start
 }
 
 // The readings within `span` of a moment lie from the first position up to, but not including, the
@@ -319,24 +335,24 @@ fn Surroundings.is_near_turn(self, time: Moment) -> Bool {
     or (@next_turn is some(turn) and turn - time <= reach)
 }
 
-// Fails with the first reason that the reading isn't steady.
-fn Stint.check(self, at: Int, turns: [Moment], tolerance: Tolerance) {
+fn Stint.first_fault(self, at: Int, turns: [Moment], tolerance: Tolerance) -> Reason? {
   proved require has_all_turns(@readings, turns, tolerance)
-  claim if succeeds { is_settled(@readings, @readings[at].time, tolerance) }
+  claim if result is none { is_settled(@readings, @readings[at].time, tolerance) }
 
   now = @readings[at].time
   around = @surroundings(at, turns)
-  if around.is_near_gap(now) { fail Reason.near_gap }
+  if around.is_near_gap(now) { return :near_gap }
 
   window = @window(at) else panic("the reading is far from both ends")
-  if window.whole.boat_speed < least_boat_speed { fail Reason.stopped }
-  if window.whole.wind_speed < least_wind_speed { fail Reason.calm }
-  if around.next_turn == now { fail Reason.turning }
-  if around.is_near_turn(now) { fail Reason.near_turn }
-  if is_spike(window.own, window.whole, tolerance) { fail Reason.spike }
-  if differ_in_boat_speed(window.before, window.after, tolerance) { fail Reason.changing_speed }
-  if differ_in_wind_speed(window.before, window.after, tolerance) { fail Reason.changing_wind }
-  if @turns_slowly(at, tolerance) { fail Reason.turning_slowly }
+  if window.whole.boat_speed < least_boat_speed { return :stopped }
+  if window.whole.wind_speed < least_wind_speed { return :calm }
+  if around.next_turn == now { return :turning }
+  if around.is_near_turn(now) { return :near_turn }
+  if is_spike(window.own, window.whole, tolerance) { return :spike }
+  if differ_in_boat_speed(window.before, window.after, tolerance) { return :changing_speed }
+  if differ_in_wind_speed(window.before, window.after, tolerance) { return :changing_wind }
+  if @turns_slowly(at, tolerance) { return :turning_slowly }
+  none
 }
 
 fn Average.sample(self) -> Sample {
