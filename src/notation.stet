@@ -31,16 +31,11 @@ const least_unix_seconds = 1_000_000_000.0
 pub data LoggedTime {
   moment: Moment,
   has_date: Bool,
-  reading_time: Moment,  // the same, but that Unix seconds are rounded to the millisecond
+  reading_time: Moment,  // the same, except that Unix seconds are rounded to the millisecond
 }
 
 fn LoggedTime.at(moment: Moment, has_date: Bool) -> LoggedTime {
   LoggedTime { moment, has_date, reading_time: moment }
-}
-
-// A time with a date is neither before nor after one without.
-pub fn LoggedTime.is_at_or_before(self, other: LoggedTime) -> Bool {
-  @has_date == other.has_date and @moment <= other.moment
 }
 
 pub fn time_of(cell: Str, mark: DecimalMark) -> LoggedTime? {

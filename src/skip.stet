@@ -19,11 +19,12 @@ pub Skip is FromText {
   fn read(text: Str) -> Skip? {
     (first, some(last)) = text.cut('/') else return none
     (from, to) = (try time_of(first, :point_or_comma), try time_of(last, :point_or_comma))
-    if not from.is_at_or_before(to) { return none }
+    if from.has_date != to.has_date or to.moment < from.moment { return none }
     Skip { as_typed: text, from, to }
   }
 }
 
+// Every row is tried against every stretch, so the test that usually fails comes first.
 pub fn Skip.covers(self, time: LoggedTime) -> Bool {
-  @from.is_at_or_before(time) and time.is_at_or_before(@to)
+  @from.moment <= time.moment <= @to.moment and time.has_date == @from.has_date
 }
