@@ -36,7 +36,7 @@ test "any steady legs at all give a picture with only real numbers in it" (
   expect not picture.contains("nan") and not picture.contains("inf")
 }
 
-// A stretch of steady sailing that leaves exactly `samples` samples. The angle is negative to port.
+// A leg of steady sailing that leaves exactly `samples` samples. The angle is negative to port.
 data Run { wind: Int, angle: Int, knots: F64, samples: Int }
 
 // Fans of runs in a few winds, so that there are several bands, gaps, dots and thin sectors.
