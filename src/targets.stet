@@ -63,7 +63,10 @@ pub proof fn target_was_sailed(
     }
   }
 
+  // A target lies between its curves, so this follows from the same rule for port's curve,
   curve_was_sailed(fitted, samples, recipe, :port, angle)
+
+  // and for starboard's.
   curve_was_sailed(fitted, samples, recipe, :starboard, angle)
 }
 

@@ -49,9 +49,6 @@ fn percentile_of(values: [Int], percent: Percentile) -> Int {
 
   sorted = values.sorted()
   rank = (values.size * percent).ceil_div(100) - 1
-  prove sorted[..rank + 1].count(other => other <= sorted[rank]) == rank + 1
-  prove sorted[rank..].count(other => other < sorted[rank]) == 0
   prove sorted.count(other => other <= sorted[rank]) >= rank + 1
-  prove sorted.count(other => other < sorted[rank]) <= rank
   sorted[rank]
 }

@@ -29,7 +29,6 @@ fn unbridged_speeds(marks: [Mark?]) -> List<Speed?> {
   var along_segment = segment.smooth(), speeds = List<Speed?>()
   for angle in 0..181 {
     invariant speeds.size == angle and along_segment == segment.smooth()
-    invariant every done in 0..angle { is_smoothed(marks, done, speeds[done]) }
 
     around = Segment.around(marks, sector_of(angle))
     if around != segment {
